@@ -1,0 +1,84 @@
+// Exact fractions of any size. An unrounded base gains digits every year, and a twelfth has no
+// last digit, so a fixed number of places would add a drift of its own.
+import big { Integer }
+
+// It's kept in lowest terms, so `==` compares values.
+pub type Fraction { pub readonly numerator: Integer, pub readonly denominator: Integer }
+  claim @denominator.value() > 0
+
+pub spec fn Fraction.top(self) -> Int { @numerator.value() }
+pub spec fn Fraction.bottom(self) -> Int { @denominator.value() }
+
+pub spec fn Fraction.is_ratio(self, top: Int, bottom: Int) -> Bool {
+  @top() * bottom == top * @bottom()
+}
+
+pub spec fn Fraction.is_at_least(self, other: Fraction) -> Bool {
+  @top() * other.bottom() >= other.top() * @bottom()
+}
+
+pub fn whole(number: Int) -> Fraction {
+  claim result.top() == number and result.bottom() == 1
+
+  Fraction { numerator: Integer.from_int(number), denominator: Integer.from_int(1) }
+}
+
+pub fn ratio(top: Integer, bottom: Integer) -> Fraction {
+  require bottom.sign() > 0
+  claim result.is_ratio(top.value(), bottom.value())
+
+  common = top.magnitude.gcd(bottom.magnitude).to_integer()
+  Fraction { numerator: divide_exactly(top, common), denominator: divide_exactly(bottom, common) }
+}
+
+fn divide_exactly(number: Integer, divisor: Integer) -> Integer {
+  claim result.value() * divisor.value() == number.value()
+
+  division = number.div_rem_floor(divisor) else panic("a common divisor isn't zero")
+  if not division.remainder.is_zero() { panic("a common divisor leaves no remainder") }
+  division.quotient
+}
+
+pub fn Fraction.sign(self) -> Int {
+  claim (result < 0) == (@top() < 0) and (result > 0) == (@top() > 0)
+
+  @numerator.sign()
+}
+
+pub fn Fraction.plus(self, other: Fraction) -> Fraction {
+  claim result.is_ratio(
+    @top() * other.bottom() + other.top() * @bottom(),
+    @bottom() * other.bottom(),
+  )
+
+  top = @numerator.mul(other.denominator).add(other.numerator.mul(@denominator))
+  ratio(top, @denominator.mul(other.denominator))
+}
+
+pub fn Fraction.minus(self, other: Fraction) -> Fraction {
+  claim result.is_ratio(
+    @top() * other.bottom() - other.top() * @bottom(),
+    @bottom() * other.bottom(),
+  )
+
+  @plus(Fraction { numerator: other.numerator.neg(), denominator: other.denominator })
+}
+
+pub fn Fraction.times(self, other: Fraction) -> Fraction {
+  claim result.is_ratio(@top() * other.top(), @bottom() * other.bottom())
+
+  ratio(@numerator.mul(other.numerator), @denominator.mul(other.denominator))
+}
+
+pub fn Fraction.over(self, divisor: Fraction) -> Fraction {
+  require divisor.sign() > 0
+  claim result.is_ratio(@top() * divisor.bottom(), @bottom() * divisor.top())
+
+  ratio(@numerator.mul(divisor.denominator), @denominator.mul(divisor.numerator))
+}
+
+pub fn Fraction.is_below(self, other: Fraction) -> Bool {
+  claim result == not @is_at_least(other)
+
+  @numerator.mul(other.denominator).compare(other.numerator.mul(@denominator)) < 0
+}
