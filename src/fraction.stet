@@ -1,6 +1,7 @@
 // Exact fractions of any size. An unrounded base gains digits every year, and a twelfth has no
 // last digit, so a fixed number of places would add a drift of its own.
 import big { Integer }
+import system
 
 // It's kept in lowest terms, so `==` compares values.
 pub type Fraction { pub readonly numerator: Integer, pub readonly denominator: Integer }
@@ -81,4 +82,51 @@ pub fn Fraction.is_below(self, other: Fraction) -> Bool {
   claim result == not @is_at_least(other)
 
   @numerator.mul(other.denominator).compare(other.numerator.mul(@denominator)) < 0
+}
+
+// Reads digits with an optional sign and point, such as -12.5.
+pub fn read_decimal(text: Str) -> Fraction? {
+  (before, after) = text.cut('.')
+  places = after else ""
+  if after is not none and places.is_empty() { return none }
+  if not (try before.bytes.last()).is_digit() { return none }
+  ratio(try Integer.parse_decimal("{before}{places}", system.no_limit), power_of_ten(places.size))
+}
+
+fn power_of_ten(exponent: Size) -> Integer { Integer.from_int(10).pow(exponent) }
+
+// Writes the nearest decimal that has this many places. A half goes away from zero.
+pub fn Fraction.to_fixed(self, places: Size) -> Text {
+  units = @numerator.mul(power_of_ten(places)).div_rounded(@denominator, :half_up)
+    else panic("a denominator isn't zero")
+  sign = if units.negative { "-" } else { "" }
+  digits = units.magnitude.decimal().pad_start(places + 1, '0')
+  point = digits.size - places
+  if places == 0 { "{sign}{digits}" } else { "{sign}{digits[..point]}.{digits[point..]}" }
+}
+
+// Returns how many decimal places write this exactly, or none if its digits never end.
+pub fn Fraction.places(self) -> Size? {
+  // If the digits end, the denominator is made of twos and fives, and has a bit for each.
+  enough = @denominator.magnitude.bit_length()
+  division = power_of_ten(enough).div_rem_floor(@denominator) else panic("a denominator isn't zero")
+  if not division.remainder.is_zero() { return none }
+  (_, after) = @to_fixed(enough).without_trailing_zeros().cut('.')
+  (after else "").size
+}
+
+// The text is exact: a decimal if there is one, and otherwise a quotient such as 13/3.
+pub Fraction is Shown, FromText {
+  misfit = "must be a number such as 12.5 or 13/3"
+
+  fn text(self) -> Text {
+    if @places() is some(places) { @to_fixed(places) } else { "{@numerator}/{@denominator}" }
+  }
+
+  fn read(text: Str) -> Fraction? {
+    (top, bottom) = text.cut('/')
+    divisor = try read_decimal(bottom else "1")
+    if divisor.sign() <= 0 { return none }
+    (try read_decimal(top)).over(divisor)
+  }
 }
