@@ -14,8 +14,17 @@ pub spec fn Fraction.is_ratio(self, top: Int, bottom: Int) -> Bool {
   @top() * bottom == top * @bottom()
 }
 
+pub spec fn Fraction.reaches(self, top: Int, bottom: Int) -> Bool {
+  @top() * bottom >= top * @bottom()
+}
+
 pub spec fn Fraction.is_at_least(self, other: Fraction) -> Bool {
-  @top() * other.bottom() >= other.top() * @bottom()
+  @reaches(other.top(), other.bottom())
+}
+
+pub proof fn order_is_transitive(high: Fraction, middle: Fraction, top: Int, bottom: Int) {
+  require bottom > 0
+  claim if high.is_at_least(middle) and middle.reaches(top, bottom) { high.reaches(top, bottom) }
 }
 
 pub fn whole(number: Int) -> Fraction {
@@ -82,6 +91,12 @@ pub fn Fraction.is_below(self, other: Fraction) -> Bool {
   claim result == not @is_at_least(other)
 
   @numerator.mul(other.denominator).compare(other.numerator.mul(@denominator)) < 0
+}
+
+pub fn Fraction.max(self, other: Fraction) -> Fraction {
+  claim result.is_at_least(self) and result.is_at_least(other)
+
+  if @is_below(other) { other } else { self }
 }
 
 // Reads digits with an optional sign and point, such as -12.5.

@@ -1,0 +1,124 @@
+// What a rule promises about an amount, whether that amount grows by an index or derives from
+// others.
+import ./fraction { Fraction }
+import ./rounding { Rounding }
+import ./years { Span, Year }
+
+pub data Provisions {
+  rounding: Rounding? = none,
+  is_protected: Bool = false,
+  minimum_rises: List<MinimumRise> = [],
+}
+
+pub type Rise = share(Fraction) | cash(Fraction)
+pub data MinimumRise { rise: Rise, span: Span = years.always }
+
+// The numerator and the denominator of `last` after this rise.
+spec fn Rise.target(self, last: Fraction) -> (Int, Int) {
+  match self {
+    :share(share) => (last.top() * (share.bottom() + share.top()), last.bottom() * share.bottom())
+    :cash(cash) =>
+      (last.top() * cash.bottom() + cash.top() * last.bottom(), last.bottom() * cash.bottom())
+  }
+}
+
+spec fn Rise.is_given(self, last: Fraction, now: Fraction) -> Bool {
+  opaque
+  now.reaches(@target(last).0, @target(last).1)
+}
+
+proof fn more_gives_the_rise_too(last: Fraction, more: Fraction, less: Fraction) {
+  claim every rise: Rise {
+    if more.is_at_least(less) and rise.is_given(last, less) { rise.is_given(last, more) }
+  } by {
+    fraction.order_is_transitive(more, less, rise.target(last).0, rise.target(last).1)
+  }
+}
+
+fn Rise.added_to(self, amount: Fraction) -> Fraction {
+  claim @is_given(amount, result)
+
+  match self {
+    :share(share) => amount.plus(amount.times(share))
+    :cash(cash) => amount.plus(cash)
+  }
+}
+
+pub fn Provisions.has_minimum_rise(self, year: Year) -> Bool {
+  @minimum_rises.any(minimum => minimum.span.covers(year))
+}
+
+// Returns the least that the year's minimum rises make of `last`, or none if it has none.
+fn Provisions.minimum(self, year: Year, last: Fraction) -> Fraction? {
+  claim (result is not none) == @has_minimum_rise(year)
+  claim every minimum in @minimum_rises {
+    if minimum.span.covers(year) { result is some(least) and minimum.rise.is_given(last, least) }
+  }
+
+  var highest: Fraction? = none
+  for at, minimum in @minimum_rises {
+    invariant (highest is not none) == @minimum_rises[..at].any(seen => seen.span.covers(year))
+    invariant every seen in @minimum_rises[..at] {
+      if seen.span.covers(year) { highest is some(least) and seen.rise.is_given(last, least) }
+    }
+
+    if not minimum.span.covers(year) { continue }
+    raised = minimum.rise.added_to(last)
+    so_far = highest else raised
+    proof more_gives_the_rise_too(last, raised, so_far)
+    highest = so_far.max(raised)
+  }
+
+  highest
+}
+
+// Raises an unrounded figure as far as protection and minimum rises call for.
+pub fn Provisions.lift(self, year: Year, base: Fraction, proposed: Fraction) -> Fraction {
+  uncut = if @is_protected { proposed.max(base) } else { proposed }
+  uncut.max(@minimum(year, base) else uncut)
+}
+
+pub fn Provisions.round(self, exact: Fraction) -> Fraction {
+  if @rounding is some(rounding) { rounding.apply(exact) } else { exact }
+}
+
+fn Provisions.round_up(self, exact: Fraction) -> Fraction {
+  if @rounding is some(rounding) {
+    Rounding { ..rounding, direction: :up }.apply(exact)
+  } else {
+    exact
+  }
+}
+
+// Rounds a figure, given the one that was published last year. People are paid the published
+// figure, so the promises have to hold after rounding as well as before it.
+pub fn Provisions.publish(self, year: Year, last: Fraction, unrounded: Fraction) -> Fraction {
+  claim if @is_protected { result.is_at_least(last) }
+  claim @gives_minimum_rises(year, last, result)
+  claim if not @is_protected and @minimum_rises.is_empty() { result == @round(unrounded) }
+
+  rounded = @round(unrounded)
+  uncut = if @is_protected { rounded.max(last) } else { rounded }
+  least = @minimum(year, last) else return uncut
+  if not uncut.is_below(least) {
+    proof more_gives_the_rise_too(last, uncut, least)
+    return uncut
+  }
+
+  raised = @round_up(least)
+  proof fraction.order_is_transitive(least, uncut, last.top(), last.bottom())
+  proof fraction.order_is_transitive(raised, least, last.top(), last.bottom())
+  proof more_gives_the_rise_too(last, raised, least)
+  raised
+}
+
+pub spec fn Provisions.gives_minimum_rises(
+  self,
+  year: Year,
+  last: Fraction,
+  now: Fraction,
+) -> Bool {
+  every minimum in @minimum_rises {
+    if minimum.span.first <= year <= minimum.span.last { minimum.rise.is_given(last, now) }
+  }
+}

@@ -1,0 +1,8 @@
+pub type Year = Int where 1 <= it <= 9999
+
+// A run of years, including both ends.
+pub data Span { first: Year, last: Year } where first <= last
+
+pub const always = Span { first: 1, last: 9999 }
+
+pub fn Span.covers(self, year: Year) -> Bool { @first <= year <= @last }
