@@ -1,5 +1,6 @@
 // What a rule promises about an amount, whether that amount grows by an index or derives from
 // others.
+import ./figure { Figure, Reason }
 import ./fraction { Fraction }
 import ./rounding { Rounding }
 import ./years { Span, Year }
@@ -8,6 +9,36 @@ pub data Provisions {
   rounding: Rounding? = none,
   is_protected: Bool = false,
   minimum_rises: List<MinimumRise> = [],
+}
+
+pub spec fn Provisions.are_kept(self, year: Year, last: Figure, now: Figure) -> Bool {
+  (not @is_protected or now.published.is_at_least(last.published))
+    and @gives_minimum_rises(year, last.published, now.published)
+}
+
+// Turns what an index or a formula proposes into the year's figure. Before rounding, a rise or a
+// cut is measured from `base`. `reason` stands unless a provision changes the figure.
+pub fn Provisions.settle(
+  self,
+  year: Year,
+  last: Figure,
+  base: Fraction,
+  proposed: Fraction,
+  reason: Reason,
+) -> Figure {
+  claim @are_kept(year, last, result)
+
+  unrounded = @lift(year, base, proposed)
+  published = @publish(year, last.published, unrounded)
+  if unrounded == proposed and published == @round(proposed) {
+    return Figure { published, unrounded, reason }
+  }
+
+  Figure {
+    published,
+    unrounded,
+    reason: if @has_minimum_rise(year) { :minimum_rise } else { :protected },
+  }
 }
 
 pub type Rise = share(Fraction) | cash(Fraction)
@@ -44,7 +75,7 @@ fn Rise.added_to(self, amount: Fraction) -> Fraction {
   }
 }
 
-pub fn Provisions.has_minimum_rise(self, year: Year) -> Bool {
+fn Provisions.has_minimum_rise(self, year: Year) -> Bool {
   @minimum_rises.any(minimum => minimum.span.covers(year))
 }
 
@@ -92,7 +123,7 @@ fn Provisions.round_up(self, exact: Fraction) -> Fraction {
 
 // Rounds a figure, given the one that was published last year. People are paid the published
 // figure, so the promises have to hold after rounding as well as before it.
-pub fn Provisions.publish(self, year: Year, last: Fraction, unrounded: Fraction) -> Fraction {
+fn Provisions.publish(self, year: Year, last: Fraction, unrounded: Fraction) -> Fraction {
   claim if @is_protected { result.is_at_least(last) }
   claim @gives_minimum_rises(year, last, result)
   claim if not @is_protected and @minimum_rises.is_empty() { result == @round(unrounded) }
@@ -112,12 +143,7 @@ pub fn Provisions.publish(self, year: Year, last: Fraction, unrounded: Fraction)
   raised
 }
 
-pub spec fn Provisions.gives_minimum_rises(
-  self,
-  year: Year,
-  last: Fraction,
-  now: Fraction,
-) -> Bool {
+spec fn Provisions.gives_minimum_rises(self, year: Year, last: Fraction, now: Fraction) -> Bool {
   every minimum in @minimum_rises {
     if minimum.span.first <= year <= minimum.span.last { minimum.rise.is_given(last, now) }
   }

@@ -1,0 +1,40 @@
+import ./helpers { number }
+import ./provisions { MinimumRise }
+import ./rounding { Rounding }
+
+fn from(basis: Basis) -> Growth { Growth { basis, index: "cpi" } }
+
+// Grows 100 by a factor a year from 2025 on, rounding to the nearest whole number.
+fn history(growth: Growth, factors: [Str], provisions: Provisions = Provisions {}) -> Text {
+  rounded = Provisions {
+    ..provisions,
+    rounding: Rounding { direction: :nearest, step: number("1") },
+  }
+
+  var last = Figure { published: number("100"), unrounded: number("100"), reason: :opening }
+  var entries = List<Text>()
+  for at, factor in factors {
+    last = growth.next(rounded, 2025 + at, last, number(factor))
+    entries.push("{last.published} {last.reason.label}")
+  }
+
+  entries.join(", ")
+}
+
+test "small rises are lost from a rounded figure, and add up in an unrounded base" {
+  expect history(from(:rounded), ["1.004", "1.004"]) == "100 indexed, 100 indexed"
+  expect history(from(:unrounded), ["1.004", "1.004"]) == "100 indexed, 101 indexed"
+}
+
+test "a cut that protection blocks isn't taken out of the next rise" {
+  growth = from(each(Basis.all))
+  expect history(growth, ["0.9", "1.1"]) == "90 indexed, 99 indexed"
+  expect history(growth, ["0.9", "1.1"], Provisions { is_protected: true })
+    == "100 protected, 110 indexed"
+}
+
+test "a minimum rise counts only when the index gives less" {
+  provisions = Provisions { minimum_rises: [MinimumRise { rise: :share(number("0.1")) }] }
+  expect history(from(each(Basis.all)), ["1.01", "1.2"], provisions)
+    == "110 minimum rise, 132 indexed"
+}
