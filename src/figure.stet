@@ -10,9 +10,16 @@ pub table Reason | label: Str {
   indexed        | "indexed"
   minimum_rise   | "minimum rise"
   protected      | "protected"
+  frozen         | "frozen"
+  caught_up      | "catch-up"
 }
 
-pub data Figure { published: Fraction, unrounded: Fraction, reason: Reason }
+pub data Figure {
+  published: Fraction,
+  unrounded: Fraction,
+  shortfall: Fraction = fraction.zero,  // how far freezes have held it back
+  reason: Reason,
+}
 
 pub fn Figure.on(self, basis: Basis) -> Fraction {
   match basis {

@@ -27,6 +27,9 @@ pub proof fn order_is_transitive(high: Fraction, middle: Fraction, top: Int, bot
   claim if high.is_at_least(middle) and middle.reaches(top, bottom) { high.reaches(top, bottom) }
 }
 
+pub const zero = whole(0)
+pub const one = whole(1)
+
 pub fn whole(number: Int) -> Fraction {
   claim result.top() == number and result.bottom() == 1
 

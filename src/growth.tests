@@ -1,6 +1,7 @@
 import ./helpers { number }
 import ./provisions { MinimumRise }
 import ./rounding { Rounding }
+import ./years { Span }
 
 fn from(basis: Basis) -> Growth { Growth { basis, index: "cpi" } }
 
@@ -37,4 +38,41 @@ test "a minimum rise counts only when the index gives less" {
   provisions = Provisions { minimum_rises: [MinimumRise { rise: :share(number("0.1")) }] }
   expect history(from(each(Basis.all)), ["1.01", "1.2"], provisions)
     == "110 minimum rise, 132 indexed"
+}
+
+const frozen_in_2025 = Provisions { freezes: [Span { first: 2025, last: 2025 }] }
+
+fn catching_up(basis: Basis, shares: [(Year, Str)]) -> Growth {
+  Growth { ..from(basis), catch_ups: Map.of(shares, ((year, share)) => (year, number(share))) }
+}
+
+test "without a catch-up, a frozen year's rise is lost" {
+  expect history(from(each(Basis.all)), ["1.1", "1.1"], frozen_in_2025) == "100 frozen, 110 indexed"
+}
+
+test "a late catch-up restores the whole level, and only once" {
+  growth = catching_up(each(Basis.all), [(2027, "1"), (2028, "1")])
+  expect history(growth, ["1.1", "2", "1.1", "1"], frozen_in_2025)
+    == "100 frozen, 200 indexed, 242 catch-up, 242 indexed"
+}
+
+test "a catch-up can come in stages" {
+  growth = catching_up(each(Basis.all), [(2026, "0.5"), (2027, "1")])
+  expect history(growth, ["1.2", "1", "1"], frozen_in_2025)
+    == "100 frozen, 110 catch-up, 120 catch-up"
+}
+
+test "a catch-up never cuts, though the index fell during the freeze" {
+  growth = catching_up(each(Basis.all), [(2026, "1")])
+  expect history(growth, ["0.8", "1.1"], frozen_in_2025) == "100 frozen, 110 indexed"
+}
+
+test "a freeze beats a minimum rise, which a catch-up then restores" {
+  provisions = Provisions {
+    ..frozen_in_2025,
+    minimum_rises: [MinimumRise { rise: :cash(number("5")) }],
+  }
+
+  growth = catching_up(each(Basis.all), [(2026, "1")])
+  expect history(growth, ["1", "1"], provisions) == "100 frozen, 110 catch-up"
 }

@@ -9,12 +9,19 @@ pub data Provisions {
   rounding: Rounding? = none,
   is_protected: Bool = false,
   minimum_rises: List<MinimumRise> = [],
+  freezes: List<Span> = [],
 }
 
 pub spec fn Provisions.are_kept(self, year: Year, last: Figure, now: Figure) -> Bool {
-  (not @is_protected or now.published.is_at_least(last.published))
-    and @gives_minimum_rises(year, last.published, now.published)
+  if @is_protected and not now.published.is_at_least(last.published) { return false }
+  if @freezes.any(span => span.first <= year <= span.last) {
+    now.published == last.published and now.unrounded == last.unrounded
+  } else {
+    @gives_minimum_rises(year, last.published, now.published)
+  }
 }
+
+pub fn Provisions.is_frozen(self, year: Year) -> Bool { @freezes.any(span => span.covers(year)) }
 
 // Turns what an index or a formula proposes into the year's figure. Before rounding, a rise or a
 // cut is measured from `base`. `reason` stands unless a provision changes the figure.
@@ -26,6 +33,7 @@ pub fn Provisions.settle(
   proposed: Fraction,
   reason: Reason,
 ) -> Figure {
+  proved require not @is_frozen(year)
   claim @are_kept(year, last, result)
 
   unrounded = @lift(year, base, proposed)
