@@ -21,6 +21,9 @@ pub data Figure {
   reason: Reason,
 }
 
+// A year's figures, by the amount's name.
+pub type Figures = Map<Text, Figure>
+
 pub fn Figure.on(self, basis: Basis) -> Fraction {
   match basis {
     :rounded => @published
