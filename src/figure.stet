@@ -8,6 +8,7 @@ pub type Basis = rounded | unrounded
 pub table Reason | label: Str {
   opening        | "opening value"
   indexed        | "indexed"
+  derived        | "derived"
   minimum_rise   | "minimum rise"
   protected      | "protected"
   frozen         | "frozen"

@@ -21,6 +21,15 @@ pub spec fn Provisions.are_kept(self, year: Year, last: Figure, now: Figure) -> 
   }
 }
 
+// Only protection or a minimum rise can change what was proposed, and only upward.
+pub spec fn Provisions.may_lift(self, year: Year, proposed: Fraction, lifted: Fraction) -> Bool {
+  if @is_protected or @has_minimum_rise(year) {
+    lifted.is_at_least(proposed)
+  } else {
+    lifted == proposed
+  }
+}
+
 pub fn Provisions.is_frozen(self, year: Year) -> Bool { @freezes.any(span => span.covers(year)) }
 
 // Turns what an index or a formula proposes into the year's figure. Before rounding, a rise or a
@@ -35,6 +44,7 @@ pub fn Provisions.settle(
 ) -> Figure {
   proved require not @is_frozen(year)
   claim @are_kept(year, last, result)
+  claim @may_lift(year, proposed, result.unrounded)
 
   unrounded = @lift(year, base, proposed)
   published = @publish(year, last.published, unrounded)
@@ -113,6 +123,8 @@ fn Provisions.minimum(self, year: Year, last: Fraction) -> Fraction? {
 
 // Raises an unrounded figure as far as protection and minimum rises call for.
 pub fn Provisions.lift(self, year: Year, base: Fraction, proposed: Fraction) -> Fraction {
+  claim @may_lift(year, proposed, result)
+
   uncut = if @is_protected { proposed.max(base) } else { proposed }
   uncut.max(@minimum(year, base) else uncut)
 }

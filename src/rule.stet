@@ -1,0 +1,70 @@
+// All that staff say about one amount, and how it takes that amount from one year to the next.
+import ./figure { Figure, Figures }
+import ./formula { Formula, Term }
+import ./fraction { Fraction }
+import ./growth { Growth }
+import ./provisions { Provisions }
+import ./years { Year }
+
+pub data Rule { method: Method, opening: Opening? = none, provisions: Provisions = Provisions {} }
+  where method is :derived(_) or opening is not none
+
+pub type Method = grown(Growth) | derived(Formula)
+
+// An amount's figures in the start year. A derived amount can do without them.
+pub data Opening { published: Fraction, unrounded: Fraction }
+
+// One year's change in each index, such as 1.025 for a rise of 2.5%.
+pub type Factors = Map<Text, Fraction>
+
+pub data MissingIndex { index: Text, year: Year }
+
+// The terms by which it depends on other amounts.
+pub fn Rule.terms(self) -> [Term] {
+  match @method {
+    :grown(_) => []
+    :derived(formula) => formula.terms
+  }
+}
+
+// Returns the start year's figure. `sources` has that year's figures for the rule's terms.
+pub fn Rule.first(self, sources: Figures) -> Figure {
+  claim if @opening is none { @is_derived_from(sources, result) }
+
+  if @opening is some(given) {
+    return Figure { published: given.published, unrounded: given.unrounded, reason: :opening }
+  }
+
+  :derived(formula) = @method else panic("an amount that grows has an opening value")
+  unrounded = formula.value(sources)
+  Figure { published: @provisions.round(unrounded), unrounded, reason: :opening }
+}
+
+// Returns the figure for `year`. `sources` has that year's figures for the rule's terms.
+pub fn Rule.next(self, year: Year, last: Figure, factors: Factors, sources: Figures) -> Figure {
+  claim if succeeds { @provisions.are_kept(year, last, result) }
+  claim if succeeds { @follows_formula(year, sources, result) }
+  claim fails == (@method is :grown(growth) and not factors.has(growth.index))
+
+  match @method {
+    :grown(growth) => {
+      factor = factors.get(growth.index) else fail MissingIndex { index: growth.index, year }
+      growth.next(@provisions, year, last, factor)
+    }
+    :derived(_) if @provisions.is_frozen(year) => Figure { ..last, reason: :frozen }
+    :derived(formula) =>
+      @provisions.settle(year, last, last.unrounded, formula.value(sources), :derived)
+  }
+}
+
+pub spec fn Rule.is_derived_from(self, sources: Figures, now: Figure) -> Bool {
+  @method is :derived(formula) and formula.gives(sources, now.unrounded)
+}
+
+// Unless it's frozen, a derived amount is its formula's value, lifted only by its own provisions.
+pub spec fn Rule.follows_formula(self, year: Year, sources: Figures, now: Figure) -> Bool {
+  :derived(formula) = @method else return true
+  @provisions.is_frozen(year) or any value: Fraction {
+    formula.gives(sources, value) and @provisions.may_lift(year, value, now.unrounded)
+  }
+}
