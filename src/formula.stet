@@ -88,3 +88,24 @@ proof fn same_ratio(value: Fraction, a: Ratio, b: Ratio) {
   require equals(value, a), a.bottom > 0, a.top * b.bottom == b.top * a.bottom
   claim equals(value, b)
 }
+
+// Working out more amounts doesn't change what a formula gave.
+pub proof fn other_figures_change_nothing(fewer: Figures, more: Figures) {
+  require every name, figure in fewer { more.get(name) == figure }
+  claim every formula: Formula {
+    every value: Fraction {
+      if formula.gives(fewer, value) { formula.gives(more, value) }
+    }
+  } by {
+    same_total(formula.constant, formula.terms, fewer, more)
+  }
+}
+
+proof fn same_total(constant: Fraction, terms: [Term], fewer: Figures, more: Figures) {
+  require every name, figure in fewer { more.get(name) == figure }
+  claim if every term in terms { fewer.has(term.source) } {
+    total(constant, terms, fewer) == total(constant, terms, more)
+  }
+
+  if terms.size > 0 { same_total(constant, terms[..terms.size - 1], fewer, more) }
+}

@@ -1,0 +1,83 @@
+// A web of linked amounts, which are worked out in dependency order.
+import graph
+import ./figure { Figures }
+import ./formula
+import ./rule { Factors, Rule }
+import ./years { Year }
+
+pub type Scheme {
+  pub readonly start: Year,
+  pub readonly names: List<Text>,       // in the order that staff wrote them
+  pub readonly rules: Map<Text, Rule>,  // each after its sources
+}
+
+pub type BadLink = unknown_source(amount: Text, source: Text) | circle(List<Text>)
+
+pub fn Scheme.new(start: Year, rules: Map<Text, Rule>) -> Scheme {
+  var links = List<(Text, Text)>()
+  for name, rule in rules {
+    for term in rule.terms() {
+      if not rules.has(term.source) { fail BadLink.unknown_source(name, term.source) }
+      links.push((name, term.source))
+    }
+  }
+
+  names = rules.keys()
+  match graph.dependency_order(names, links) {
+    :sorted(order) => Scheme { start, names, rules: Map.of(order, name => (name, rules[name])) }
+    :cycle(circle) => fail BadLink.circle(circle)
+  }
+}
+
+pub fn Scheme.first_figures(self) -> Figures {
+  claim every name, rule in @rules { opens_by_rule(name, rule, result) }
+
+  var figures = Figures()
+  for name, rule in @rules {
+    invariant every done, _ in figures { not _rest.has(done) }
+    invariant every done, its_rule in @rules {
+      _rest.has(done) or opens_by_rule(done, its_rule, figures)
+    }
+
+    spec before = figures
+    figures[name] = rule.first(figures)
+    proof formula.other_figures_change_nothing(before, figures)
+  }
+
+  figures
+}
+
+// Returns the figures for `year`. `last` has to hold every amount's figure for the year before.
+pub fn Scheme.next_figures(self, year: Year, last: Figures, factors: Factors) -> Figures {
+  claim if succeeds { @is_followed(year, last, result) }
+
+  var figures = Figures()
+  for name, rule in @rules {
+    invariant every done, _ in figures { not _rest.has(done) }
+    invariant every done, its_rule in @rules {
+      _rest.has(done) or moves_by_rule(done, its_rule, year, last, figures)
+    }
+
+    spec before = figures
+    figures[name] = rule.next(year, last[name], factors, figures)
+    proof formula.other_figures_change_nothing(before, figures)
+  }
+
+  figures
+}
+
+// Every amount keeps its provisions, and every derived one follows its sources' figures in `now`.
+pub spec fn Scheme.is_followed(self, year: Year, last: Figures, now: Figures) -> Bool {
+  every name, rule in @rules { moves_by_rule(name, rule, year, last, now) }
+}
+
+spec fn opens_by_rule(name: Text, rule: Rule, now: Figures) -> Bool {
+  now.has(name) and (rule.opening is not none or rule.is_derived_from(now, now[name]))
+}
+
+spec fn moves_by_rule(name: Text, rule: Rule, year: Year, last: Figures, now: Figures) -> Bool {
+  last.has(name)
+    and now.has(name)
+    and rule.provisions.are_kept(year, last[name], now[name])
+    and rule.follows_formula(year, now, now[name])
+}
