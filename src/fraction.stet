@@ -90,6 +90,9 @@ pub fn Fraction.over(self, divisor: Fraction) -> Fraction {
   ratio(@numerator.mul(divisor.denominator), @denominator.mul(divisor.numerator))
 }
 
+// Returns this many hundredths.
+pub fn Fraction.percent(self) -> Fraction { @over(whole(100)) }
+
 pub fn Fraction.is_below(self, other: Fraction) -> Bool {
   claim result == not @is_at_least(other)
 

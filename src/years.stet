@@ -1,5 +1,7 @@
 pub type Year = Int where 1 <= it <= 9999
 
+pub fn read(text: Str) -> Year? { Year.of(try text.parse_digits(10)) }
+
 // A run of years, including both ends.
 pub data Span { first: Year, last: Year } where first <= last
 
