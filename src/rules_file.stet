@@ -1,0 +1,167 @@
+// Reads the file in which staff write a scheme's rules.
+import ./fraction { Fraction }
+import ./growth { Growth }
+import ./line { Line, Mistake }
+import ./provisions { MinimumRise, Provisions, Rise }
+import ./rounding { Direction, Rounding }
+import ./rule { Method, Opening, Rule }
+import ./scheme { Scheme }
+import ./years { Year }
+
+const to_the_cent = Rounding { direction: :nearest, step: fraction.one.percent() }
+
+// What the lines so far have said.
+type Draft { start: Year? = none, amounts: Map<Text, Amount> = Map(), current: Text? = none }
+
+type Amount {
+  line: Int,
+  method: Method? = none,
+  opening: Opening? = none,
+  provisions: Provisions = Provisions {},
+  catch_ups: Map<Year, Fraction> = Map(),
+}
+
+pub fn read(text: Str) -> Scheme {
+  var draft = Draft {}
+  for at, content in text.trim_prefix("\u{feff}").lines() {
+    var line = Line(at + 1, content)
+    if line.is_finished() { continue }
+    draft.read(edit line)
+    line.finish()
+  }
+
+  draft.finish()
+}
+
+fn Draft.read(edit self, edit line: Line) {
+  keyword = line.word()
+  match keyword {
+    "start" => {
+      if @start is not none { fail line.mistake("there's already a start year") }
+      @start = line.year()
+    }
+    "amount" => {
+      name = line.name()
+      if @amounts.has(name) { fail line.mistake("there's already an amount named {name}") }
+      @amounts[name] = Amount { line: line.number }
+      @current = name
+    }
+    else => {
+      name = @current else fail line.mistake("expected start or amount")
+      @amounts[name].read(keyword, edit line)
+    }
+  }
+}
+
+fn Draft.finish(self) -> Scheme {
+  start = @start
+    else fail Mistake { line: 1, message: "the rules need a start year, as in 'start 2024'" }
+  var rules = Map<Text, Rule>()
+  for name, amount in @amounts { rules[name] = amount.finish(name) }
+  Scheme(start, rules) catch link {
+    fail match link {
+      :unknown_source(name, source) =>
+        @amounts[name].mistake("{name} derives from {source}, which isn't an amount")
+      :circle(names) => @amounts[names[0]].mistake(
+        "{names[0]} derives from itself: {names.join(" -> ")} -> {names[0]}"
+      )
+    }
+  }
+}
+
+fn Amount.read(edit self, keyword: Str, edit line: Line) {
+  match keyword {
+    "value" => {
+      if @opening is not none { fail line.mistake("this amount already has a value") }
+      published = line.decimal()
+      unrounded = if line.eat_word("unrounded") { line.decimal() } else { published }
+      @opening = Opening { published, unrounded }
+    }
+    "grow" | "derive" => {
+      if @method is not none { fail line.mistake("this amount already grows or derives") }
+      @method = if keyword == "grow" {
+        :grown(read_growth(edit line))
+      } else {
+        :derived(line.formula())
+      }
+    }
+    "round" => {
+      if @provisions.rounding is not none { fail line.mistake("this amount is already rounded") }
+      @provisions.rounding = read_rounding(edit line)
+    }
+    "protected" => @provisions.is_protected = true
+    "minimum" => @provisions.minimum_rises.push(read_minimum_rise(edit line))
+    "freeze" => @provisions.freezes.push(line.span())
+    "catch" => @read_catch_up(edit line)
+    else => fail line.mistake(
+      "expected amount, value, grow, derive, round, protected, minimum rise, freeze or catch up"
+    )
+  }
+}
+
+fn read_growth(edit line: Line) -> Growth {
+  line.expect_word("from")
+  basis = line.eat_basis() else fail line.mistake("expected rounded or unrounded")
+  line.expect_word("by")
+  Growth { basis, index: line.name() }
+}
+
+fn read_rounding(edit line: Line) -> Rounding {
+  direction =
+    Direction.from_name(line.word()) else fail line.mistake("expected nearest, up or down")
+  step = line.decimal()
+  if step.sign() <= 0 { fail line.mistake("the step has to be above zero") }
+  Rounding { direction, step }
+}
+
+fn read_minimum_rise(edit line: Line) -> MinimumRise {
+  line.expect_word("rise")
+  size = line.decimal()
+  rise: Rise = if line.eat_symbol("%") { :share(size.percent()) } else { :cash(size) }
+  MinimumRise { rise, span: if line.eat_word("in") { line.span() } else { years.always } }
+}
+
+fn Amount.read_catch_up(edit self, edit line: Line) {
+  line.expect_word("up")
+  var share = fraction.one
+  if not line.eat_word("in") {
+    share = line.decimal().percent()
+    if not line.eat_symbol("%") {
+      fail line.mistake("expected 'catch up in YEAR' or 'catch up 50% in YEAR'")
+    }
+
+    if fraction.one.is_below(share) { fail line.mistake("a catch-up can't be over 100%") }
+    line.expect_word("in")
+  }
+
+  year = line.year()
+  if @catch_ups.has(year) {
+    fail line.mistake("this amount already catches up in {year}")
+  }
+
+  @catch_ups[year] = share
+}
+
+fn Amount.finish(self, name: Str) -> Rule {
+  var method = @method else fail @mistake("{name} needs a 'grow' or a 'derive' line")
+  match edit method {
+    :grown(growth) => {
+      if @opening is none { fail @mistake("{name} needs a 'value' to grow from") }
+      growth.catch_ups = @catch_ups
+    }
+    :derived(_) => if not @catch_ups.is_empty() {
+      fail @mistake("{name} can't catch up, since it goes back to its formula after a freeze")
+    }
+  }
+
+  for year, _ in @catch_ups {
+    if @provisions.is_frozen(year) {
+      fail @mistake("{name} can't catch up in {year}, when it's frozen")
+    }
+  }
+
+  provisions = Provisions { ..@provisions, rounding: @provisions.rounding else to_the_cent }
+  Rule { method, opening: @opening, provisions }
+}
+
+fn Amount.mistake(self, message: Str) -> Mistake { Mistake { line: @line, message } }

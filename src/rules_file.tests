@@ -1,0 +1,85 @@
+import ./helpers { number }
+import ./years { Span }
+
+test "every kind of line is read" {
+  scheme = read("""
+    start 2024  # the year of the values below
+
+    amount pension
+      catch up 50% in 2028
+      value 169.50 unrounded 169.4873
+      grow from unrounded by cpi
+      round down 0.05
+      protected
+      minimum rise 2.5%
+      minimum rise 3 in 2025
+      freeze 2026-2027
+      catch up in 2029
+    """)
+
+  catch_ups: Map<Year, Fraction> = Map.of_pairs([(2028, number("0.5")), (2029, number("1"))])
+  expect scheme.start == 2024
+  expect scheme.rules["pension"] == Rule {
+    method: :grown(Growth { basis: :unrounded, index: "cpi", catch_ups }),
+    opening: Opening { published: number("169.5"), unrounded: number("169.4873") },
+    provisions: Provisions {
+      rounding: Rounding { direction: :down, step: number("0.05") },
+      is_protected: true,
+      minimum_rises: [
+        MinimumRise { rise: :share(number("0.025")) },
+        MinimumRise { rise: :cash(number("3")), span: Span { first: 2025, last: 2025 } },
+      ],
+      freezes: [Span { first: 2026, last: 2027 }],
+    },
+  }
+}
+
+test "a file from Windows is read, and an amount rounds to the cent by default" {
+  scheme = read("\u{feff}start 2024\r\namount a\r\nderive 1\r\n")
+  expect scheme.rules["a"].provisions.rounding
+    == Rounding { direction: :nearest, step: number("0.01") }
+}
+
+// The lines begin at line 3, under an amount named a.
+fn mistake_in(lines: Str) -> Text {
+  _ = read("start 2024\namount a\n{lines}") catch mistake { return "{mistake}" }
+  "none"
+}
+
+expect read("") fails Mistake {
+  line: 1,
+  message: "the rules need a start year, as in 'start 2024'",
+}
+
+expect read("\nprotected") fails Mistake { line: 2, .. }
+expect mistake_in("protect").starts_with("line 3: expected amount, value, grow")
+expect mistake_in("protected always") == "line 3: unexpected 'always'"
+expect mistake_in("value -1") == "line 3: expected a number such as 12.50"
+expect mistake_in("grow by cpi") == "line 3: expected 'from'"
+expect mistake_in("round up 0") == "line 3: the step has to be above zero"
+expect mistake_in("catch up 101% in 2026") == "line 3: a catch-up can't be over 100%"
+
+expect mistake_in("catch up 2026")
+  == "line 3: expected 'catch up in YEAR' or 'catch up 50% in YEAR'"
+
+test "nothing is silently overridden" {
+  expect mistake_in("start 2025") == "line 3: there's already a start year"
+  expect mistake_in("amount a") == "line 3: there's already an amount named a"
+  expect mistake_in("value 1\nvalue 2") == "line 4: this amount already has a value"
+  expect mistake_in("derive 1\nderive 2") == "line 4: this amount already grows or derives"
+  expect mistake_in("round up 1\nround up 2") == "line 4: this amount is already rounded"
+  expect mistake_in("catch up in 2026\ncatch up in 2026")
+    == "line 4: this amount already catches up in 2026"
+}
+
+test "an amount's lines have to make sense together" {
+  expect mistake_in("value 1") == "line 2: a needs a 'grow' or a 'derive' line"
+  expect mistake_in("grow from rounded by cpi") == "line 2: a needs a 'value' to grow from"
+  expect mistake_in("value 1\ngrow from rounded by cpi\ncatch up in 2026\nfreeze 2025-2027")
+    == "line 2: a can't catch up in 2026, when it's frozen"
+  expect mistake_in("derive 1\ncatch up in 2026")
+    == "line 2: a can't catch up, since it goes back to its formula after a freeze"
+  expect mistake_in("derive rounded b") == "line 2: a derives from b, which isn't an amount"
+  expect mistake_in("derive rounded b\namount b\nderive rounded a")
+    == "line 2: a derives from itself: a -> b -> a"
+}
