@@ -1,0 +1,38 @@
+import ./helpers { number }
+
+test "a spreadsheet's export is read, with its years in any order" {
+  indices = read("\u{feff}Year, cpi, earnings\r\n2026, -0.1,\r\n2025,1.7%,+4\r\n,,\r\n")
+  expect indices.last_year() == 2026
+  expect indices.factors(2025)["cpi"] == number("1.017")
+  expect indices.factors(2025)["earnings"] == number("1.04")
+  expect indices.factors(2026)["cpi"] == number("0.999")
+  expect not indices.factors(2026).has("earnings")
+  expect indices.factors(2027).is_empty()
+}
+
+expect read("") fails Mistake { line: 1, .. }
+
+expect read("cpi,year\n1,2025") fails Mistake {
+  line: 1,
+  message: "the first column has to be named year",
+}
+
+expect read("year,cpi\n2025/26,1") fails Mistake {
+  line: 2,
+  message: "expected a year from 1 to 9999",
+}
+
+expect read("year,cpi\n2025,1\n2025,2") fails Mistake {
+  line: 3,
+  message: "there's already a row for 2025",
+}
+
+expect read("year,cpi\n2025,n/a") fails Mistake { line: 2, .. }
+
+expect read("year,cpi\n2025,-100") fails Mistake {
+  line: 2,
+  message: "cpi can't fall by 100% or more",
+}
+
+expect read("year,cpi\n2025,1,5") fails csv.ParseError { kind: :wrong_cell_count, .. }
+expect read("year,cpi, cpi\n2025,1,5") fails csv.ParseError { kind: :duplicate_column, .. }
