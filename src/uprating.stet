@@ -1,0 +1,80 @@
+// Takes a scheme through the years. All that one year hands to the next is in a State.
+import ./figure { Figures }
+import ./indices { Indices }
+import ./scheme { Scheme }
+import ./years { Year }
+
+pub data State { year: Year, figures: Figures }
+
+pub data BelowZero { name: Text, year: Year }
+
+pub fn start(scheme: Scheme) -> State {
+  claim if succeeds {
+    result.year == scheme.start and none_is_negative(result.figures)
+  }
+
+  figures = scheme.first_figures()
+  refuse_negatives(scheme.start, figures)
+  State { year: scheme.start, figures }
+}
+
+fn advance(scheme: Scheme, indices: Indices, last: State) -> State {
+  require last.year < years.always.last
+  claim if succeeds { is_fair_step(scheme, last, result) }
+
+  year = last.year + 1
+  figures = scheme.next_figures(year, last.figures, indices.factors(year))
+  refuse_negatives(year, figures)
+  State { year, figures }
+}
+
+fn refuse_negatives(year: Year, figures: Figures) {
+  claim succeeds == none_is_negative(figures)
+
+  for name, figure in figures {
+    if figure.published.sign() < 0 { fail BelowZero { name, year } }
+  }
+}
+
+// Returns `first`, and then the state of each later year up to `through`.
+pub fn run(scheme: Scheme, indices: Indices, first: State, through: Year) -> List<State> {
+  require first.year <= through
+  claim if succeeds {
+    result.size == through - first.year + 1 and identical(result[0], first)
+  }
+
+  claim if succeeds {
+    every at in 1..result.size { is_fair_step(scheme, result[at - 1], result[at]) }
+  }
+
+  // Each year is just what a run of that one year would give.
+  claim if succeeds {
+    every at in 1..result.size {
+      if advance(scheme, indices, result[at - 1]) returns alone { identical(result[at], alone) }
+    }
+  }
+
+  var states: List<State> = [first]
+  for done in 0..through - first.year {
+    invariant states.size == done + 1 and states[done].year == first.year + done
+    invariant identical(states[0], first)
+    invariant every at in 1..states.size { is_fair_step(scheme, states[at - 1], states[at]) }
+    invariant every at in 1..states.size {
+      if advance(scheme, indices, states[at - 1]) returns alone { identical(states[at], alone) }
+    }
+
+    states.push(advance(scheme, indices, states[done]))
+  }
+
+  states
+}
+
+spec fn is_fair_step(scheme: Scheme, last: State, now: State) -> Bool {
+  now.year == last.year + 1
+    and scheme.is_followed(now.year, last.figures, now.figures)
+    and none_is_negative(now.figures)
+}
+
+spec fn none_is_negative(figures: Figures) -> Bool {
+  every _, figure in figures { figure.published.top() >= 0 }
+}
