@@ -1,0 +1,34 @@
+# A made-up scheme. The values are those published in the start year.
+start 2024
+
+amount pension
+  value 221.20
+  grow from rounded by earnings
+  round nearest 0.05
+  minimum rise 2.5%
+  protected
+
+amount pension_monthly
+  derive rounded pension * 52 / 12
+
+amount jobseeker
+  value 90.50 unrounded 90.5312
+  grow from unrounded by cpi
+  round down 0.10
+  protected
+
+amount jobseeker_couple
+  derive 160% * unrounded jobseeker
+  round nearest 0.05
+
+amount lower_earnings_limit
+  value 123
+  grow from rounded by earnings
+  round down 1
+
+amount upper_earnings_limit
+  value 128
+  grow from rounded by earnings
+  round up 1
+  freeze 2025-2026
+  catch up in 2027
