@@ -7,6 +7,7 @@ amount pension
   round nearest 0.05
   minimum rise 2.5%
   protected
+  paid 52 times to 120000
 
 amount pension_monthly
   derive rounded pension * 52 / 12
@@ -16,6 +17,7 @@ amount jobseeker
   grow from unrounded by cpi
   round down 0.10
   protected
+  paid 52 times to 15000
 
 amount jobseeker_couple
   derive 160% * unrounded jobseeker

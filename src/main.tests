@@ -11,6 +11,7 @@ const small_rules = """
     grow from rounded by cpi
     round down 1
     protected
+    paid 52 times to 100
 
   """
 
@@ -30,6 +31,12 @@ test "a year's report" with scenarios {
       amount    2024    2025  change  why
       couple  150.00  154.40   +4.40  derived
       adult      100     102      +2  indexed
+
+      Rounding drift in 2025
+      amount        unrounded  never rounded    drift  cost this year  cost to date
+      couple         154.3500       154.3500  +0.0500
+      adult          102.9000       102.9000  -0.9000       -4,680.00     -4,680.00
+      all payments                                          -4,680.00     -4,680.00
 
 
       """

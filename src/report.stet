@@ -5,8 +5,11 @@ import ./rule { Rule }
 import ./scheme { Scheme }
 import ./uprating { State }
 
+// Exact values can have hundreds of digits, so they're shown to this many places.
+const shown_places = 4
+
 pub fn of_year(scheme: Scheme, last: State, now: State) -> Text {
-  "{schedule(scheme, last, now)}\n"
+  "{schedule(scheme, last, now)}\n{drift_table(scheme, now)}\n"
 }
 
 fn schedule(scheme: Scheme, last: State, now: State) -> Text {
@@ -26,6 +29,37 @@ fn schedule(scheme: Scheme, last: State, now: State) -> Text {
 
   "Schedule for {now.year}\n{unicode.format_table(rows, [:left, :right, :right, :right])}"
 }
+
+fn drift_table(scheme: Scheme, now: State) -> Text {
+  var rows: List<List<Text>> = [
+    ["amount", "unrounded", "never rounded", "drift", "cost this year", "cost to date"],
+  ]
+  var total = fraction.zero, total_to_date = fraction.zero
+  for name in scheme.names {
+    var row: List<Text> = [
+      name,
+      now.figures[name].unrounded.to_fixed(shown_places),
+      now.drift.never_rounded[name].published.to_fixed(shown_places),
+      signed(now.drift.of(name, now.figures).to_fixed(shown_places)),
+    ]
+
+    cost = now.drift.cost(scheme, name, now.figures)
+    to_date = now.drift.cost_to_date[name]
+    if scheme.rules[name].payments_a_year is not none or to_date != fraction.zero {
+      row.append([money(cost), money(to_date)])
+    }
+
+    rows.push(row)
+    total = total.plus(cost)
+    total_to_date = total_to_date.plus(to_date)
+  }
+
+  rows.push(["all payments", "", "", "", money(total), money(total_to_date)])
+  columns = unicode.format_table(rows, [:left, :right, :right, :right, :right, :right])
+  "Rounding drift in {now.year}\n{columns}"
+}
+
+fn money(cost: Fraction) -> Text { signed(cost.to_fixed(2).with_commas()) }
 
 // Writes a published figure with all its digits, and at least as many places as its rule's step.
 // Money isn't written with just one place.

@@ -6,8 +6,12 @@ import ./growth { Growth }
 import ./provisions { Provisions }
 import ./years { Year }
 
-pub data Rule { method: Method, opening: Opening? = none, provisions: Provisions = Provisions {} }
-  where method is :derived(_) or opening is not none
+pub data Rule {
+  method: Method,
+  opening: Opening? = none,
+  provisions: Provisions = Provisions {},
+  payments_a_year: Fraction? = none,  // to all its recipients together
+} where method is :derived(_) or opening is not none
 
 pub type Method = grown(Growth) | derived(Formula)
 
@@ -25,6 +29,11 @@ pub fn Rule.terms(self) -> [Term] {
     :grown(_) => []
     :derived(formula) => formula.terms
   }
+}
+
+pub fn Rule.without_rounding(self) -> Rule {
+  opening = @opening.map(given => Opening { ..given, published: given.unrounded })
+  Rule { ..self, opening, provisions: Provisions { ..@provisions, rounding: none } }
 }
 
 // Returns the start year's figure. `sources` has that year's figures for the rule's terms.

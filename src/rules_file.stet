@@ -19,6 +19,7 @@ type Amount {
   opening: Opening? = none,
   provisions: Provisions = Provisions {},
   catch_ups: Map<Year, Fraction> = Map(),
+  payments_a_year: Fraction? = none,
 }
 
 pub fn read(text: Str) -> Scheme {
@@ -93,8 +94,12 @@ fn Amount.read(edit self, keyword: Str, edit line: Line) {
     "minimum" => @provisions.minimum_rises.push(read_minimum_rise(edit line))
     "freeze" => @provisions.freezes.push(line.span())
     "catch" => @read_catch_up(edit line)
+    "paid" => {
+      if @payments_a_year is not none { fail line.mistake("this amount is already paid") }
+      @payments_a_year = read_payments(edit line)
+    }
     else => fail line.mistake(
-      "expected amount, value, grow, derive, round, protected, minimum rise, freeze or catch up"
+      "expected amount, value, grow, derive, round, protected, minimum rise, freeze, catch up or paid"
     )
   }
 }
@@ -119,6 +124,12 @@ fn read_minimum_rise(edit line: Line) -> MinimumRise {
   size = line.decimal()
   rise: Rise = if line.eat_symbol("%") { :share(size.percent()) } else { :cash(size) }
   MinimumRise { rise, span: if line.eat_word("in") { line.span() } else { years.always } }
+}
+
+fn read_payments(edit line: Line) -> Fraction {
+  times = line.decimal()
+  line.expect_word("times")
+  if line.eat_word("to") { times.times(line.decimal()) } else { times }
 }
 
 fn Amount.read_catch_up(edit self, edit line: Line) {
@@ -161,7 +172,7 @@ fn Amount.finish(self, name: Str) -> Rule {
   }
 
   provisions = Provisions { ..@provisions, rounding: @provisions.rounding else to_the_cent }
-  Rule { method, opening: @opening, provisions }
+  Rule { method, opening: @opening, provisions, payments_a_year: @payments_a_year }
 }
 
 fn Amount.mistake(self, message: Str) -> Mistake { Mistake { line: @line, message } }

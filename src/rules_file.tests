@@ -67,6 +67,7 @@ test "nothing is silently overridden" {
   expect mistake_in("amount a") == "line 3: there's already an amount named a"
   expect mistake_in("value 1\nvalue 2") == "line 4: this amount already has a value"
   expect mistake_in("derive 1\nderive 2") == "line 4: this amount already grows or derives"
+  expect mistake_in("paid 1 times\npaid 2 times") == "line 4: this amount is already paid"
   expect mistake_in("round up 1\nround up 2") == "line 4: this amount is already rounded"
   expect mistake_in("catch up in 2026\ncatch up in 2026")
     == "line 4: this amount already catches up in 2026"

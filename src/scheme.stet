@@ -29,6 +29,13 @@ pub fn Scheme.new(start: Year, rules: Map<Text, Rule>) -> Scheme {
   }
 }
 
+pub fn Scheme.without_rounding(self) -> Scheme {
+  Scheme {
+    ..self,
+    rules: Map.of_pairs(@rules.map((name, rule) => (name, rule.without_rounding()))),
+  }
+}
+
 pub fn Scheme.first_figures(self) -> Figures {
   claim every name, rule in @rules { opens_by_rule(name, rule, result) }
 

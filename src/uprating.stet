@@ -1,10 +1,11 @@
 // Takes a scheme through the years. All that one year hands to the next is in a State.
+import ./drift { Drift }
 import ./figure { Figures }
 import ./indices { Indices }
 import ./scheme { Scheme }
 import ./years { Year }
 
-pub data State { year: Year, figures: Figures }
+pub data State { year: Year, figures: Figures, drift: Drift }
 
 pub data BelowZero { name: Text, year: Year }
 
@@ -15,7 +16,7 @@ pub fn start(scheme: Scheme) -> State {
 
   figures = scheme.first_figures()
   refuse_negatives(scheme.start, figures)
-  State { year: scheme.start, figures }
+  State { year: scheme.start, figures, drift: drift.start(scheme) }
 }
 
 fn advance(scheme: Scheme, indices: Indices, last: State) -> State {
@@ -23,9 +24,10 @@ fn advance(scheme: Scheme, indices: Indices, last: State) -> State {
   claim if succeeds { is_fair_step(scheme, last, result) }
 
   year = last.year + 1
-  figures = scheme.next_figures(year, last.figures, indices.factors(year))
+  factors = indices.factors(year)
+  figures = scheme.next_figures(year, last.figures, factors)
   refuse_negatives(year, figures)
-  State { year, figures }
+  State { year, figures, drift: last.drift.next(scheme, year, factors, figures) }
 }
 
 fn refuse_negatives(year: Year, figures: Figures) {

@@ -1,0 +1,41 @@
+// What rounding has done. The same rules run a second time with no rounding anywhere, so a freeze
+// or a minimum rise is in both runs, and a source's drift reaches all that derives from it.
+import ./figure { Figures }
+import ./fraction { Fraction }
+import ./rule { Factors }
+import ./scheme { Scheme }
+import ./years { Year }
+
+pub data Drift {
+  never_rounded: Figures,
+  cost_to_date: Map<Text, Fraction>,  // over all the years after the start year
+}
+
+pub fn start(scheme: Scheme) -> Drift {
+  Drift {
+    never_rounded: scheme.without_rounding().first_figures(),
+    cost_to_date: Map.of(scheme.names, name => (name, fraction.zero)),
+  }
+}
+
+// `figures` are the real ones for `year`.
+pub fn Drift.next(self, scheme: Scheme, year: Year, factors: Factors, figures: Figures) -> Drift {
+  never_rounded = scheme.without_rounding().next_figures(year, @never_rounded, factors)
+  var now = Drift { never_rounded, cost_to_date: @cost_to_date }
+  for name in scheme.names {
+    cost = now.cost(scheme, name, figures)
+    now.cost_to_date[name] = @cost_to_date[name].plus(cost)
+  }
+
+  now
+}
+
+// This is above zero if rounding has made the amount higher.
+pub fn Drift.of(self, name: Str, figures: Figures) -> Fraction {
+  figures[name].published.minus(@never_rounded[name].published)
+}
+
+// What an amount's drift costs the payer in this one year. It's zero for one that isn't paid.
+pub fn Drift.cost(self, scheme: Scheme, name: Str, figures: Figures) -> Fraction {
+  @of(name, figures).times(scheme.rules[name].payments_a_year else fraction.zero)
+}
