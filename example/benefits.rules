@@ -34,3 +34,5 @@ amount upper_earnings_limit
   round up 1
   freeze 2025-2026
   catch up in 2027
+
+order lower_earnings_limit < upper_earnings_limit

@@ -17,6 +17,9 @@ lower_earnings_limit   128.0430       128.0430  -0.0430
 upper_earnings_limit   128.0000       128.0000   0.0000
 all payments                                                -174,587.71   -174,587.71
 
+Crossed thresholds in 2025
+lower_earnings_limit (128) has met upper_earnings_limit (128)
+
 Schedule for 2026
 amount                  2025     2026  change  why
 pension               230.25   236.05   +5.80  minimum rise
@@ -36,6 +39,9 @@ lower_earnings_limit   130.4320       130.4758  -0.4758
 upper_earnings_limit   128.0000       128.0000   0.0000
 all payments                                                 +95,417.09    -79,170.62
 
+Crossed thresholds in 2026
+lower_earnings_limit (130) has crossed above upper_earnings_limit (128)
+
 Schedule for 2027
 amount                   2026     2027  change  why
 pension                236.05   247.40  +11.35  indexed
@@ -54,4 +60,7 @@ jobseeker_couple       152.9102       152.9102  -0.0102
 lower_earnings_limit   136.2400       136.7387  -0.7387
 upper_earnings_limit   142.2971       142.2971  +0.7029
 all payments                                                +225,968.91   +146,798.28
+
+Crossed thresholds in 2027
+none
 

@@ -12,6 +12,7 @@ const small_rules = """
     round down 1
     protected
     paid 52 times to 100
+  order adult < couple
 
   """
 
@@ -38,6 +39,9 @@ test "a year's report" with scenarios {
       adult          102.9000       102.9000  -0.9000       -4,680.00     -4,680.00
       all payments                                          -4,680.00     -4,680.00
 
+      Crossed thresholds in 2025
+      none
+
 
       """
     expect run_command("rules indices --to 2025") == CommandResult { stdout }
@@ -57,7 +61,8 @@ test "a mistake is named, and nothing is printed" with scenarios {
     expect run_command("rules indices --to 2028") == refusal(1, "the indices have no cpi for 2028")
     expect run_command("rules indices --to 2024")
       == refusal(1, "the figures are already for 2024, and --to has to be later")
-    expect run_command("indices rules") == refusal(1, "indices: line 1: expected start or amount")
+    expect run_command("indices rules")
+      == refusal(1, "indices: line 1: expected start, amount or order")
     expect run_command("rules rules")
       == refusal(1, "rules: line 1: the first column has to be named year")
     expect run_command("rules x") == refusal(2, "x: no such file or folder")

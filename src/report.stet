@@ -3,13 +3,14 @@ import unicode
 import ./fraction { Fraction }
 import ./rule { Rule }
 import ./scheme { Scheme }
+import ./thresholds
 import ./uprating { State }
 
 // Exact values can have hundreds of digits, so they're shown to this many places.
 const shown_places = 4
 
 pub fn of_year(scheme: Scheme, last: State, now: State) -> Text {
-  "{schedule(scheme, last, now)}\n{drift_table(scheme, now)}\n"
+  "{schedule(scheme, last, now)}\n{drift_table(scheme, now)}\n{crossings(scheme, last, now)}\n"
 }
 
 fn schedule(scheme: Scheme, last: State, now: State) -> Text {
@@ -57,6 +58,36 @@ fn drift_table(scheme: Scheme, now: State) -> Text {
   rows.push(["all payments", "", "", "", money(total), money(total_to_date)])
   columns = unicode.format_table(rows, [:left, :right, :right, :right, :right, :right])
   "Rounding drift in {now.year}\n{columns}"
+}
+
+fn crossings(scheme: Scheme, last: State, now: State) -> Text {
+  heading = "Crossed thresholds in {now.year}\n"
+  if scheme.orders.is_empty() {
+    return "{heading}not checked, since the rules have no 'order' line\n"
+  }
+
+  broken = thresholds.broken(scheme.orders, now.figures)
+  if broken.is_empty() { return "{heading}none\n" }
+
+  lines = broken.map(order => {
+    standing = order.standing(now.figures)
+    verb = describe(standing, standing != order.standing(last.figures))
+    "{with_figure(order.lower, scheme, now)} {verb} {with_figure(order.upper, scheme, now)}\n"
+  })
+
+  heading + lines.join("")
+}
+
+table describe(standing: thresholds.Standing, is_new: Bool) -> Str {
+  :crossed  | true  => "has crossed above"
+  :crossed  | false => "is still above"
+  :met      | true  => "has met"
+  :met      | false => "still equals"
+  :in_order | _     => "is in order with"
+}
+
+fn with_figure(name: Str, scheme: Scheme, now: State) -> Text {
+  "{name} ({exactly(now.figures[name].published, scheme.rules[name])})"
 }
 
 fn money(cost: Fraction) -> Text { signed(cost.to_fixed(2).with_commas()) }

@@ -6,12 +6,18 @@ import ./provisions { MinimumRise, Provisions, Rise }
 import ./rounding { Direction, Rounding }
 import ./rule { Method, Opening, Rule }
 import ./scheme { Scheme }
+import ./thresholds { Order }
 import ./years { Year }
 
 const to_the_cent = Rounding { direction: :nearest, step: fraction.one.percent() }
 
 // What the lines so far have said.
-type Draft { start: Year? = none, amounts: Map<Text, Amount> = Map(), current: Text? = none }
+type Draft {
+  start: Year? = none,
+  amounts: Map<Text, Amount> = Map(),
+  current: Text? = none,            // the amount whose lines are being read
+  orders: Map<Order, Int> = Map(),  // with the line that each is on
+}
 
 type Amount {
   line: Int,
@@ -47,10 +53,24 @@ fn Draft.read(edit self, edit line: Line) {
       @amounts[name] = Amount { line: line.number }
       @current = name
     }
+    "order" => @read_orders(edit line)
     else => {
-      name = @current else fail line.mistake("expected start or amount")
+      name = @current else fail line.mistake("expected start, amount or order")
       @amounts[name].read(keyword, edit line)
     }
+  }
+}
+
+// Reads a chain such as `a < b <= c`.
+fn Draft.read_orders(edit self, edit line: Line) {
+  var lower = line.name()
+  loop {
+    may_meet = line.eat_symbol("<=")
+    if not may_meet and not line.eat_symbol("<") { fail line.mistake("expected < or <=") }
+    upper = line.name()
+    @orders[Order { lower, upper, may_meet }] = line.number
+    if line.is_finished() { return }
+    lower = upper
   }
 }
 
@@ -59,7 +79,13 @@ fn Draft.finish(self) -> Scheme {
     else fail Mistake { line: 1, message: "the rules need a start year, as in 'start 2024'" }
   var rules = Map<Text, Rule>()
   for name, amount in @amounts { rules[name] = amount.finish(name) }
-  Scheme(start, rules) catch link {
+  for order, line in @orders {
+    for name in [order.lower, order.upper] {
+      if not rules.has(name) { fail Mistake { line, message: "{name} isn't an amount" } }
+    }
+  }
+
+  Scheme(start, rules, @orders.keys()) catch link {
     fail match link {
       :unknown_source(name, source) =>
         @amounts[name].mistake("{name} derives from {source}, which isn't an amount")

@@ -54,6 +54,8 @@ expect read("") fails Mistake {
 expect read("\nprotected") fails Mistake { line: 2, .. }
 expect mistake_in("protect").starts_with("line 3: expected amount, value, grow")
 expect mistake_in("protected always") == "line 3: unexpected 'always'"
+expect mistake_in("order a > b") == "line 3: expected < or <="
+expect mistake_in("derive 1\norder a < b") == "line 4: b isn't an amount"
 expect mistake_in("value -1") == "line 3: expected a number such as 12.50"
 expect mistake_in("grow by cpi") == "line 3: expected 'from'"
 expect mistake_in("round up 0") == "line 3: the step has to be above zero"

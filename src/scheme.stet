@@ -3,17 +3,21 @@ import graph
 import ./figure { Figures }
 import ./formula
 import ./rule { Factors, Rule }
+import ./thresholds { Order }
 import ./years { Year }
 
 pub type Scheme {
   pub readonly start: Year,
   pub readonly names: List<Text>,       // in the order that staff wrote them
   pub readonly rules: Map<Text, Rule>,  // each after its sources
+  pub readonly orders: List<Order>,
 }
 
 pub type BadLink = unknown_source(amount: Text, source: Text) | circle(List<Text>)
 
-pub fn Scheme.new(start: Year, rules: Map<Text, Rule>) -> Scheme {
+pub fn Scheme.new(start: Year, rules: Map<Text, Rule>, orders: [Order] = []) -> Scheme {
+  require orders.all(order => rules.has(order.lower) and rules.has(order.upper))
+
   var links = List<(Text, Text)>()
   for name, rule in rules {
     for term in rule.terms() {
@@ -24,7 +28,12 @@ pub fn Scheme.new(start: Year, rules: Map<Text, Rule>) -> Scheme {
 
   names = rules.keys()
   match graph.dependency_order(names, links) {
-    :sorted(order) => Scheme { start, names, rules: Map.of(order, name => (name, rules[name])) }
+    :sorted(sorted) => Scheme {
+      start,
+      names,
+      rules: Map.of(sorted, name => (name, rules[name])),
+      orders,
+    }
     :cycle(circle) => fail BadLink.circle(circle)
   }
 }

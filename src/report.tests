@@ -1,0 +1,52 @@
+import ./helpers { number }
+import ./indices
+import ./rules_file
+
+// From 2025 on, low is 20, 20, 40, 40 and 10.
+fn crossings_by_year(orders: Str) -> List<Text> {
+  scheme = rules_file.read("""
+    start 2024
+    {orders}
+    amount low
+      value 10
+      grow from rounded by cpi
+    amount high
+      derive 20.4
+      round down 1
+    amount floor
+      derive 15
+    """)
+  changes = indices.read("year,cpi\n2025,100\n2026,0\n2027,100\n2028,0\n2029,-75")
+  states = uprating.run(scheme, changes, uprating.start(scheme), 2029)
+  List.filled_by(5, at => crossings(scheme, states[at], states[at + 1]).lines()[1..].join("; "))
+}
+
+test "a crossing is reported in every year that it lasts, by the published figures" {
+  expect crossings_by_year("order low < high") == [
+    "low (20.00) has met high (20)",
+    "low (20.00) still equals high (20)",
+    "low (40.00) has crossed above high (20)",
+    "low (40.00) is still above high (20)",
+    "none",
+  ]
+}
+
+test "each link of a chain is checked, and <= lets two thresholds meet" {
+  expect crossings_by_year("order floor < low <= high") == [
+    "none",
+    "none",
+    "low (40.00) has crossed above high (20)",
+    "low (40.00) is still above high (20)",
+    "floor (15.00) has crossed above low (10.00)",
+  ]
+}
+
+expect crossings_by_year("")[2] == "not checked, since the rules have no 'order' line"
+
+test "a published figure is printed with all its digits" {
+  rule = rules_file.read("start 2024\namount a\nderive 1\nround up 10").rules["a"]
+  expect ["120", "120.5", "120.125"].map(text => exactly(number(text), rule))
+    == ["120", "120.50", "120.125"]
+}
+
+expect [signed("0.00"), signed("0.01"), signed("-3")] == ["0.00", "+0.01", "-3"]
