@@ -6,6 +6,7 @@ import ./indices { Indices }
 import ./report
 import ./rule { MissingIndex }
 import ./rules_file
+import ./saved
 import ./scheme { Scheme }
 import ./uprating { State }
 import ./years { Year }
@@ -15,9 +16,15 @@ data Options {
   rules: cli.File,    // how each amount grows or derives
   indices: cli.File,  // a CSV file of each year's index changes, in percent
   to: Year?,          // the last year to run, by default the last in INDICES
+  from: cli.File?,    // carry on from the figures that an earlier run saved
+  save: cli.File?,    // save the last year's figures, with their hidden bases
 }
 
 Options is cli.Cli { rules as "RULES", indices as "INDICES", to as "--to YEAR" }
+
+fn Options.inputs(self) -> List<cli.File> {
+  if @from is some(file) { [@rules, @indices, file] } else { [@rules, @indices] }
+}
 
 table Cause    | exit_code: u8 {
   bad_input    | 1
@@ -27,15 +34,15 @@ table Cause    | exit_code: u8 {
 
 data Failure { cause: Cause, message: Text }
 
+fn bad_input(message: Str) -> Failure { Failure { cause: :bad_input, message } }
+
 // Reads a file and parses it, and names the file in any failure.
 fn load<T: Owned, E: Shown>(file: cli.File, parse: fn(Str) -> T fails E) -> T {
   text = io.read_text(file.path()) catch e {
     fail Failure { cause: :cannot_start, message: "{e.unquoted()}" }
   }
 
-  parse(text) catch e {
-    fail Failure { cause: :bad_input, message: "{file.path()}: {e}" }
-  }
+  parse(text) catch e { fail bad_input("{file.path()}: {e}") }
 }
 
 fn last_year_to_run(options: Options, changes: Indices, first: State) -> Year {
@@ -44,31 +51,52 @@ fn last_year_to_run(options: Options, changes: Indices, first: State) -> Year {
   wanted = options.to else changes.last_year()
   if wanted is some(year) and year > first.year { return year }
   why = if options.to is none { "the indices have no later year" } else { "--to has to be later" }
-  fail Failure { cause: :bad_input, message: "the figures are already for {first.year}, and {why}" }
+  fail bad_input("the figures are already for {first.year}, and {why}")
 }
 
-// Every year is worked out before anything is printed, so a mistake leaves no partial schedule.
+// Every year is worked out before anything is saved or printed, so a mistake leaves no partial
+// result.
 fn uprate(options: Options) {
   scheme = load(options.rules, rules_file.read)
   changes = load(options.indices, indices.read)
-  states = {
-    first = uprating.start(scheme)
-    uprating.run(scheme, changes, first, last_year_to_run(options, changes, first))
-  } catch e {
+  states = run_years(options, scheme, changes) catch e {
     fail match e {
       Failure(failure) => failure
-      MissingIndex(missing) => Failure {
-        cause: :bad_input,
-        message: "the indices have no {missing.index} for {missing.year}",
-      }
-      uprating.BelowZero(amount) => Failure {
-        cause: :bad_input,
-        message: "{amount.name} would be below zero in {amount.year}",
-      }
+      MissingIndex(missing) => bad_input("the indices have no {missing.index} for {missing.year}")
+      uprating.BelowZero(amount) => bad_input("{amount.name} would be below zero in {amount.year}")
     }
   }
 
+  if options.save is some(file) { save(file, states[states.size - 1], options.inputs()) }
   print(scheme, states)
+}
+
+fn run_years(options: Options, scheme: Scheme, changes: Indices) -> List<State> {
+  first = if options.from is some(file) {
+    load(file, text => saved.read(text, scheme))
+  } else {
+    uprating.start(scheme)
+  }
+
+  uprating.run(scheme, changes, first, last_year_to_run(options, changes, first))
+}
+
+// No input is ever replaced, so repeating a command can't uprate twice.
+fn save(file: cli.File, state: State, inputs: [cli.File]) {
+  {
+    for input in inputs {
+      if io.is_same_file(file.path(), input.path()) {
+        fail Failure {
+          cause: :cannot_start,
+          message: "--save would replace {input.path()}, which is an input",
+        }
+      }
+    }
+
+    io.save(file.path(), saved.write(state))
+  } catch io.Error(e) {
+    fail Failure { cause: :cannot_write, message: "{e.unquoted()}" }
+  }
 }
 
 fn print(scheme: Scheme, states: [State]) {

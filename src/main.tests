@@ -1,5 +1,8 @@
 // These tests run the real main on a simulated machine.
-import server/scenarios { CommandResult, run_command, start_command, write_file }
+import server/scenarios {
+  CommandResult, check_all_or_nothing, check_concurrent, read_file, run_command, start_command,
+  write_file,
+}
 
 const small_rules = """
   start 2024
@@ -77,5 +80,106 @@ test "a reader that goes away ends the tool with 141" with scenarios {
     process = start_command("rules indices")
     process.close_output()
     expect process.wait_for_exit(1m) == 141
+  })
+}
+
+const example_rules: [u8] = embed "../example/benefits.rules"
+
+type Change = Decimal(2) where -20 <= it <= 20
+
+test "several years at once print and save the same as one at a time" (changes: [Change; 5])
+    with scenarios {
+  with_tool(() => {
+    rows = List.filled_by(5, at => "{2025 + at},{changes[at]},{changes[4 - at]}")
+    write_file("indices", "year,cpi,earnings\n{rows.join("\n")}")
+    write_file("rules", example_rules)
+
+    var stdout = run_command("rules indices --to 2025 --save 2025").stdout
+    for year in 2026..=2029 {
+      stdout += run_command("rules indices --from {year - 1} --to {year} --save {year}").stdout
+    }
+
+    expect run_command("rules indices --save all") == CommandResult { stdout }
+    expect read_file("all") is some(at_once) and read_file("2029") == at_once
+  })
+}
+
+test "a protected amount doesn't fall when its rule changes between runs" with scenarios {
+  with_tool(() => {
+    _ = run_command("rules indices --to 2025 --save 2025")
+    write_file("rules", small_rules.replace("down 1", "down 50").replace("value 100", "value 1"))
+    _ = run_command("rules indices --from 2025 --save 2027")
+    state = saved.read(read_file("2027") else "", rules_file.read(small_rules))
+    expect "{state.figures["adult"].published}" == "102"
+  })
+}
+
+test "saved figures have to fit the rules" with scenarios {
+  with_tool(() => {
+    _ = run_command("rules indices --save state")
+    expect run_command("rules indices --from state")
+      == refusal(1, "the figures are already for 2027, and the indices have no later year")
+
+    write_file("rules", small_rules.replace("adult", "single"))
+    expect run_command("rules indices --from state")
+      == refusal(1, "state: it has no figures for single")
+
+    write_file("rules", small_rules.replace("2024", "2028"))
+    expect run_command("rules indices --from state")
+      == refusal(1, "state: it's from before the rules' start year")
+  })
+}
+
+test "a run that's refused leaves the saved file alone" with scenarios {
+  with_tool(() => {
+    _ = run_command("rules indices --to 2025 --save state")
+    before = read_file("state")
+    for input in ["rules", "indices", "state"] {
+      expect run_command("rules indices --from state --save ./{input}")
+        == refusal(2, "--save would replace {input}, which is an input")
+    }
+
+    expect run_command("rules indices --to 2028 --save state").exit_code == 1
+    expect read_file("state") == before
+  })
+}
+
+test "whatever fails, the saved file is the old one or the new one" with scenarios {
+  with_tool(() => {
+    _ = run_command("rules indices --to 2025 --save state")
+    check_all_or_nothing("rules indices --save state")
+  })
+}
+
+table Concurrent | arguments: Str {
+  save_one_year  | "rules indices --to 2025 --save state"
+  save_two_years | "rules indices --to 2026 --save state"
+  carry_on       | "rules indices --from state --save next"
+}
+
+test "two commands at once act as if one ran after the other" (
+  first: Concurrent,
+  second: Concurrent,
+) with scenarios {
+  with_tool(() => check_concurrent(first.arguments, second.arguments, busy: []))
+}
+
+type Input = rules | indices | state
+
+// Changes one byte of a valid input, or cuts the input short there.
+test "a damaged input is run or refused, and never crashes" (
+  input: Input,
+  position: u16,
+  new_byte: Ascii?,
+) with scenarios {
+  with_tool(() => {
+    _ = run_command("rules indices --to 2025 --save state")
+    var contents = (read_file(input.name) else panic("each input exists")).into_bytes()
+    at = Int(position) % contents.size
+    if new_byte is some(byte) { contents[at] = byte } else { contents.truncate(at) }
+    write_file(input.name, contents)
+
+    outcome = run_command("rules indices --from state")
+    expect outcome.exit_code == 0 or (outcome.exit_code == 1 and outcome.stdout == "")
   })
 }

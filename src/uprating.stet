@@ -1,4 +1,5 @@
 // Takes a scheme through the years. All that one year hands to the next is in a State.
+import json { Json }
 import ./drift { Drift }
 import ./figure { Figures }
 import ./indices { Indices }
@@ -6,6 +7,8 @@ import ./scheme { Scheme }
 import ./years { Year }
 
 pub data State { year: Year, figures: Figures, drift: Drift }
+
+pub State is Json { is_saved = true }
 
 pub data BelowZero { name: Text, year: Year }
 
