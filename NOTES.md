@@ -8,6 +8,7 @@ SPEC.md is silent on these. Each says what the program does today.
 - **What does a catch-up restore?** The level that freezes held back, uprated since. It pays no arrears for the frozen years, and never cuts.
 - **When protection blocks a cut, is the cut taken out of later rises?** No. The hidden base is held too, and the next rise starts from there.
 - **Which thresholds can cross?** Those that the rules put in order. Unrelated amounts pass each other all the time, so they aren't compared.
+- **Can an amount join a scheme partway?** No. Every amount exists from the start year, and saved figures that lack one are refused. To add one, give it a value for the start year and run from there.
 
 ## Rules that must always hold
 1. An amount protected against cuts never falls.
@@ -17,3 +18,15 @@ SPEC.md is silent on these. Each says what the program does today.
 5. Nothing is rounded unless a rule says so, and then only to a neighboring step.
 6. Thresholds that have crossed are always reported.
 7. No amount is published below zero.
+
+## Other rules that a user would notice
+- A run that's refused prints no report and saves nothing.
+- `--save` can't name an input, including the `--from` file, so repeating a command never uprates twice. It replaces any other file.
+- With `--from`, the rules' `value` lines are ignored, and an edited rule applies only to the years that follow. An amount that's no longer in the rules is dropped, along with its cost to date.
+- The year that a run starts from gets no report. Its figures are the first column of the next year's schedule.
+- An index is needed even in a frozen year, since a catch-up may be added later.
+- If the index fell during a freeze, an unprotected amount ends up ahead. A catch-up leaves that lead alone, and it's set against what later freezes hold back.
+- A `value` is published as it's written, even between steps, and a freeze or protection can hold it there.
+- Rounding up to meet a minimum rise doesn't raise a hidden base. So when the minimum ends, an unprotected amount can fall back to its base.
+- An index can't fall by 100% or more.
+- Years are 1 to 9999. A name is an ASCII letter and then letters, digits or underscores, and its case matters. Numbers have no thousands separators.
