@@ -14,7 +14,7 @@ pub fn Formula.value(self, figures: Figures) -> Fraction {
 
   var sum = @constant
   for at, term in @terms {
-    invariant every done in @terms[..at] { figures.has(done.source) }
+    // So far, the sum is exactly that of the constant and the earlier terms.
     invariant equals(sum, total(@constant, @terms[..at], figures))
 
     part = term.value(figures)
@@ -26,7 +26,6 @@ pub fn Formula.value(self, figures: Figures) -> Fraction {
       total(@constant, @terms[..at], figures),
       term.named_part(figures),
     )
-    prove @terms[..at + 1][..at] == @terms[..at]
     sum = next
   }
 
@@ -80,7 +79,6 @@ proof fn sums_agree(left: Fraction, right: Fraction, sum: Fraction, a: Ratio, b:
 
   top = left.top() * right.bottom() + right.top() * left.bottom()
   bottom = left.bottom() * right.bottom()
-  prove top * a.plus(b).bottom == a.plus(b).top * bottom
   same_ratio(sum, Ratio { top, bottom }, a.plus(b))
 }
 

@@ -158,7 +158,6 @@ fn Provisions.publish(self, year: Year, last: Fraction, unrounded: Fraction) -> 
 
   raised = @round_up(least)
   proof fraction.order_is_transitive(least, uncut, last.top(), last.bottom())
-  proof fraction.order_is_transitive(raised, least, last.top(), last.bottom())
   proof more_gives_the_rise_too(last, raised, least)
   raised
 }
