@@ -2,10 +2,12 @@
 // last digit, so a fixed number of places would add a drift of its own.
 import big { Integer }
 import system
+import ./divisors { gcd }
 
 // It's kept in lowest terms, so `==` compares values.
 pub type Fraction { pub readonly numerator: Integer, pub readonly denominator: Integer }
   claim @denominator.value() > 0
+  claim gcd(@numerator.value(), @denominator.value()) == 1
 
 pub spec fn Fraction.top(self) -> Int { @numerator.value() }
 pub spec fn Fraction.bottom(self) -> Int { @denominator.value() }
@@ -38,10 +40,21 @@ pub fn whole(number: Int) -> Fraction {
 
 pub fn ratio(top: Integer, bottom: Integer) -> Fraction {
   require bottom.sign() > 0
+  spec common_value = gcd(top.value(), bottom.value())
   claim result.is_ratio(top.value(), bottom.value())
+  claim top.value() == result.top() * common_value
+    and bottom.value() == result.bottom() * common_value
 
-  common = top.magnitude.gcd(bottom.magnitude).to_integer()
-  Fraction { numerator: divide_exactly(top, common), denominator: divide_exactly(bottom, common) }
+  common = divisors.greatest_common(top, bottom)
+  numerator = divide_exactly(top, common)
+  denominator = divide_exactly(bottom, common)
+  proof divisors.dividing_leaves_coprime(
+    top.value(),
+    bottom.value(),
+    numerator.value(),
+    denominator.value(),
+  )
+  Fraction { numerator, denominator }
 }
 
 fn divide_exactly(number: Integer, divisor: Integer) -> Integer {
@@ -64,6 +77,7 @@ pub fn Fraction.plus(self, other: Fraction) -> Fraction {
     @bottom() * other.bottom(),
   )
 
+  if other.sign() == 0 { return self }
   top = @numerator.mul(other.denominator).add(other.numerator.mul(@denominator))
   ratio(top, @denominator.mul(other.denominator))
 }
@@ -74,13 +88,26 @@ pub fn Fraction.minus(self, other: Fraction) -> Fraction {
     @bottom() * other.bottom(),
   )
 
+  proof divisors.signs_are_ignored(other.top(), other.bottom())
+  proof divisors.signs_are_ignored(-other.top(), other.bottom())
   @plus(Fraction { numerator: other.numerator.neg(), denominator: other.denominator })
 }
 
 pub fn Fraction.times(self, other: Fraction) -> Fraction {
   claim result.is_ratio(@top() * other.top(), @bottom() * other.bottom())
 
-  ratio(@numerator.mul(other.numerator), @denominator.mul(other.denominator))
+  // Canceling first is far quicker, since one of the two is usually short.
+  left = ratio(@numerator, other.denominator)
+  right = ratio(other.numerator, @denominator)
+  spec left_common = gcd(@top(), other.bottom())
+  spec right_common = gcd(other.top(), @bottom())
+  proof divisors.factors_are_coprime(left.top(), left_common, right.bottom(), right_common)
+  proof divisors.factors_are_coprime(right.top(), right_common, left.bottom(), left_common)
+  proof divisors.products_are_coprime(left.top(), right.top(), left.bottom(), right.bottom())
+  Fraction {
+    numerator: left.numerator.mul(right.numerator),
+    denominator: left.denominator.mul(right.denominator),
+  }
 }
 
 pub fn Fraction.over(self, divisor: Fraction) -> Fraction {

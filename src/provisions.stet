@@ -88,7 +88,7 @@ fn Rise.added_to(self, amount: Fraction) -> Fraction {
   claim @is_given(amount, result)
 
   match self {
-    :share(share) => amount.plus(amount.times(share))
+    :share(share) => amount.times(fraction.one.plus(share))
     :cash(cash) => amount.plus(cash)
   }
 }
