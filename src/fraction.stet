@@ -1,6 +1,8 @@
 // Exact fractions of any size. An unrounded base gains digits every year, and a twelfth has no
 // last digit, so a fixed number of places would add a drift of its own.
-import big { Integer }
+part proofs/fraction
+
+import big { Integer, Nat, power }
 import system
 import ./divisors { gcd }
 
@@ -134,19 +136,31 @@ pub fn Fraction.max(self, other: Fraction) -> Fraction {
 
 // Reads digits with an optional sign and point, such as -12.5.
 pub fn read_decimal(text: Str) -> Fraction? {
-  (before, after) = text.cut('.')
+  claim if Digits.read(text) is some(digits) {
+    result is some(number) and number.is_ratio(digits.units, power(10, digits.places))
+  }
+
+  is_negative = text.starts_with("-")
+  (before, after) = (if is_negative or text.starts_with("+") { text[1..] } else { text }).cut('.')
   places = after else ""
-  if after is not none and places.is_empty() { return none }
-  if not (try before.bytes.last()).is_digit() { return none }
-  ratio(try Integer.parse_decimal("{before}{places}", system.no_limit), power_of_ten(places.size))
+  if before.is_empty() or (after is not none and places.is_empty()) { return none }
+  units = try Nat.parse_decimal("{before}{places}", system.no_limit)
+  ratio(Integer.from_sign_and_magnitude(is_negative, units), power_of_ten(places.size))
 }
 
-fn power_of_ten(exponent: Size) -> Integer { Integer.from_int(10).pow(exponent) }
+fn power_of_ten(exponent: Size) -> Integer {
+  claim result.value() == power(10, exponent)
+
+  Integer.from_int(10).pow(exponent)
+}
 
 // Writes the nearest decimal that has this many places. A half goes away from zero.
 pub fn Fraction.to_fixed(self, places: Size) -> Text {
+  claim if power(10, places) % @bottom() == 0 { result == @digits(places).text() }
+
   units = @numerator.mul(power_of_ten(places)).div_rounded(@denominator, :half_up)
     else panic("a denominator isn't zero")
+  proof exact_quotient_is_not_rounded(self, places, units.value())
   sign = if units.negative { "-" } else { "" }
   digits = units.magnitude.decimal().pad_start(places + 1, '0')
   point = digits.size - places
@@ -155,26 +169,75 @@ pub fn Fraction.to_fixed(self, places: Size) -> Text {
 
 // Returns how many decimal places write this exactly, or none if its digits never end.
 pub fn Fraction.places(self) -> Size? {
-  // If the digits end, the denominator is made of twos and fives, and has a bit for each.
-  enough = @denominator.magnitude.bit_length()
-  division = power_of_ten(enough).div_rem_floor(@denominator) else panic("a denominator isn't zero")
-  if not division.remainder.is_zero() { return none }
-  (_, after) = @to_fixed(enough).without_trailing_zeros().cut('.')
-  (after else "").size
+  claim result == places_for(@bottom())
+
+  // Each place takes a two, a five or both out of the denominator.
+  var rest = @denominator, places: Size = 0
+  while rest.to_int() != 1 {
+    invariant rest.value() > 0
+    invariant match places_for(rest.value()) {
+      some(more) => places_for(@bottom()) is some(all) and all == places + more
+      none => places_for(@bottom()) is none
+    }
+
+    common = divisors.greatest_common(rest, Integer.from_int(10))
+    if common.to_int() == 1 { return none }
+    rest = divide_exactly(rest, common)
+    places += 1
+  }
+
+  places
 }
 
 // The text is exact: a decimal if there is one, and otherwise a quotient such as 13/3.
 pub Fraction is Shown, FromText {
   misfit = "must be a number such as 12.5 or 13/3"
 
+  spec fn printed(self) -> List<u8> {
+    claim is_utf8(result)
+
+    @exact_text()
+  }
+
   fn text(self) -> Text {
-    if @places() is some(places) { @to_fixed(places) } else { "{@numerator}/{@denominator}" }
+    claim result == @exact_text()
+
+    proof places_are_enough(@bottom())
+    if @places() is some(places) { return @to_fixed(places) }
+    "{@numerator.decimal()}/{@denominator.decimal()}"
   }
 
   fn read(text: Str) -> Fraction? {
-    (top, bottom) = text.cut('/')
-    divisor = try read_decimal(bottom else "1")
-    if divisor.sign() <= 0 { return none }
-    (try read_decimal(top)).over(divisor)
+    claim every written: Fraction {
+      if text == written.exact_text() { result == written }
+    } by {
+      exact_text_reads_back(written)
+      if result is some(number) and read_quotient(text) is some((top, bottom)) {
+        equal_values_are_equal(number, written, top, bottom)
+      }
+    }
+
+    read_exact(text)
   }
+}
+
+fn read_exact(text: Str) -> Fraction? {
+  claim if read_quotient(text) is some((top, bottom)) {
+    result is some(number) and number.is_ratio(top, bottom)
+  }
+
+  (before, after) = text.cut('/')
+  divisor = try read_decimal(after else "1")
+  if divisor.sign() <= 0 { return none }
+  dividend = try read_decimal(before)
+  quotient = dividend.over(divisor)
+  proof {
+    if Digits.read(before) is some(top)
+        and Digits.read(after else "1") is some(bottom)
+        and bottom.places == 0 {
+      divided_by_whole(dividend, divisor, quotient, top.units, power(10, top.places), bottom.units)
+    }
+  }
+
+  quotient
 }

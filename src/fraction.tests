@@ -21,6 +21,10 @@ test "only a plain decimal is read" {
     is none
 }
 
+test "a decimal has one sign at most" {
+  expect read_decimal(each("+", "--1", "+-1", "-+1", "+.5")) is none
+}
+
 expect of(2, 3).to_fixed(2) == "0.67"
 expect of(-1, 8).to_fixed(2) == "-0.13"
 expect of(-1, 1000).to_fixed(2) == "0.00"
@@ -37,4 +41,9 @@ test "a fraction's text reads back exactly" (top: Int, bottom: Divisor) {
 test "a fraction with thousands of digits reads back" {
   text = "1.{"3".repeat(6000)}"
   expect Fraction.read(text).map(number => "{number}") == text
+}
+
+test "a decimal has no more places than it needs" {
+  numbers = [whole(0), whole(100), of(1, 2), of(1, 25), of(-3, 40), of(1, 3), of(1, 30)]
+  expect numbers.map(number => number.places()) == [0, 0, 1, 2, 3, none, none]
 }

@@ -14,9 +14,27 @@ pub Mismatch is Shown {
   }
 }
 
-pub fn write(state: State) -> Text { "{json.pretty(json.encode(state))}\n" }
+// Whether a file's text stands for this state.
+pub spec fn holds(text: [u8], state: State) -> Bool {
+  json.means_as_saved(json.unmarked(text), state) and is_utf8(json.unmarked(text))
+}
+
+pub fn write(state: State) -> Text {
+  claim holds(result, state)
+
+  "{json.pretty(json.encode(state))}\n"
+}
 
 pub fn read(text: Str, scheme: Scheme) -> State {
+  claim every state: State {
+    if holds(text, state) { succeeds == state.fits(scheme) }
+  }
+
+  claim every state: State {
+    if holds(text, state) and succeeds { identical(result, state) }
+  }
+
+  proof maps_go_by_entries()
   state = json.decode_saved<State>(text)
   if state.year < scheme.start { fail Mismatch.before_start }
 

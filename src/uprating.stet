@@ -10,6 +10,12 @@ pub data State { year: Year, figures: Figures, drift: Drift }
 
 pub State is Json { is_saved = true }
 
+pub spec fn State.fits(self, scheme: Scheme) -> Bool {
+  @year >= scheme.start and every name in scheme.names {
+    @figures.has(name) and @drift.never_rounded.has(name) and @drift.cost_to_date.has(name)
+  }
+}
+
 pub data BelowZero { name: Text, year: Year }
 
 pub fn start(scheme: Scheme) -> State {
