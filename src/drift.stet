@@ -20,6 +20,12 @@ pub fn start(scheme: Scheme) -> Drift {
 
 // `figures` are the real ones for `year`.
 pub fn Drift.next(self, scheme: Scheme, year: Year, factors: Factors, figures: Figures) -> Drift {
+  claim if succeeds {
+    every name in scheme.names {
+      figures.has(name) and result.never_rounded.has(name) and result.cost_to_date.has(name)
+    }
+  }
+
   never_rounded = scheme.without_rounding().next_figures(year, @never_rounded, factors)
   var now = Drift { never_rounded, cost_to_date: @cost_to_date }
   for name in scheme.names {

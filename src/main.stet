@@ -57,6 +57,16 @@ fn last_year_to_run(options: Options, changes: Indices, first: State) -> Year {
 // Every year is worked out before anything is saved or printed, so a mistake leaves no partial
 // result.
 fn uprate(options: Options) {
+  claim before save(_, state, _) {
+    last run_years returned states and states.size > 0 and identical(state, states[states.size - 1])
+  }
+
+  claim before print(_, shown) {
+    last run_years returned states and identical(shown, states[..])
+  }
+
+  claim if succeeds and options.save is not none { save returned _ }
+
   scheme = load(options.rules, rules_file.read)
   changes = load(options.indices, indices.read)
   states = run_years(options, scheme, changes) catch e {
@@ -72,6 +82,18 @@ fn uprate(options: Options) {
 }
 
 fn run_years(options: Options, scheme: Scheme, changes: Indices) -> List<State> {
+  claim before uprating.run(_, _, first, _) {
+    if options.from is none {
+      last uprating.start returned opening and identical(first, opening)
+    } else {
+      last saved.read returned resumed and identical(first, resumed)
+    }
+  }
+
+  claim if succeeds {
+    last uprating.run returned states and identical(result, states)
+  }
+
   first = if options.from is some(file) {
     load(file, text => saved.read(text, scheme))
   } else {
@@ -83,6 +105,9 @@ fn run_years(options: Options, scheme: Scheme, changes: Indices) -> List<State> 
 
 // No input is ever replaced, so repeating a command can't uprate twice.
 fn save(file: cli.File, state: State, inputs: [cli.File]) {
+  claim before io.save(_, contents, _) { saved.holds(contents, state) }
+  claim if succeeds { io.save returned _ }
+
   {
     for input in inputs {
       if io.is_same_file(file.path(), input.path()) {

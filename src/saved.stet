@@ -1,7 +1,9 @@
 // The file that carries a year's exact figures, hidden bases included, to a later run.
 import json
+import ./indices { Indices }
 import ./scheme { Scheme }
-import ./uprating { State }
+import ./uprating { State, leads_to, run }
+import ./years { Year }
 
 pub type Mismatch = before_start | missing_amount(Text)
 
@@ -47,4 +49,54 @@ pub fn read(text: Str, scheme: Scheme) -> State {
   }
 
   state
+}
+
+// Stopping in any year, saving, and carrying on from the file gives every year the state that it
+// has in one long run. `first` may itself come from a file, so this covers any number of stops.
+pub proof fn stopping_changes_nothing(
+  scheme: Scheme,
+  indices: Indices,
+  first: State,
+  stop: Year,
+  through: Year,
+) {
+  require scheme.start <= first.year < stop <= through
+
+  // So `read` doesn't refuse the file.
+  claim if run(scheme, indices, first, stop) returns early { early[early.size - 1].fits(scheme) }
+
+  claim if run(scheme, indices, first, through) returns at_once
+      and run(scheme, indices, first, stop) returns early
+      and write(early[early.size - 1]) returns file
+      and read(file, scheme) returns resumed
+      and run(scheme, indices, resumed, through) returns late {
+    identical(at_once, early + late[1..])
+  }
+
+  if run(scheme, indices, first, through) returns at_once
+      and run(scheme, indices, first, stop) returns early {
+    same_start_same_states(scheme, indices, at_once, 0, early)
+    if write(early[early.size - 1]) returns file
+        and read(file, scheme) returns resumed
+        and run(scheme, indices, resumed, through) returns late {
+      same_start_same_states(scheme, indices, at_once, early.size - 1, late)
+    }
+  }
+}
+
+proof fn same_start_same_states(
+  scheme: Scheme,
+  indices: Indices,
+  long: [State],
+  from: Int,
+  short: [State],
+) {
+  require 0 <= from, 0 < short.size <= long.size - from, identical(long[from], short[0])
+  require every at in 1..long.size { leads_to(scheme, indices, long[at - 1], long[at]) }
+  require every at in 1..short.size { leads_to(scheme, indices, short[at - 1], short[at]) }
+  claim every at in 0..short.size { identical(long[from + at], short[at]) }
+
+  if short.size > 1 {
+    same_start_same_states(scheme, indices, long, from, short[..short.size - 1])
+  }
 }

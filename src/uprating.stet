@@ -31,6 +31,7 @@ pub fn start(scheme: Scheme) -> State {
 fn advance(scheme: Scheme, indices: Indices, last: State) -> State {
   require last.year < years.always.last
   claim if succeeds { is_fair_step(scheme, last, result) }
+  claim if succeeds and last.year >= scheme.start { result.fits(scheme) }
 
   year = last.year + 1
   factors = indices.factors(year)
@@ -51,7 +52,9 @@ fn refuse_negatives(year: Year, figures: Figures) {
 pub fn run(scheme: Scheme, indices: Indices, first: State, through: Year) -> List<State> {
   require first.year <= through
   claim if succeeds {
-    result.size == through - first.year + 1 and identical(result[0], first)
+    result.size == through - first.year + 1
+      and identical(result[0], first)
+      and result[result.size - 1].year == through
   }
 
   claim if succeeds {
@@ -60,9 +63,11 @@ pub fn run(scheme: Scheme, indices: Indices, first: State, through: Year) -> Lis
 
   // Each year is just what a run of that one year would give.
   claim if succeeds {
-    every at in 1..result.size {
-      if advance(scheme, indices, result[at - 1]) returns alone { identical(result[at], alone) }
-    }
+    every at in 1..result.size { leads_to(scheme, indices, result[at - 1], result[at]) }
+  }
+
+  claim if succeeds and first.year >= scheme.start {
+    every at in 1..result.size { result[at].fits(scheme) }
   }
 
   var states: List<State> = [first]
@@ -70,14 +75,24 @@ pub fn run(scheme: Scheme, indices: Indices, first: State, through: Year) -> Lis
     invariant states.size == done + 1 and states[done].year == first.year + done
     invariant identical(states[0], first)
     invariant every at in 1..states.size { is_fair_step(scheme, states[at - 1], states[at]) }
-    invariant every at in 1..states.size {
-      if advance(scheme, indices, states[at - 1]) returns alone { identical(states[at], alone) }
+    invariant every at in 1..states.size { leads_to(scheme, indices, states[at - 1], states[at]) }
+    invariant if first.year >= scheme.start {
+      every at in 1..states.size { states[at].fits(scheme) }
     }
 
     states.push(advance(scheme, indices, states[done]))
   }
 
   states
+}
+
+// Whether the one-year step makes `now` of `last`.
+pub spec fn leads_to(scheme: Scheme, indices: Indices, last: State, now: State) -> Bool {
+  if last.year < years.always.last and advance(scheme, indices, last) returns next {
+    return identical(now, next)
+  }
+
+  false
 }
 
 spec fn is_fair_step(scheme: Scheme, last: State, now: State) -> Bool {
