@@ -5,6 +5,7 @@ part proofs/fraction
 import big { Integer, Nat, power }
 import system
 import ./divisors { gcd }
+import ./rational { Rational }
 
 // It's kept in lowest terms, so `==` compares values.
 pub type Fraction { pub readonly numerator: Integer, pub readonly denominator: Integer }
@@ -14,21 +15,16 @@ pub type Fraction { pub readonly numerator: Integer, pub readonly denominator: I
 pub spec fn Fraction.top(self) -> Int { @numerator.value() }
 pub spec fn Fraction.bottom(self) -> Int { @denominator.value() }
 
+pub spec fn Fraction.value(self) -> Rational {
+  opaque
+
+  claim result.top == @top() and result.bottom == @bottom()
+
+  rational.of(@top(), @bottom())
+}
+
 pub spec fn Fraction.is_ratio(self, top: Int, bottom: Int) -> Bool {
   @top() * bottom == top * @bottom()
-}
-
-pub spec fn Fraction.reaches(self, top: Int, bottom: Int) -> Bool {
-  @top() * bottom >= top * @bottom()
-}
-
-pub spec fn Fraction.is_at_least(self, other: Fraction) -> Bool {
-  @reaches(other.top(), other.bottom())
-}
-
-pub proof fn order_is_transitive(high: Fraction, middle: Fraction, top: Int, bottom: Int) {
-  require bottom > 0
-  claim if high.is_at_least(middle) and middle.reaches(top, bottom) { high.reaches(top, bottom) }
 }
 
 pub const zero = whole(0)
@@ -74,10 +70,13 @@ pub fn Fraction.sign(self) -> Int {
 }
 
 pub fn Fraction.plus(self, other: Fraction) -> Fraction {
-  claim result.is_ratio(
-    @top() * other.bottom() + other.top() * @bottom(),
-    @bottom() * other.bottom(),
-  )
+  claim result.value() == @value().plus(other.value()) by {
+    rational.is_the_ratio(
+      result.value(),
+      @top() * other.bottom() + other.top() * @bottom(),
+      @bottom() * other.bottom(),
+    )
+  }
 
   if other.sign() == 0 { return self }
   top = @numerator.mul(other.denominator).add(other.numerator.mul(@denominator))
@@ -85,10 +84,7 @@ pub fn Fraction.plus(self, other: Fraction) -> Fraction {
 }
 
 pub fn Fraction.minus(self, other: Fraction) -> Fraction {
-  claim result.is_ratio(
-    @top() * other.bottom() - other.top() * @bottom(),
-    @bottom() * other.bottom(),
-  )
+  claim result.value() == @value().minus(other.value())
 
   proof divisors.signs_are_ignored(other.top(), other.bottom())
   proof divisors.signs_are_ignored(-other.top(), other.bottom())
@@ -96,7 +92,9 @@ pub fn Fraction.minus(self, other: Fraction) -> Fraction {
 }
 
 pub fn Fraction.times(self, other: Fraction) -> Fraction {
-  claim result.is_ratio(@top() * other.top(), @bottom() * other.bottom())
+  claim result.value() == @value().times(other.value()) by {
+    rational.is_the_ratio(result.value(), @top() * other.top(), @bottom() * other.bottom())
+  }
 
   // Canceling first is far quicker, since one of the two is usually short.
   left = ratio(@numerator, other.denominator)
@@ -123,13 +121,13 @@ pub fn Fraction.over(self, divisor: Fraction) -> Fraction {
 pub fn Fraction.percent(self) -> Fraction { @over(whole(100)) }
 
 pub fn Fraction.is_below(self, other: Fraction) -> Bool {
-  claim result == not @is_at_least(other)
+  claim result == @value().is_below(other.value())
 
   @numerator.mul(other.denominator).compare(other.numerator.mul(@denominator)) < 0
 }
 
 pub fn Fraction.max(self, other: Fraction) -> Fraction {
-  claim result.is_at_least(self) and result.is_at_least(other)
+  claim result.value() == @value().max(other.value())
 
   if @is_below(other) { other } else { self }
 }

@@ -2,6 +2,7 @@
 // others.
 import ./figure { Figure, Reason }
 import ./fraction { Fraction }
+import ./rational { Rational }
 import ./rounding { Rounding }
 import ./years { Span, Year }
 
@@ -13,7 +14,10 @@ pub data Provisions {
 }
 
 pub spec fn Provisions.are_kept(self, year: Year, last: Figure, now: Figure) -> Bool {
-  if @is_protected and not now.published.is_at_least(last.published) { return false }
+  if @is_protected and not now.published.value().is_at_least(last.published.value()) {
+    return false
+  }
+
   if @freezes.any(span => span.first <= year <= span.last) {
     now.published == last.published and now.unrounded == last.unrounded
   } else {
@@ -22,7 +26,7 @@ pub spec fn Provisions.are_kept(self, year: Year, last: Figure, now: Figure) -> 
 }
 
 // Only protection or a minimum rise can change what was proposed, and only upward.
-pub spec fn Provisions.may_lift(self, year: Year, proposed: Fraction, lifted: Fraction) -> Bool {
+pub spec fn Provisions.may_lift(self, year: Year, proposed: Rational, lifted: Rational) -> Bool {
   if @is_protected or @has_minimum_rise(year) {
     lifted.is_at_least(proposed)
   } else {
@@ -44,7 +48,7 @@ pub fn Provisions.settle(
 ) -> Figure {
   proved require not @is_frozen(year)
   claim @are_kept(year, last, result)
-  claim @may_lift(year, proposed, result.unrounded)
+  claim @may_lift(year, proposed.value(), result.unrounded.value())
 
   unrounded = @lift(year, base, proposed)
   published = @publish(year, last.published, unrounded)
@@ -62,30 +66,19 @@ pub fn Provisions.settle(
 pub type Rise = share(Fraction) | cash(Fraction)
 pub data MinimumRise { rise: Rise, span: Span = years.always }
 
-// The numerator and the denominator of `last` after this rise.
-spec fn Rise.target(self, last: Fraction) -> (Int, Int) {
+spec fn Rise.after(self, last: Rational) -> Rational {
   match self {
-    :share(share) => (last.top() * (share.bottom() + share.top()), last.bottom() * share.bottom())
-    :cash(cash) =>
-      (last.top() * cash.bottom() + cash.top() * last.bottom(), last.bottom() * cash.bottom())
+    :share(share) => last.times(rational.whole(1).plus(share.value()))
+    :cash(cash) => last.plus(cash.value())
   }
 }
 
 spec fn Rise.is_given(self, last: Fraction, now: Fraction) -> Bool {
-  opaque
-  now.reaches(@target(last).0, @target(last).1)
-}
-
-proof fn more_gives_the_rise_too(last: Fraction, more: Fraction, less: Fraction) {
-  claim every rise: Rise {
-    if more.is_at_least(less) and rise.is_given(last, less) { rise.is_given(last, more) }
-  } by {
-    fraction.order_is_transitive(more, less, rise.target(last).0, rise.target(last).1)
-  }
+  now.value().is_at_least(@after(last.value()))
 }
 
 fn Rise.added_to(self, amount: Fraction) -> Fraction {
-  claim @is_given(amount, result)
+  claim result.value() == @after(amount.value())
 
   match self {
     :share(share) => amount.times(fraction.one.plus(share))
@@ -113,9 +106,7 @@ fn Provisions.minimum(self, year: Year, last: Fraction) -> Fraction? {
 
     if not minimum.span.covers(year) { continue }
     raised = minimum.rise.added_to(last)
-    so_far = highest else raised
-    proof more_gives_the_rise_too(last, raised, so_far)
-    highest = so_far.max(raised)
+    highest = (highest else raised).max(raised)
   }
 
   highest
@@ -123,7 +114,7 @@ fn Provisions.minimum(self, year: Year, last: Fraction) -> Fraction? {
 
 // Raises an unrounded figure as far as protection and minimum rises call for.
 pub fn Provisions.lift(self, year: Year, base: Fraction, proposed: Fraction) -> Fraction {
-  claim @may_lift(year, proposed, result)
+  claim @may_lift(year, proposed.value(), result.value())
 
   uncut = if @is_protected { proposed.max(base) } else { proposed }
   uncut.max(@minimum(year, base) else uncut)
@@ -144,22 +135,14 @@ fn Provisions.round_up(self, exact: Fraction) -> Fraction {
 // Rounds a figure, given the one that was published last year. People are paid the published
 // figure, so the promises have to hold after rounding as well as before it.
 fn Provisions.publish(self, year: Year, last: Fraction, unrounded: Fraction) -> Fraction {
-  claim if @is_protected { result.is_at_least(last) }
+  claim if @is_protected { result.value().is_at_least(last.value()) }
   claim @gives_minimum_rises(year, last, result)
   claim if not @is_protected and @minimum_rises.is_empty() { result == @round(unrounded) }
 
   rounded = @round(unrounded)
   uncut = if @is_protected { rounded.max(last) } else { rounded }
   least = @minimum(year, last) else return uncut
-  if not uncut.is_below(least) {
-    proof more_gives_the_rise_too(last, uncut, least)
-    return uncut
-  }
-
-  raised = @round_up(least)
-  proof fraction.order_is_transitive(least, uncut, last.top(), last.bottom())
-  proof more_gives_the_rise_too(last, raised, least)
-  raised
+  if uncut.is_below(least) { @round_up(least) } else { uncut }
 }
 
 spec fn Provisions.gives_minimum_rises(self, year: Year, last: Fraction, now: Fraction) -> Bool {

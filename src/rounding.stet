@@ -12,10 +12,19 @@ pub data Rounding { direction: Direction, step: Fraction } where step.sign() > 0
 
 pub fn Rounding.apply(self, exact: Fraction) -> Fraction {
   claim result.is_ratio(@steps_in(exact).value() * @step.top(), @step.bottom())
-  claim if @direction == :up { result.is_at_least(exact) }
-  claim if @direction == :down { exact.is_at_least(result) }
+  claim if @direction == :up { result.value().is_at_least(exact.value()) }
+  claim if @direction == :down { exact.value().is_at_least(result.value()) }
 
-  fraction.ratio(@steps_in(exact).mul(@step.numerator), @step.denominator)
+  rounded = fraction.ratio(@steps_in(exact).mul(@step.numerator), @step.denominator)
+  prove if @direction == :up {
+    rounded.top() * exact.bottom() >= exact.top() * rounded.bottom()
+  }
+
+  prove if @direction == :down {
+    exact.top() * rounded.bottom() >= rounded.top() * exact.bottom()
+  }
+
+  rounded
 }
 
 fn Rounding.steps_in(self, exact: Fraction) -> Integer {

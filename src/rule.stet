@@ -67,13 +67,15 @@ pub fn Rule.next(self, year: Year, last: Figure, factors: Factors, sources: Figu
 }
 
 pub spec fn Rule.is_derived_from(self, sources: Figures, now: Figure) -> Bool {
-  @method is :derived(formula) and formula.gives(sources, now.unrounded)
+  @method is :derived(formula)
+    and formula.has_sources(sources)
+    and now.unrounded.value() == formula.total(sources)
 }
 
 // Unless it's frozen, a derived amount is its formula's value, lifted only by its own provisions.
 pub spec fn Rule.follows_formula(self, year: Year, sources: Figures, now: Figure) -> Bool {
   :derived(formula) = @method else return true
-  @provisions.is_frozen(year) or any value: Fraction {
-    formula.gives(sources, value) and @provisions.may_lift(year, value, now.unrounded)
-  }
+  @provisions.is_frozen(year)
+    or (formula.has_sources(sources)
+      and @provisions.may_lift(year, formula.total(sources), now.unrounded.value()))
 }

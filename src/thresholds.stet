@@ -24,5 +24,9 @@ pub fn broken(orders: [Order], figures: Figures) -> List<Order> {
 spec fn Order.holds(self, figures: Figures) -> Bool {
   lower = figures.get(@lower)?.published else return false
   upper = figures.get(@upper)?.published else return false
-  if @may_meet { upper.is_at_least(lower) } else { not lower.is_at_least(upper) }
+  if @may_meet {
+    upper.value().is_at_least(lower.value())
+  } else {
+    lower.value().is_below(upper.value())
+  }
 }

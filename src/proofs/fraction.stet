@@ -167,9 +167,8 @@ proof fn equal_values_are_equal(a: Fraction, b: Fraction, top: Int, bottom: Int)
   require bottom > 0, a.is_ratio(top, bottom), b.is_ratio(top, bottom)
   claim a == b
 
-  prove a.top() * b.bottom() * bottom == b.top() * a.bottom() * bottom
-
-  divisors.lowest_terms_are_unique(a.top(), a.bottom(), b.top(), b.bottom())
+  rational.is_the_ratio(a.value(), top, bottom)
+  rational.is_the_ratio(b.value(), top, bottom)
   a.numerator.equals_by_value(b.numerator)
   a.denominator.equals_by_value(b.denominator)
 }
