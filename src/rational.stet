@@ -72,3 +72,27 @@ pub proof fn order_is_transitive(high: Rational, middle: Rational, low: Rational
   about high.is_at_least(middle), middle.is_at_least(low)
   claim if high.is_at_least(middle) and middle.is_at_least(low) { high.is_at_least(low) }
 }
+
+// With this, a law of sums and comparisons comes down to one of whole numbers.
+pub proof fn share_a_bottom(a: Rational, a_top: Int, b: Rational, b_top: Int, bottom: Int) {
+  require bottom > 0, a.is_ratio(a_top, bottom), b.is_ratio(b_top, bottom)
+  claim a.plus(b).is_ratio(a_top + b_top, bottom) and a.minus(b).is_ratio(a_top - b_top, bottom)
+  claim a.is_at_least(b) == (a_top >= b_top) and (a == b) == (a_top == b_top)
+
+  both = a.bottom * b.bottom
+  prove a.top * b.bottom * bottom == a_top * both and b.top * a.bottom * bottom == b_top * both
+  same_ratio(a.plus(b), a.top * b.bottom + b.top * a.bottom, both, a_top + b_top, bottom)
+  same_ratio(a.minus(b), a.top * b.bottom - b.top * a.bottom, both, a_top - b_top, bottom)
+  prove a.is_at_least(b) == (a_top >= b_top) and b.is_at_least(a) == (b_top >= a_top)
+}
+
+pub proof fn same_ratio(
+  number: Rational,
+  top: Int,
+  bottom: Int,
+  other_top: Int,
+  other_bottom: Int,
+) {
+  require number.is_ratio(top, bottom), bottom > 0, top * other_bottom == other_top * bottom
+  claim number.is_ratio(other_top, other_bottom)
+}

@@ -1,43 +1,106 @@
 // How an exact figure becomes one that can be published.
-import big { Integer }
+import big
+import ./divisors
 import ./fraction { Fraction }
+import ./rational { Rational }
 
-pub table Direction | mode: Round {
-  nearest           | :half_up
-  up                | :ceiling
-  down              | :floor
+pub type Direction = nearest | up | down
+
+// A half goes up even below zero, so half a step short of zero can still be published.
+table mode(direction: Direction, is_negative: Bool) -> Round {
+  :nearest | false => :half_up
+  :nearest | true  => :half_down
+  :up      | _     => :ceiling
+  :down    | _     => :floor
 }
 
 pub data Rounding { direction: Direction, step: Fraction } where step.sign() > 0
 
 pub fn Rounding.apply(self, exact: Fraction) -> Fraction {
-  claim result.is_ratio(@steps_in(exact).value() * @step.top(), @step.bottom())
-  claim if @direction == :up { result.value().is_at_least(exact.value()) }
-  claim if @direction == :down { exact.value().is_at_least(result.value()) }
-
-  rounded = fraction.ratio(@steps_in(exact).mul(@step.numerator), @step.denominator)
-  prove if @direction == :up {
-    rounded.top() * exact.bottom() >= exact.top() * rounded.bottom()
-  }
-
-  prove if @direction == :down {
-    exact.top() * rounded.bottom() >= rounded.top() * exact.bottom()
-  }
-
-  rounded
-}
-
-fn Rounding.steps_in(self, exact: Fraction) -> Integer {
-  // Both of these are over the product of the two denominators.
-  spec one_step = @step.top() * exact.bottom()
-  spec error = result.value() * one_step - exact.top() * @step.bottom()
-  claim match @direction {
-    :nearest => -one_step <= 2 * error <= one_step
-    :up => 0 <= error < one_step
-    :down => -one_step < error <= 0
-  }
+  claim result.value() == rounded(exact.value(), @direction, @step.value())
 
   scaled = exact.numerator.mul(@step.denominator)
-  scaled.div_rounded(@step.numerator.mul(exact.denominator), @direction.mode)
-    else panic("a step isn't zero")
+  steps = scaled.div_rounded(
+    @step.numerator.mul(exact.denominator),
+    mode(@direction, scaled.negative),
+  ) else panic("a step isn't zero")
+  proof mode_is_right(
+    steps.value(),
+    exact.top() * @step.bottom(),
+    @step.top() * exact.bottom(),
+    @direction,
+  )
+  on_step = fraction.ratio(steps.mul(@step.numerator), @step.denominator)
+  proof rational.is_the_ratio(on_step.value(), steps.value() * @step.top(), @step.bottom())
+  on_step
+}
+
+pub spec fn rounded(exact: Rational, direction: Direction, step: Rational) -> Rational {
+  opaque
+
+  require step.top > 0
+
+  steps = to_whole(exact.top * step.bottom, step.top * exact.bottom, direction)
+  rational.of(steps * step.top, step.bottom)
+}
+
+// The whole number that top / bottom is rounded to.
+spec fn to_whole(top: Int, bottom: Int, direction: Direction) -> Int {
+  require bottom > 0
+
+  match direction {
+    :nearest => (2 * top + bottom).floor_div(2 * bottom)
+    :up => -(-top).floor_div(bottom)
+    :down => top.floor_div(bottom)
+  }
+}
+
+proof fn mode_is_right(quotient: Int, top: Int, bottom: Int, direction: Direction) {
+  require bottom > 0, big.is_rounded_quotient(quotient, top, bottom, mode(direction, top < 0))
+  claim quotient == to_whole(top, bottom, direction) by { cases direction }
+}
+
+pub spec fn is_on_step(number: Rational, step: Rational) -> Bool {
+  step.top > 0 and (number.top * step.bottom) % (step.top * number.bottom) == 0
+}
+
+// Rounding goes to a neighboring step, in the direction named.
+pub proof fn goes_to_a_neighbor(exact: Rational, direction: Direction, step: Rational) {
+  about rounded(exact, direction, step)
+
+  require step.top > 0
+
+  spec figure = rounded(exact, direction, step)
+  spec gain = figure.minus(exact)
+  spec loss = exact.minus(figure)
+  claim is_on_step(figure, step) and gain.is_below(step) and loss.is_below(step)
+  claim match direction {
+    :nearest => step.is_at_least(gain.plus(gain)) and loss.plus(loss).is_below(step)
+    :up => figure.is_at_least(exact)
+    :down => exact.is_at_least(figure)
+  }
+
+  steps = to_whole(exact.top * step.bottom, step.top * exact.bottom, direction)
+  bottom = exact.bottom * step.bottom
+  step_top = step.top * exact.bottom
+  exact_top = exact.top * step.bottom
+  figure_top = steps * step_top
+  error = figure_top - exact_top
+  prove match direction {
+    :nearest => -step_top < 2 * error <= step_top
+    :up => 0 <= error < step_top
+    :down => -step_top < error <= 0
+  }
+
+  rational.same_ratio(figure, steps * step.top, step.bottom, figure_top, bottom)
+  rational.share_a_bottom(figure, figure_top, exact, exact_top, bottom)
+  rational.share_a_bottom(exact, exact_top, figure, figure_top, bottom)
+  rational.share_a_bottom(gain, error, step, step_top, bottom)
+  rational.share_a_bottom(loss, -error, step, step_top, bottom)
+  rational.share_a_bottom(gain, error, gain, error, bottom)
+  rational.share_a_bottom(loss, -error, loss, -error, bottom)
+  rational.share_a_bottom(step, step_top, gain.plus(gain), 2 * error, bottom)
+  rational.share_a_bottom(loss.plus(loss), -2 * error, step, step_top, bottom)
+  prove figure.top * step.bottom == steps * (step.top * figure.bottom)
+  divisors.multiple_divides(figure.top * step.bottom, step.top * figure.bottom, steps)
 }

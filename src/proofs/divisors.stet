@@ -33,9 +33,9 @@ pub proof fn divides_both(a: Int, b: Int) {
   multiple_divides(b, common, if b < 0 { -times_b } else { times_b })
 }
 
-proof fn multiple_divides(n: Int, divisor: Int, times: Int) {
+pub proof fn multiple_divides(n: Int, divisor: Int, times: Int) {
   require divisor > 0, n == times * divisor
-  claim n / divisor == times
+  claim n / divisor == times and n % divisor == 0
 }
 
 proof fn is_greatest(a: Int, b: Int, common: Int, times_a: Int, times_b: Int) {
