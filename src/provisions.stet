@@ -13,27 +13,6 @@ pub data Provisions {
   freezes: List<Span> = [],
 }
 
-pub spec fn Provisions.are_kept(self, year: Year, last: Figure, now: Figure) -> Bool {
-  if @is_protected and not now.published.value().is_at_least(last.published.value()) {
-    return false
-  }
-
-  if @freezes.any(span => span.first <= year <= span.last) {
-    now.published == last.published and now.unrounded == last.unrounded
-  } else {
-    @gives_minimum_rises(year, last.published, now.published)
-  }
-}
-
-// Only protection or a minimum rise can change what was proposed, and only upward.
-pub spec fn Provisions.may_lift(self, year: Year, proposed: Rational, lifted: Rational) -> Bool {
-  if @is_protected or @has_minimum_rise(year) {
-    lifted.is_at_least(proposed)
-  } else {
-    lifted == proposed
-  }
-}
-
 pub fn Provisions.is_frozen(self, year: Year) -> Bool { @freezes.any(span => span.covers(year)) }
 
 // Turns what an index or a formula proposes into the year's figure. Before rounding, a rise or a
@@ -48,7 +27,7 @@ pub fn Provisions.settle(
 ) -> Figure {
   proved require not @is_frozen(year)
   claim @are_kept(year, last, result)
-  claim @may_lift(year, proposed.value(), result.unrounded.value())
+  claim @settles_at(year, last, @lifted(year, base.value(), proposed.value()), result)
 
   unrounded = @lift(year, base, proposed)
   published = @publish(year, last.published, unrounded)
@@ -66,17 +45,6 @@ pub fn Provisions.settle(
 pub type Rise = share(Fraction) | cash(Fraction)
 pub data MinimumRise { rise: Rise, span: Span = years.always }
 
-spec fn Rise.after(self, last: Rational) -> Rational {
-  match self {
-    :share(share) => last.times(rational.whole(1).plus(share.value()))
-    :cash(cash) => last.plus(cash.value())
-  }
-}
-
-spec fn Rise.is_given(self, last: Fraction, now: Fraction) -> Bool {
-  now.value().is_at_least(@after(last.value()))
-}
-
 fn Rise.added_to(self, amount: Fraction) -> Fraction {
   claim result.value() == @after(amount.value())
 
@@ -92,17 +60,11 @@ fn Provisions.has_minimum_rise(self, year: Year) -> Bool {
 
 // Returns the least that the year's minimum rises make of `last`, or none if it has none.
 fn Provisions.minimum(self, year: Year, last: Fraction) -> Fraction? {
-  claim (result is not none) == @has_minimum_rise(year)
-  claim every minimum in @minimum_rises {
-    if minimum.span.covers(year) { result is some(least) and minimum.rise.is_given(last, least) }
-  }
+  claim value_of(result) == highest_minimum(@minimum_rises, year, last.value())
 
   var highest: Fraction? = none
   for at, minimum in @minimum_rises {
-    invariant (highest is not none) == @minimum_rises[..at].any(seen => seen.span.covers(year))
-    invariant every seen in @minimum_rises[..at] {
-      if seen.span.covers(year) { highest is some(least) and seen.rise.is_given(last, least) }
-    }
+    invariant value_of(highest) == highest_minimum(@minimum_rises[..at], year, last.value())
 
     if not minimum.span.covers(year) { continue }
     raised = minimum.rise.added_to(last)
@@ -114,22 +76,22 @@ fn Provisions.minimum(self, year: Year, last: Fraction) -> Fraction? {
 
 // Raises an unrounded figure as far as protection and minimum rises call for.
 pub fn Provisions.lift(self, year: Year, base: Fraction, proposed: Fraction) -> Fraction {
-  claim @may_lift(year, proposed.value(), result.value())
+  claim result.value() == @lifted(year, base.value(), proposed.value())
 
   uncut = if @is_protected { proposed.max(base) } else { proposed }
   uncut.max(@minimum(year, base) else uncut)
 }
 
 pub fn Provisions.round(self, exact: Fraction) -> Fraction {
-  if @rounding is some(rounding) { rounding.apply(exact) } else { exact }
+  claim result.value() == @rounded(exact.value())
+
+  if @rounding is some(rule) { rule.apply(exact) } else { exact }
 }
 
 fn Provisions.round_up(self, exact: Fraction) -> Fraction {
-  if @rounding is some(rounding) {
-    Rounding { ..rounding, direction: :up }.apply(exact)
-  } else {
-    exact
-  }
+  claim result.value() == @rounded_up(exact.value())
+
+  if @rounding is some(rule) { Rounding { ..rule, direction: :up }.apply(exact) } else { exact }
 }
 
 // Rounds a figure, given the one that was published last year. People are paid the published
@@ -137,7 +99,7 @@ fn Provisions.round_up(self, exact: Fraction) -> Fraction {
 fn Provisions.publish(self, year: Year, last: Fraction, unrounded: Fraction) -> Fraction {
   claim if @is_protected { result.value().is_at_least(last.value()) }
   claim @gives_minimum_rises(year, last, result)
-  claim if not @is_protected and @minimum_rises.is_empty() { result == @round(unrounded) }
+  claim result.value() == @published(year, last.value(), unrounded.value())
 
   rounded = @round(unrounded)
   uncut = if @is_protected { rounded.max(last) } else { rounded }
@@ -145,8 +107,108 @@ fn Provisions.publish(self, year: Year, last: Fraction, unrounded: Fraction) -> 
   if uncut.is_below(least) { @round_up(least) } else { uncut }
 }
 
+// The rest says what the provisions mean, apart from the code above.
+
+pub spec fn Provisions.are_kept(self, year: Year, last: Figure, now: Figure) -> Bool {
+  if @is_protected and not now.published.value().is_at_least(last.published.value()) {
+    return false
+  }
+
+  if @holds_still(year) {
+    now.published == last.published and now.unrounded == last.unrounded
+  } else {
+    @gives_minimum_rises(year, last.published, now.published)
+  }
+}
+
+pub spec fn Provisions.holds_still(self, year: Year) -> Bool {
+  @freezes.any(span => span.first <= year <= span.last)
+}
+
+// Whether `now` is exactly the figure that these provisions make of `unrounded`.
+pub spec fn Provisions.settles_at(
+  self,
+  year: Year,
+  last: Figure,
+  unrounded: Rational,
+  now: Figure,
+) -> Bool {
+  now.unrounded.value() == unrounded
+    and now.published.value() == @published(year, last.published.value(), unrounded)
+}
+
+// The highest of what was proposed, a protected base, and the base after each minimum rise.
+pub spec fn Provisions.lifted(self, year: Year, base: Rational, proposed: Rational) -> Rational {
+  opaque
+
+  raised = proposed.max(highest_minimum(@minimum_rises, year, base) else proposed)
+  if @is_protected { raised.max(base) } else { raised }
+}
+
+// The rounded figure, unless that would break a promise about `last`.
+pub spec fn Provisions.published(
+  self,
+  year: Year,
+  last: Rational,
+  unrounded: Rational,
+) -> Rational {
+  opaque
+
+  held = if @is_protected { @rounded(unrounded).max(last) } else { @rounded(unrounded) }
+  if highest_minimum(@minimum_rises, year, last) is some(least) and held.is_below(least) {
+    @rounded_up(least)
+  } else {
+    held
+  }
+}
+
+pub spec fn Provisions.rounded(self, exact: Rational) -> Rational {
+  if @rounding is some(rule) {
+    rounding.rounded(exact, rule.direction, rule.step.value())
+  } else {
+    exact
+  }
+}
+
+spec fn Provisions.rounded_up(self, exact: Rational) -> Rational {
+  if @rounding is some(rule) { rounding.rounded(exact, :up, rule.step.value()) } else { exact }
+}
+
+spec fn highest_minimum(minimums: [MinimumRise], year: Year, last: Rational) -> Rational? {
+  claim every minimum in minimums {
+    if minimum.is_due(year) {
+      result is some(least) and least.is_at_least(minimum.rise.after(last))
+    }
+  }
+
+  claim if result is some(least) {
+    any minimum in minimums { minimum.is_due(year) and least == minimum.rise.after(last) }
+  }
+
+  minimum = try minimums.last()
+  earlier = highest_minimum(minimums[..minimums.size - 1], year, last)
+  if not minimum.is_due(year) { return earlier }
+  raised = minimum.rise.after(last)
+  raised.max(earlier else raised)
+}
+
+spec fn MinimumRise.is_due(self, year: Year) -> Bool { @span.first <= year <= @span.last }
+
+spec fn Rise.after(self, last: Rational) -> Rational {
+  match self {
+    :share(share) => last.times(rational.whole(1).plus(share.value()))
+    :cash(cash) => last.plus(cash.value())
+  }
+}
+
+spec fn Rise.is_given(self, last: Fraction, now: Fraction) -> Bool {
+  now.value().is_at_least(@after(last.value()))
+}
+
+spec fn value_of(number: Fraction?) -> Rational? { (try number).value() }
+
 spec fn Provisions.gives_minimum_rises(self, year: Year, last: Fraction, now: Fraction) -> Bool {
   every minimum in @minimum_rises {
-    if minimum.span.first <= year <= minimum.span.last { minimum.rise.is_given(last, now) }
+    if minimum.is_due(year) { minimum.rise.is_given(last, now) }
   }
 }

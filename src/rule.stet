@@ -4,6 +4,7 @@ import ./formula { Formula, Term }
 import ./fraction { Fraction }
 import ./growth { Growth }
 import ./provisions { Provisions }
+import ./rational
 import ./years { Year }
 
 pub data Rule {
@@ -38,7 +39,7 @@ pub fn Rule.without_rounding(self) -> Rule {
 
 // Returns the start year's figure. `sources` has that year's figures for the rule's terms.
 pub fn Rule.first(self, sources: Figures) -> Figure {
-  claim if @opening is none { @is_derived_from(sources, result) }
+  claim @opens_with(sources, result)
 
   if @opening is some(given) {
     return Figure { published: given.published, unrounded: given.unrounded, reason: :opening }
@@ -52,7 +53,7 @@ pub fn Rule.first(self, sources: Figures) -> Figure {
 // Returns the figure for `year`. `sources` has that year's figures for the rule's terms.
 pub fn Rule.next(self, year: Year, last: Figure, factors: Factors, sources: Figures) -> Figure {
   claim if succeeds { @provisions.are_kept(year, last, result) }
-  claim if succeeds { @follows_formula(year, sources, result) }
+  claim if succeeds { @follows_formula(year, last, sources, result) }
   claim fails == (@method is :grown(growth) and not factors.has(growth.index))
 
   match @method {
@@ -66,16 +67,29 @@ pub fn Rule.next(self, year: Year, last: Figure, factors: Factors, sources: Figu
   }
 }
 
-pub spec fn Rule.is_derived_from(self, sources: Figures, now: Figure) -> Bool {
+// An amount opens with its value as it's written, or else with its formula's, rounded by its rule.
+pub spec fn Rule.opens_with(self, sources: Figures, now: Figure) -> Bool {
+  if now.shortfall.value() != rational.whole(0) { return false }
+  if @opening is some(given) {
+    return now.published == given.published and now.unrounded == given.unrounded
+  }
+
   @method is :derived(formula)
     and formula.has_sources(sources)
     and now.unrounded.value() == formula.total(sources)
+    and now.published.value() == @provisions.rounded(formula.total(sources))
 }
 
-// Unless it's frozen, a derived amount is its formula's value, lifted only by its own provisions.
-pub spec fn Rule.follows_formula(self, year: Year, sources: Figures, now: Figure) -> Bool {
+// Unless it's frozen, a derived amount is just what its own provisions make of its formula's value.
+pub spec fn Rule.follows_formula(
+  self,
+  year: Year,
+  last: Figure,
+  sources: Figures,
+  now: Figure,
+) -> Bool {
   :derived(formula) = @method else return true
-  @provisions.is_frozen(year)
-    or (formula.has_sources(sources)
-      and @provisions.may_lift(year, formula.total(sources), now.unrounded.value()))
+  if @provisions.holds_still(year) { return true }
+  unrounded = @provisions.lifted(year, last.unrounded.value(), formula.total(sources))
+  formula.has_sources(sources) and @provisions.settles_at(year, last, unrounded, now)
 }

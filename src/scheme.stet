@@ -46,7 +46,7 @@ pub fn Scheme.without_rounding(self) -> Scheme {
 }
 
 pub fn Scheme.first_figures(self) -> Figures {
-  claim every name, rule in @rules { opens_by_rule(name, rule, result) }
+  claim @opens_with(result)
 
   var figures = Figures()
   for name, rule in @rules {
@@ -87,13 +87,17 @@ pub spec fn Scheme.is_followed(self, year: Year, last: Figures, now: Figures) ->
   every name, rule in @rules { moves_by_rule(name, rule, year, last, now) }
 }
 
+pub spec fn Scheme.opens_with(self, figures: Figures) -> Bool {
+  every name, rule in @rules { opens_by_rule(name, rule, figures) }
+}
+
 spec fn opens_by_rule(name: Text, rule: Rule, now: Figures) -> Bool {
-  now.has(name) and (rule.opening is not none or rule.is_derived_from(now, now[name]))
+  now.has(name) and rule.opens_with(now, now[name])
 }
 
 spec fn moves_by_rule(name: Text, rule: Rule, year: Year, last: Figures, now: Figures) -> Bool {
   last.has(name)
     and now.has(name)
     and rule.provisions.are_kept(year, last[name], now[name])
-    and rule.follows_formula(year, now, now[name])
+    and rule.follows_formula(year, last[name], now, now[name])
 }

@@ -20,7 +20,9 @@ pub data BelowZero { name: Text, year: Year }
 
 pub fn start(scheme: Scheme) -> State {
   claim if succeeds {
-    result.year == scheme.start and none_is_negative(result.figures)
+    result.year == scheme.start
+      and scheme.opens_with(result.figures)
+      and none_is_negative(result.figures)
   }
 
   figures = scheme.first_figures()
