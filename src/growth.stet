@@ -2,13 +2,16 @@
 import ./figure { Basis, Figure }
 import ./fraction { Fraction }
 import ./provisions { Provisions }
+import ./rational { Rational }
 import ./years { Year }
 
 pub data Growth {
   basis: Basis,
   index: Text,
-  catch_ups: Map<Year, Fraction> = Map(),  // the share of the shortfall that each year restores
+  catch_ups: Map<Year, Share> = Map(),  // how much of the shortfall each year restores
 }
+
+pub type Share = Fraction where it.sign() >= 0 and not fraction.one.is_below(it)
 
 // `factor` is the year's change in the index, such as 1.025 for a rise of 2.5%.
 pub fn Growth.next(
@@ -19,6 +22,7 @@ pub fn Growth.next(
   factor: Fraction,
 ) -> Figure {
   claim provisions.are_kept(year, last, result)
+  claim @leads_to(provisions, year, last, factor.value(), result)
 
   base = last.on(@basis)
 
@@ -33,8 +37,51 @@ pub fn Growth.next(
   var now = provisions.settle(year, last, base, base.times(factor), :indexed)
   if @catch_ups.get(year) is some(share) and now.unrounded.is_below(unfrozen) {
     restored = unfrozen.minus(now.unrounded).times(share)
+    proof rational.share_of_gap_is_between(now.unrounded.value(), unfrozen.value(), share.value())
     now = provisions.settle(year, last, base, now.unrounded.plus(restored), :caught_up)
   }
 
   Figure { ..now, shortfall: unfrozen.minus(now.unrounded) }
+}
+
+// The rest says what growth means, apart from the code above.
+
+pub spec fn Growth.leads_to(
+  self,
+  provisions: Provisions,
+  year: Year,
+  last: Figure,
+  factor: Rational,
+  now: Figure,
+) -> Bool {
+  base = @base(last)
+  indexed = grown(provisions, year, base, factor)
+  unfrozen = grown(provisions, year, base.plus(last.shortfall.value()), factor)
+  if provisions.holds_still(year) {
+    return now.published == last.published
+      and now.unrounded == last.unrounded
+      and now.shortfall.value() == unfrozen.minus(base)
+  }
+
+  unrounded = if @catch_ups.get(year) is some(share) and indexed.is_below(unfrozen) {
+    indexed.plus(unfrozen.minus(indexed).times(share.value()))
+  } else {
+    indexed
+  }
+
+  provisions.settles_at(year, last, unrounded, now)
+    and now.shortfall.value() == unfrozen.minus(unrounded)
+}
+
+pub spec fn Growth.base(self, last: Figure) -> Rational {
+  if @basis == :rounded { last.published.value() } else { last.unrounded.value() }
+}
+
+pub spec fn grown(
+  provisions: Provisions,
+  year: Year,
+  base: Rational,
+  factor: Rational,
+) -> Rational {
+  provisions.lifted(year, base, base.times(factor))
 }

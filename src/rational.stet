@@ -96,3 +96,38 @@ pub proof fn same_ratio(
   require number.is_ratio(top, bottom), bottom > 0, top * other_bottom == other_top * bottom
   claim number.is_ratio(other_top, other_bottom)
 }
+
+pub proof fn share_of_gap_is_between(low: Rational, high: Rational, share: Rational) {
+  require high.is_at_least(low), share.is_at_least(whole(0)), whole(1).is_at_least(share)
+
+  spec between = low.plus(high.minus(low).times(share))
+  claim between.is_at_least(low) and high.is_at_least(between)
+  claim if share == whole(1) { between == high }
+
+  both = low.bottom * high.bottom
+  gap = high.top * low.bottom - low.top * high.bottom
+  bottom = both * share.bottom
+  low_top = low.top * high.bottom * share.bottom
+  high_top = high.top * low.bottom * share.bottom
+  part = high.minus(low).times(share)
+  prove gap >= 0 and 0 <= share.top <= share.bottom
+  prove 0 <= gap * share.top <= gap * share.bottom
+  product_of_ratios(high.minus(low), gap, both, share, share.top, share.bottom)
+  share_a_bottom(low, low_top, part, gap * share.top, bottom)
+  share_a_bottom(between, low_top + gap * share.top, low, low_top, bottom)
+  share_a_bottom(high, high_top, between, low_top + gap * share.top, bottom)
+}
+
+proof fn product_of_ratios(
+  a: Rational,
+  a_top: Int,
+  a_bottom: Int,
+  b: Rational,
+  b_top: Int,
+  b_bottom: Int,
+) {
+  require a.is_ratio(a_top, a_bottom), b.is_ratio(b_top, b_bottom)
+  claim a.times(b).is_ratio(a_top * b_top, a_bottom * b_bottom)
+
+  same_ratio(a.times(b), a.top * b.top, a.bottom * b.bottom, a_top * b_top, a_bottom * b_bottom)
+}

@@ -53,7 +53,7 @@ pub fn Rule.first(self, sources: Figures) -> Figure {
 // Returns the figure for `year`. `sources` has that year's figures for the rule's terms.
 pub fn Rule.next(self, year: Year, last: Figure, factors: Factors, sources: Figures) -> Figure {
   claim if succeeds { @provisions.are_kept(year, last, result) }
-  claim if succeeds { @follows_formula(year, last, sources, result) }
+  claim if succeeds { @leads_to(year, last, factors, sources, result) }
   claim fails == (@method is :grown(growth) and not factors.has(growth.index))
 
   match @method {
@@ -80,16 +80,23 @@ pub spec fn Rule.opens_with(self, sources: Figures, now: Figure) -> Bool {
     and now.published.value() == @provisions.rounded(formula.total(sources))
 }
 
-// Unless it's frozen, a derived amount is just what its own provisions make of its formula's value.
-pub spec fn Rule.follows_formula(
+// This leaves just one value for each of `now`'s published and unrounded figures.
+pub spec fn Rule.leads_to(
   self,
   year: Year,
   last: Figure,
+  factors: Factors,
   sources: Figures,
   now: Figure,
 ) -> Bool {
-  :derived(formula) = @method else return true
-  if @provisions.holds_still(year) { return true }
-  unrounded = @provisions.lifted(year, last.unrounded.value(), formula.total(sources))
-  formula.has_sources(sources) and @provisions.settles_at(year, last, unrounded, now)
+  match @method {
+    :grown(growth) => factors.get(growth.index) is some(factor)
+      and growth.leads_to(@provisions, year, last, factor.value(), now)
+    :derived(_) if @provisions.holds_still(year) =>
+      now.published == last.published and now.unrounded == last.unrounded
+    :derived(formula) => {
+      unrounded = @provisions.lifted(year, last.unrounded.value(), formula.total(sources))
+      formula.has_sources(sources) and @provisions.settles_at(year, last, unrounded, now)
+    }
+  }
 }

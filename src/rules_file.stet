@@ -1,6 +1,6 @@
 // Reads the file in which staff write a scheme's rules.
 import ./fraction { Fraction }
-import ./growth { Growth }
+import ./growth { Growth, Share }
 import ./line { Line, Mistake }
 import ./provisions { MinimumRise, Provisions, Rise }
 import ./rounding { Direction, Rounding }
@@ -24,7 +24,7 @@ type Amount {
   method: Method? = none,
   opening: Opening? = none,
   provisions: Provisions = Provisions {},
-  catch_ups: Map<Year, Fraction> = Map(),
+  catch_ups: Map<Year, Share> = Map(),
   payments_a_year: Fraction? = none,
 }
 

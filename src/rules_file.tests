@@ -17,7 +17,7 @@ test "every kind of line is read" {
       catch up in 2029
     """)
 
-  catch_ups: Map<Year, Fraction> = Map.of_pairs([(2028, number("0.5")), (2029, number("1"))])
+  catch_ups: Map<Year, Share> = Map.of_pairs([(2028, number("0.5")), (2029, number("1"))])
   expect scheme.start == 2024
   expect scheme.rules["pension"] == Rule {
     method: :grown(Growth { basis: :unrounded, index: "cpi", catch_ups }),

@@ -65,13 +65,13 @@ pub fn Scheme.first_figures(self) -> Figures {
 
 // Returns the figures for `year`. `last` has to hold every amount's figure for the year before.
 pub fn Scheme.next_figures(self, year: Year, last: Figures, factors: Factors) -> Figures {
-  claim if succeeds { @is_followed(year, last, result) }
+  claim if succeeds { @is_followed(year, last, factors, result) }
 
   var figures = Figures()
   for name, rule in @rules {
     invariant every done, _ in figures { not _rest.has(done) }
     invariant every done, its_rule in @rules {
-      _rest.has(done) or moves_by_rule(done, its_rule, year, last, figures)
+      _rest.has(done) or moves_by_rule(done, its_rule, year, last, factors, figures)
     }
 
     spec before = figures
@@ -82,9 +82,15 @@ pub fn Scheme.next_figures(self, year: Year, last: Figures, factors: Factors) ->
   figures
 }
 
-// Every amount keeps its provisions, and every derived one follows its sources' figures in `now`.
-pub spec fn Scheme.is_followed(self, year: Year, last: Figures, now: Figures) -> Bool {
-  every name, rule in @rules { moves_by_rule(name, rule, year, last, now) }
+// Every amount keeps its provisions, and follows its index or its sources' figures in `now`.
+pub spec fn Scheme.is_followed(
+  self,
+  year: Year,
+  last: Figures,
+  factors: Factors,
+  now: Figures,
+) -> Bool {
+  every name, rule in @rules { moves_by_rule(name, rule, year, last, factors, now) }
 }
 
 pub spec fn Scheme.opens_with(self, figures: Figures) -> Bool {
@@ -95,9 +101,16 @@ spec fn opens_by_rule(name: Text, rule: Rule, now: Figures) -> Bool {
   now.has(name) and rule.opens_with(now, now[name])
 }
 
-spec fn moves_by_rule(name: Text, rule: Rule, year: Year, last: Figures, now: Figures) -> Bool {
+spec fn moves_by_rule(
+  name: Text,
+  rule: Rule,
+  year: Year,
+  last: Figures,
+  factors: Factors,
+  now: Figures,
+) -> Bool {
   last.has(name)
     and now.has(name)
     and rule.provisions.are_kept(year, last[name], now[name])
-    and rule.follows_formula(year, last[name], now, now[name])
+    and rule.leads_to(year, last[name], factors, now, now[name])
 }

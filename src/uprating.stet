@@ -32,7 +32,7 @@ pub fn start(scheme: Scheme) -> State {
 
 fn advance(scheme: Scheme, indices: Indices, last: State) -> State {
   require last.year < years.always.last
-  claim if succeeds { is_fair_step(scheme, last, result) }
+  claim if succeeds { is_fair_step(scheme, indices, last, result) }
   claim if succeeds and last.year >= scheme.start { result.fits(scheme) }
 
   year = last.year + 1
@@ -60,7 +60,7 @@ pub fn run(scheme: Scheme, indices: Indices, first: State, through: Year) -> Lis
   }
 
   claim if succeeds {
-    every at in 1..result.size { is_fair_step(scheme, result[at - 1], result[at]) }
+    every at in 1..result.size { is_fair_step(scheme, indices, result[at - 1], result[at]) }
   }
 
   // Each year is just what a run of that one year would give.
@@ -76,7 +76,10 @@ pub fn run(scheme: Scheme, indices: Indices, first: State, through: Year) -> Lis
   for done in 0..through - first.year {
     invariant states.size == done + 1 and states[done].year == first.year + done
     invariant identical(states[0], first)
-    invariant every at in 1..states.size { is_fair_step(scheme, states[at - 1], states[at]) }
+    invariant every at in 1..states.size {
+      is_fair_step(scheme, indices, states[at - 1], states[at])
+    }
+
     invariant every at in 1..states.size { leads_to(scheme, indices, states[at - 1], states[at]) }
     invariant if first.year >= scheme.start {
       every at in 1..states.size { states[at].fits(scheme) }
@@ -97,9 +100,9 @@ pub spec fn leads_to(scheme: Scheme, indices: Indices, last: State, now: State) 
   false
 }
 
-spec fn is_fair_step(scheme: Scheme, last: State, now: State) -> Bool {
+spec fn is_fair_step(scheme: Scheme, indices: Indices, last: State, now: State) -> Bool {
   now.year == last.year + 1
-    and scheme.is_followed(now.year, last.figures, now.figures)
+    and scheme.is_followed(now.year, last.figures, indices.factors(now.year), now.figures)
     and none_is_negative(now.figures)
 }
 
