@@ -131,3 +131,24 @@ proof fn product_of_ratios(
 
   same_ratio(a.times(b), a.top * b.top, a.bottom * b.bottom, a_top * b_top, a_bottom * b_bottom)
 }
+
+pub proof fn zero_changes_nothing(a: Rational) {
+  claim a.plus(whole(0)) == a and a.minus(whole(0)) == a
+  claim a.minus(a) == whole(0) and whole(0).times(a) == whole(0)
+
+  share_a_bottom(a, a.top, whole(0), 0, a.bottom)
+  share_a_bottom(a, a.top, a, a.top, a.bottom)
+  share_a_bottom(a.plus(whole(0)), a.top, a, a.top, a.bottom)
+  share_a_bottom(a.minus(whole(0)), a.top, a, a.top, a.bottom)
+  share_a_bottom(a.minus(a), 0, whole(0), 0, a.bottom)
+  share_a_bottom(whole(0).times(a), 0, whole(0), 0, a.bottom)
+}
+
+pub proof fn plus_undoes_minus(a: Rational, b: Rational) {
+  claim b.plus(a.minus(b)) == a
+
+  (a_top, b_top, bottom) = (a.top * b.bottom, b.top * a.bottom, a.bottom * b.bottom)
+  share_a_bottom(a, a_top, b, b_top, bottom)
+  share_a_bottom(b, b_top, a.minus(b), a_top - b_top, bottom)
+  share_a_bottom(b.plus(a.minus(b)), a_top, a, a_top, bottom)
+}

@@ -1,0 +1,91 @@
+// What a catch-up can never do. `Growth.next` is proved to meet `leads_to`, so this holds of it.
+import ./figure { Figure }
+import ./growth { Growth, grown }
+import ./provisions { Provisions }
+import ./rational { Rational }
+import ./years { Year }
+
+// A catch-up never cuts, and gives no more than the shortfall. A full one gives all of it.
+pub proof fn gives_the_shortfall_at_most(
+  rule: Growth,
+  provisions: Provisions,
+  year: Year,
+  last: Figure,
+  factor: Rational,
+  now: Figure,
+) {
+  require rule.leads_to(provisions, year, last, factor, now), not provisions.holds_still(year)
+
+  spec indexed = grown(provisions, year, rule.base(last), factor)
+  spec unfrozen = grown(provisions, year, rule.base(last).plus(last.shortfall.value()), factor)
+  claim now.unrounded.value().is_at_least(indexed)
+  claim indexed.max(unfrozen).is_at_least(now.unrounded.value())
+  claim if rule.catch_ups.get(year) is some(share) and share.value() == rational.whole(1) {
+    now.unrounded.value() == indexed.max(unfrozen)
+  }
+
+  if rule.catch_ups.get(year) is some(share) and indexed.is_below(unfrozen) {
+    rational.share_of_gap_is_between(indexed, unfrozen, share.value())
+  }
+}
+
+// An amount opens with no shortfall, so until it's frozen, it gets its indexed rise and no more.
+pub proof fn gives_nothing_without_a_freeze(
+  rule: Growth,
+  provisions: Provisions,
+  year: Year,
+  last: Figure,
+  factor: Rational,
+  now: Figure,
+) {
+  require rule.leads_to(provisions, year, last, factor, now), not provisions.holds_still(year)
+  require last.shortfall.value() == rational.whole(0)
+  claim now.unrounded.value() == grown(provisions, year, rule.base(last), factor)
+  claim now.shortfall.value() == rational.whole(0)
+
+  rational.zero_changes_nothing(rule.base(last))
+  rational.zero_changes_nothing(now.unrounded.value())
+}
+
+// Whether `figure` falls short of a twin that was never frozen by just what it says it does.
+spec fn tracks(figure: Figure, twin: Figure) -> Bool {
+  figure.unrounded.value().plus(figure.shortfall.value()) == twin.unrounded.value()
+    and twin.shortfall.value() == rational.whole(0)
+}
+
+// The shortfall is the program's own record, so this checks it against the same rule without its
+// freezes. It's false of an amount that grows from its rounded figure, as its twin rounds
+// differently.
+pub proof fn never_passes_an_unfrozen_twin(
+  rule: Growth,
+  provisions: Provisions,
+  year: Year,
+  factor: Rational,
+  last: Figure,
+  now: Figure,
+  twin_last: Figure,
+  twin_now: Figure,
+) {
+  require rule.basis == :unrounded, tracks(last, twin_last)
+  require rule.leads_to(provisions, year, last, factor, now)
+  require rule.leads_to(Provisions { ..provisions, freezes: [] }, year, twin_last, factor, twin_now)
+
+  spec indexed = grown(provisions, year, last.unrounded.value(), factor)
+  claim tracks(now, twin_now)
+  claim provisions.holds_still(year)
+    or indexed.max(twin_now.unrounded.value()).is_at_least(now.unrounded.value())
+
+  gives_nothing_without_a_freeze(
+    rule,
+    Provisions { ..provisions, freezes: [] },
+    year,
+    twin_last,
+    factor,
+    twin_now,
+  )
+  prove twin_now.unrounded.value() == grown(provisions, year, twin_last.unrounded.value(), factor)
+  rational.plus_undoes_minus(twin_now.unrounded.value(), now.unrounded.value())
+  if not provisions.holds_still(year) {
+    gives_the_shortfall_at_most(rule, provisions, year, last, factor, now)
+  }
+}
