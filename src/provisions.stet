@@ -174,7 +174,7 @@ spec fn Provisions.rounded_up(self, exact: Rational) -> Rational {
   if @rounding is some(rule) { rounding.rounded(exact, :up, rule.step.value()) } else { exact }
 }
 
-spec fn highest_minimum(minimums: [MinimumRise], year: Year, last: Rational) -> Rational? {
+pub spec fn highest_minimum(minimums: [MinimumRise], year: Year, last: Rational) -> Rational? {
   claim every minimum in minimums {
     if minimum.is_due(year) {
       result is some(least) and least.is_at_least(minimum.rise.after(last))
@@ -192,9 +192,9 @@ spec fn highest_minimum(minimums: [MinimumRise], year: Year, last: Rational) -> 
   raised.max(earlier else raised)
 }
 
-spec fn MinimumRise.is_due(self, year: Year) -> Bool { @span.first <= year <= @span.last }
+pub spec fn MinimumRise.is_due(self, year: Year) -> Bool { @span.first <= year <= @span.last }
 
-spec fn Rise.after(self, last: Rational) -> Rational {
+pub spec fn Rise.after(self, last: Rational) -> Rational {
   match self {
     :share(share) => last.times(rational.whole(1).plus(share.value()))
     :cash(cash) => last.plus(cash.value())
