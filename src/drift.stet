@@ -2,6 +2,7 @@
 // or a minimum rise is in both runs, and a source's drift reaches all that derives from it.
 import ./figure { Figures }
 import ./fraction { Fraction }
+import ./rational
 import ./rule { Factors }
 import ./scheme { Scheme }
 import ./years { Year }
@@ -21,14 +22,14 @@ pub fn start(scheme: Scheme) -> Drift {
 // `figures` are the real ones for `year`.
 pub fn Drift.next(self, scheme: Scheme, year: Year, factors: Factors, figures: Figures) -> Drift {
   claim if succeeds {
-    every name in scheme.names {
-      figures.has(name) and result.never_rounded.has(name) and result.cost_to_date.has(name)
-    }
+    every name in scheme.names { adds_cost(scheme, name, figures, self, result) }
   }
 
   never_rounded = scheme.without_rounding().next_figures(year, @never_rounded, factors)
-  var now = Drift { never_rounded, cost_to_date: @cost_to_date }
-  for name in scheme.names {
+  var now = Drift { never_rounded, cost_to_date: Map() }
+  for at, name in scheme.names {
+    invariant every done in scheme.names[..at] { adds_cost(scheme, done, figures, self, now) }
+
     cost = now.cost(scheme, name, figures)
     now.cost_to_date[name] = @cost_to_date[name].plus(cost)
   }
@@ -44,4 +45,16 @@ pub fn Drift.of(self, name: Str, figures: Figures) -> Fraction {
 // What an amount's drift costs the payer in this one year. It's zero for one that isn't paid.
 pub fn Drift.cost(self, scheme: Scheme, name: Str, figures: Figures) -> Fraction {
   @of(name, figures).times(scheme.rules[name].payments_a_year else fraction.zero)
+}
+
+// Whether the amount's cost to date has grown by its drift times its number of payments.
+spec fn adds_cost(scheme: Scheme, name: Text, figures: Figures, last: Drift, now: Drift) -> Bool {
+  rule = scheme.rules.get(name) else return false
+  real = figures.get(name) else return false
+  never_rounded = now.never_rounded.get(name) else return false
+  before = last.cost_to_date.get(name) else return false
+  after = now.cost_to_date.get(name) else return false
+  payments = if rule.payments_a_year is some(count) { count.value() } else { rational.whole(0) }
+  drift = real.published.value().minus(never_rounded.published.value())
+  after.value() == before.value().plus(drift.times(payments))
 }

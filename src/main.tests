@@ -114,6 +114,18 @@ test "a protected amount doesn't fall when its rule changes between runs" with s
   })
 }
 
+test "an amount that leaves the rules is dropped, along with its cost to date" with scenarios {
+  with_tool(() => {
+    write_file("more", "{small_rules}amount extra\nderive 1.004\npaid 52 times")
+    _ = run_command("more indices --to 2025 --save 2025")
+    carried_on = run_command("rules indices --from 2025 --save carried_on")
+    expect carried_on.exit_code == 0 and not carried_on.stdout.contains("extra")
+
+    _ = run_command("rules indices --save never_had_it")
+    expect read_file("carried_on") == read_file("never_had_it")
+  })
+}
+
 test "saved figures have to fit the rules" with scenarios {
   with_tool(() => {
     _ = run_command("rules indices --save state")
