@@ -8,7 +8,11 @@ import ./years { Year }
 pub type Indices { by_year: Map<Year, Factors> }
 
 // This is empty for a year that has no row.
-pub fn Indices.factors(self, year: Year) -> Factors { @by_year.get(year) else Factors() }
+pub fn Indices.factors(self, year: Year) -> Factors {
+  claim if @by_year.get(year) is some(row) { identical(result, row) } else { result.is_empty() }
+
+  @by_year.get(year) else Factors()
+}
 
 pub fn Indices.last_year(self) -> Year? { @by_year.keys().max() }
 

@@ -13,7 +13,11 @@ pub data Provisions {
   freezes: List<Span> = [],
 }
 
-pub fn Provisions.is_frozen(self, year: Year) -> Bool { @freezes.any(span => span.covers(year)) }
+pub fn Provisions.is_frozen(self, year: Year) -> Bool {
+  claim result == @holds_still(year)
+
+  @freezes.any(span => span.covers(year))
+}
 
 // Turns what an index or a formula proposes into the year's figure. Before rounding, a rise or a
 // cut is measured from `base`. `reason` stands unless a provision changes the figure.

@@ -17,6 +17,13 @@ pub type BadLink = unknown_source(amount: Text, source: Text) | circle(List<Text
 
 pub fn Scheme.new(start: Year, rules: Map<Text, Rule>, orders: [Order] = []) -> Scheme {
   require orders.all(order => rules.has(order.lower) and rules.has(order.upper))
+  claim if succeeds {
+    result.start == start and result.names == rules.keys() and result.orders == orders
+  }
+
+  claim if succeeds {
+    every name, rule in result.rules { rules.get(name) is some(given) and identical(rule, given) }
+  }
 
   var links = List<(Text, Text)>()
   for name, rule in rules {
