@@ -160,14 +160,14 @@ fn read_payments(edit line: Line) -> Fraction {
 
 fn Amount.read_catch_up(edit self, edit line: Line) {
   line.expect_word("up")
-  var share = fraction.one
+  var share: Share = fraction.one
   if not line.eat_word("in") {
-    share = line.decimal().percent()
+    size = line.decimal()
     if not line.eat_symbol("%") {
       fail line.mistake("expected 'catch up in YEAR' or 'catch up 50% in YEAR'")
     }
 
-    if fraction.one.is_below(share) { fail line.mistake("a catch-up can't be over 100%") }
+    share = Share.of(size.percent()) else fail line.mistake("a catch-up can't be over 100%")
     line.expect_word("in")
   }
 
