@@ -5,7 +5,9 @@ SPEC.md is silent on these. Each says what the program does today.
 
 - **Does a freeze beat a minimum rise?** Yes. The missed minimum counts toward a later catch-up.
 - **May rounding eat into a minimum rise?** No. The published figure goes up to the next step, even if its rule rounds down, and the extra shows as drift. Some real schemes would publish the lower figure.
+- **Should there be a limit on how far minimum rises take a published figure above its base?** There's none. A minimum of less than a step still gives a whole step each year, so README.md's example publishes 150 on a base of 121.90. A limit would mean publishing between steps, or measuring the minimum from the base, which breaks rule 4.
 - **What does a catch-up restore?** The level that freezes held back, uprated since. It pays no arrears for the frozen years, and never cuts.
+- **Should a catch-up from a rounded figure repeat the frozen years' rounding?** It doesn't, so the amount can end above or below one that was never frozen. With `round nearest 1` and two rises of 0.4%, 100 stays at 100, but a freeze and then a catch-up give 101.
 - **When protection blocks a cut, is the cut taken out of later rises?** No. The hidden base is held too, and the next rise starts from there.
 - **Which thresholds can cross?** Those that the rules put in order. Unrelated amounts pass each other all the time, so they aren't compared.
 - **Can an amount join a scheme partway?** No. Every amount exists from the start year, and saved figures that lack one are refused. To add one, give it a value for the start year and run from there.
@@ -15,9 +17,13 @@ SPEC.md is silent on these. Each says what the program does today.
 2. Running several years at once gives exactly the same figures as running them one at a time.
 3. A derived amount always uses the rounded or unrounded source that its rule names, from the same year.
 4. A frozen amount doesn't move, and any other gets its minimum rise in full.
-5. Nothing is rounded unless a rule says so, and then only to a neighboring step.
+5. Nothing is rounded unless a rule says so, and then only to a neighboring step. What's rounded is the unrounded figure or, if that would fall short, last year's published figure plus its minimum rise. So in a year that isn't frozen:
+   - A published figure is never a whole step below its unrounded one.
+   - One that grows from its rounded figure is never a whole step above it either.
+   - Any other is a whole step above only through protection, which keeps last year's lead at most, or a minimum rise, which keeps that lead, raised by its percentage, and adds less than a step.
 6. Thresholds that have crossed are always reported.
 7. No amount is published below zero.
+8. An amount that grows gets its index's change on the base that its rule names, and a catch-up adds no more than its freezes held back.
 
 ## Other rules that a user would notice
 - A run that's refused prints no report and saves nothing.

@@ -49,8 +49,20 @@ A CSV file with a row for each year, and a column for each index. A cell is the 
 | `protected` | It never falls. |
 | `minimum rise 2.5%`, `minimum rise 3.00 in 2025-2027` | It rises by at least this much, even after rounding. Of several, the highest wins. |
 | `freeze 2025`, `freeze 2025-2027` | Neither its published figure nor its base moves. Afterward, a derived amount goes back to its formula, and one that grows has lost those rises until it catches up. |
-| `catch up in 2028`, `catch up 50% in 2028` | After that year's rise, it closes all or part of the gap to where it would be without its freezes. |
+| `catch up in 2028`, `catch up 50% in 2028` | After that year's rise, it closes all or part of its shortfall, which is the rises that its freezes held back, uprated since and never rounded. |
 | `paid 52 times`, `paid 52 times to 15000` | How often it's paid in a year, and to how many people. This puts a cost on its drift. |
+
+## How far a published figure can be from its base
+
+In a year that isn't frozen, the published figure is the unrounded one, rounded to a neighboring step as its rule says. Two things can put it higher. Protection holds it at last year's published figure. And if it's still short of a minimum rise on last year's published figure, it goes up to the first step that gives that rise.
+
+- It's never a whole step below its unrounded figure.
+- If it grows from its rounded figure, it's never a whole step above either.
+- Any other amount can have a *lead* of a step or more over its unrounded figure, but only through protection or a minimum rise. Protection keeps last year's lead at most. A minimum rise keeps last year's lead, raised by its percentage if it has one, and adds less than one step.
+
+**So under a minimum rise, the lead has no fixed limit.** Take `value 100`, `grow from unrounded by cpi`, `round nearest 5` and `minimum rise 1%`, with cpi at 2. Each year's 1% takes a whole step, so after ten years 150 is published on a base of 121.90. The drift table shows the difference. A step that's small beside the minimum rise slows this down.
+
+An opening `value` is as far from its base as it's written, and a freeze leaves both where they were.
 
 ## The drift table
 
@@ -63,14 +75,23 @@ These are kept exactly, and are shortened only for printing.
 
 ## What's proved, and what's tested
 
-These are proved of the figures that are worked out, for any rules and index changes, in every year of a run that finishes:
+The proofs start from the rules and index changes as they've been read, and stop at the figures that are handed over for printing and the text that's saved. They're about runs that finish, and don't say that a run will. `stet prove --list-claims` lists them.
+
+**Proved of every year of a run:**
 
 - A protected amount's published figure never falls.
 - A frozen amount doesn't move. Any other's published figure gets each of its minimum rises in full.
-- Before its own rounding, a derived amount is exactly its formula's value, from the same year's rounded or unrounded sources as the rule names them. The exceptions are its own opening value or freeze, and its own protection or minimum rise, which can only put it higher.
-- Each year of a long run is just what the one-year step makes of the year before. That a saved file brings back the same figures, which the rest of "at once equals one at a time" rests on, is only tested.
-- No published figure is below zero. This one is checked every year, and a run that breaks it is refused.
+- Unless it's frozen, a derived amount's unrounded figure is exactly the highest of its formula's value, last year's unrounded figure if it's protected, and that figure after each minimum rise. The formula uses the same year's rounded or unrounded sources, as the rule names them.
+- An amount that grows is worked out the same way from the base that its rule names and that year's change in its index, and then gets exactly its catch-up's share of the shortfall.
+- The published figure is exactly what the section above says, and keeps to its three limits.
+- An amount opens with its `value`, or else with its formula's value, rounded by its rule.
 
-It's also proved that rounding goes to a neighboring step in the direction named, and that the thresholds found to have crossed are exactly the listed pairs that are out of order.
+**Proved of catch-ups:** one never cuts, never gives more than the shortfall, and gives nothing to an amount that has never been frozen. From an unrounded base, it never takes that base past where the same rule would have it with no freezes. That's proved a year at a time, for a rule that isn't edited between runs. From a rounded figure it's not so: see NOTES.md.
 
-The rest is only tested: reading the files, the size of an indexed rise or a catch-up, drift and costs, and printing. So is that a run never crashes. test/model.py compares the built program with a separate model on random schemes, both at once and a year at a time. test/large.sh runs 1,000 amounts for 100 years, which takes about five seconds a run.
+**Proved of saving:** the text that's saved reads back as exactly the state that was saved, and the same rules don't refuse it. Stopping in any year and carrying on from that text gives every year the same figures, shortfalls and costs as one long run, if all three runs finish. The command saves the last year that it worked out, and carries on from the state that it read. That the file survives a crash is only tested.
+
+**Also proved:** each year adds an amount's drift times its payments to its cost to date, and the thresholds found to have crossed are exactly the listed pairs that are out of order.
+
+**Checked on every run:** no published figure is below zero, and a run that would have one is refused. A run would also stop, and print nothing, if an amount were worked out before its sources.
+
+**Only tested:** reading the rules and the indices, putting amounts in dependency order, taking the rounding out of the rules for the "never rounded" figures, the "why" column, and printing, including the list of crossed thresholds. So is that a run never crashes or hangs, and that it's refused at once just when it would be a year at a time. test/model.py compares every printed figure with a separate model's on random schemes, both at once and a year at a time. test/large.sh runs 1,000 amounts for 100 years, which takes about four seconds a run.

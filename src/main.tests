@@ -195,3 +195,13 @@ test "a damaged input is run or refused, and never crashes" (
     expect outcome.exit_code == 0 or (outcome.exit_code == 1 and outcome.stdout == "")
   })
 }
+
+test "a run is refused in the same way at once as a year at a time" with scenarios {
+  with_tool(() => {
+    write_file("rules", "{small_rules}amount gap\nderive 103 - rounded adult")
+    expect run_command("rules indices --to 2026 --save 2026").exit_code == 0
+    refused = refusal(1, "gap would be below zero in 2027")
+    expect run_command("rules indices --from 2026") == refused
+    expect run_command("rules indices") == refused
+  })
+}
