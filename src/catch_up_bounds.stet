@@ -83,7 +83,6 @@ pub proof fn never_passes_an_unfrozen_twin(
     factor,
     twin_now,
   )
-  prove twin_now.unrounded.value() == grown(provisions, year, twin_last.unrounded.value(), factor)
   rational.plus_undoes_minus(twin_now.unrounded.value(), now.unrounded.value())
   if not provisions.holds_still(year) {
     gives_the_shortfall_at_most(rule, provisions, year, last, factor, now)

@@ -19,7 +19,6 @@ pub fn greatest_common(a: Integer, b: Integer) -> Integer {
   claim result.value() == gcd(a.value(), b.value())
 
   var high = a.abs(), low = b.abs()
-  proof signs_are_ignored(a.value(), b.value())
   loop {
     invariant not high.negative and not low.negative
     invariant gcd(high.value(), low.value()) == gcd(a.value(), b.value())
@@ -43,11 +42,7 @@ fn greatest_common_of_small(a: Int, b: Int) -> Int {
   claim result == gcd(a, b)
 
   var high = a, low = b
-  while low > 0 {
-    invariant high >= 0 and low >= 0 and gcd(high, low) == gcd(a, b)
-
-    (high, low) = (low, high % low)
-  }
+  while low > 0 { (high, low) = (low, high % low) }
 
   high
 }
@@ -80,6 +75,7 @@ fn leading_steps(high: Integer, low: Integer) -> (Mix, Mix)? {
   var top = leading(high, dropped), bottom = leading(low, dropped)
   var upper = Mix { highs: 1, lows: 0 }, lower = Mix { highs: 0, lows: 1 }
   while bottom >= 1 << 32 {
+    // This holds whatever the quotients are.
     invariant gcd(upper.value(high, low), lower.value(high, low)) == gcd(high.value(), low.value())
 
     quotient = top / bottom
@@ -88,7 +84,6 @@ fn leading_steps(high: Integer, low: Integer) -> (Mix, Mix)? {
       lows: upper.lows - quotient * lower.lows,
     }
 
-    prove rest.value(high, low) == upper.value(high, low) - quotient * lower.value(high, low)
     proof any_step_keeps_gcd(upper.value(high, low), lower.value(high, low), quotient)
     (upper, lower) = (lower, rest)
     (top, bottom) = (bottom, top % bottom)

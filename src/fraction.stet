@@ -86,8 +86,6 @@ pub fn Fraction.plus(self, other: Fraction) -> Fraction {
 pub fn Fraction.minus(self, other: Fraction) -> Fraction {
   claim result.value() == @value().minus(other.value())
 
-  proof divisors.signs_are_ignored(other.top(), other.bottom())
-  proof divisors.signs_are_ignored(-other.top(), other.bottom())
   @plus(Fraction { numerator: other.numerator.neg(), denominator: other.denominator })
 }
 

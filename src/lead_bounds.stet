@@ -141,7 +141,6 @@ proof fn promises_bound_the_lead(
   rounding.goes_to_a_neighbor(unrounded, to.direction, step)
   least = highest_minimum(provisions.minimum_rises, year, last) else rounded
   rounding.goes_to_a_neighbor(least, :up, step)
-  prove published.is_at_least(rounded)
   rational.minus_keeps_order(published, rounded, unrounded)
   if provisions.is_protected { rational.minus_keeps_order(unrounded, base, last) }
   prove every minimum in provisions.minimum_rises {

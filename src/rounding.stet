@@ -57,7 +57,7 @@ spec fn to_whole(top: Int, bottom: Int, direction: Direction) -> Int {
 
 proof fn mode_is_right(quotient: Int, top: Int, bottom: Int, direction: Direction) {
   require bottom > 0, big.is_rounded_quotient(quotient, top, bottom, mode(direction, top < 0))
-  claim quotient == to_whole(top, bottom, direction) by { cases direction }
+  claim quotient == to_whole(top, bottom, direction)
 }
 
 pub spec fn is_on_step(number: Rational, step: Rational) -> Bool {
@@ -101,6 +101,4 @@ pub proof fn goes_to_a_neighbor(exact: Rational, direction: Direction, step: Rat
   rational.share_a_bottom(loss, -error, loss, -error, bottom)
   rational.share_a_bottom(step, step_top, gain.plus(gain), 2 * error, bottom)
   rational.share_a_bottom(loss.plus(loss), -2 * error, step, step_top, bottom)
-  prove figure.top * step.bottom == steps * (step.top * figure.bottom)
-  divisors.multiple_divides(figure.top * step.bottom, step.top * figure.bottom, steps)
 }

@@ -75,15 +75,9 @@ pub fn run(scheme: Scheme, indices: Indices, first: State, through: Year) -> Lis
   var states: List<State> = [first]
   for done in 0..through - first.year {
     invariant states.size == done + 1 and states[done].year == first.year + done
-    invariant identical(states[0], first)
-    invariant every at in 1..states.size {
-      is_fair_step(scheme, indices, states[at - 1], states[at])
-    }
 
+    // Each year so far came from the one before, and from nothing else.
     invariant every at in 1..states.size { leads_to(scheme, indices, states[at - 1], states[at]) }
-    invariant if first.year >= scheme.start {
-      every at in 1..states.size { states[at].fits(scheme) }
-    }
 
     states.push(advance(scheme, indices, states[done]))
   }

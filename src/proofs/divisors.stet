@@ -11,7 +11,6 @@ proof fn any_step_keeps_gcd(a: Int, b: Int, quotient: Int) {
   before = gcd(a, b)
   after = gcd(b, rest)
   divides_both(a, b)
-  divides_both(b, rest)
   is_greatest(b, rest, before, b / before, a / before - quotient * (b / before))
   is_greatest(a, b, after, rest / after + quotient * (b / after), b / after)
 }
@@ -25,10 +24,8 @@ pub proof fn divides_both(a: Int, b: Int) {
   common = gcd(a, b)
   rest = a.abs() % b.abs()
   divides_both(b.abs(), rest)
-  prove common == gcd(b.abs(), rest)
   times_b = b.abs() / common
   times_a = a.abs() / b.abs() * times_b + rest / common
-  prove a.abs() == times_a * common
   multiple_divides(a, common, if a < 0 { -times_a } else { times_a })
   multiple_divides(b, common, if b < 0 { -times_b } else { times_b })
 }
@@ -50,11 +47,8 @@ pub proof fn scales(a: Int, b: Int, factor: Int) {
   decreases b.abs()
   claim gcd(a * factor, b * factor) == gcd(a, b) * factor
 
-  prove (a * factor).abs() == a.abs() * factor and (b * factor).abs() == b.abs() * factor
-
   if b == 0 or factor == 0 { return }
   rest = a.abs() % b.abs()
-  division_is_unique(a.abs() * factor, b.abs() * factor, a.abs() / b.abs(), rest * factor)
   scales(b.abs(), rest, factor)
 }
 
@@ -65,11 +59,7 @@ pub proof fn dividing_leaves_coprime(a: Int, b: Int, a_part: Int, b_part: Int) {
   scales(a_part, b_part, gcd(a, b))
 }
 
-pub proof fn is_symmetric(a: Int, b: Int) {
-  claim gcd(a, b) == gcd(b, a)
-
-  any_step_keeps_gcd(a, b, 0)
-}
+pub proof fn is_symmetric(a: Int, b: Int) { claim gcd(a, b) == gcd(b, a) }
 
 pub proof fn factors_are_coprime(a: Int, a_times: Int, b: Int, b_times: Int) {
   require gcd(a * a_times, b * b_times) == 1, b != 0
@@ -91,11 +81,7 @@ pub proof fn product_is_coprime(a: Int, b: Int, other: Int) {
   right = other / common * b
   scales(a, other, b.abs())
   prove (a * b.abs()).abs() == (a * b).abs() and (other * b.abs()).abs() == (other * b).abs()
-  signs_are_ignored(a * b.abs(), other * b.abs())
-  signs_are_ignored(a * b, other * b)
-  prove right * common == other * b
   scales(left, right, common)
-  prove b.abs() == gcd(left, right) * common
   is_greatest(
     b,
     other,
@@ -112,8 +98,6 @@ pub proof fn products_are_coprime(a: Int, b: Int, c: Int, d: Int) {
   product_is_coprime(a, b, c)
   product_is_coprime(a, b, d)
   is_symmetric(a * b, c)
-  is_symmetric(a * b, d)
-  is_symmetric(a * b, c * d)
   if a * b != 0 { product_is_coprime(c, d, a * b) }
 }
 

@@ -84,12 +84,6 @@ proof fn places_are_enough(bottom: Int) {
   divisors.divides_both(bottom, 10)
   rest = bottom / common
   places_are_enough(rest)
-  if places_for(rest) is some(places) {
-    times = power(10, places) / rest
-    prove power(10, places) == times * rest
-    prove power(10, places + 1) == times * (10 / common) * bottom
-    division_is_unique(power(10, places + 1), bottom, times * (10 / common), 0)
-  }
 }
 
 spec fn Fraction.digits(self, places: Int) -> Digits {

@@ -6,7 +6,6 @@ pub proof fn is_the_ratio(number: Rational, top: Int, bottom: Int) {
   claim number == of(top, bottom)
 
   other = of(top, bottom)
-  prove number.top * other.bottom * bottom == other.top * number.bottom * bottom
   divisors.lowest_terms_are_unique(number.top, number.bottom, other.top, other.bottom)
 }
 
@@ -32,7 +31,6 @@ pub proof fn share_a_bottom(a: Rational, a_top: Int, b: Rational, b_top: Int, bo
   claim a.is_at_least(b) == (a_top >= b_top) and (a == b) == (a_top == b_top)
 
   both = a.bottom * b.bottom
-  prove a.top * b.bottom * bottom == a_top * both and b.top * a.bottom * bottom == b_top * both
   same_ratio(a.plus(b), a.top * b.bottom + b.top * a.bottom, both, a_top + b_top, bottom)
   same_ratio(a.minus(b), a.top * b.bottom - b.top * a.bottom, both, a_top - b_top, bottom)
   prove a.is_at_least(b) == (a_top >= b_top) and b.is_at_least(a) == (b_top >= a_top)
@@ -63,7 +61,6 @@ pub proof fn share_of_gap_is_between(low: Rational, high: Rational, share: Ratio
   high_top = high.top * low.bottom * share.bottom
   part = high.minus(low).times(share)
   prove gap >= 0 and 0 <= share.top <= share.bottom
-  prove 0 <= gap * share.top <= gap * share.bottom
   product_of_ratios(high.minus(low), gap, both, share, share.top, share.bottom)
   share_a_bottom(low, low_top, part, gap * share.top, bottom)
   share_a_bottom(between, low_top + gap * share.top, low, low_top, bottom)
@@ -80,27 +77,19 @@ proof fn product_of_ratios(
 ) {
   require a.is_ratio(a_top, a_bottom), b.is_ratio(b_top, b_bottom)
   claim a.times(b).is_ratio(a_top * b_top, a_bottom * b_bottom)
-
-  same_ratio(a.times(b), a.top * b.top, a.bottom * b.bottom, a_top * b_top, a_bottom * b_bottom)
 }
 
 pub proof fn zero_changes_nothing(a: Rational) {
   claim a.plus(whole(0)) == a and a.minus(whole(0)) == a
   claim a.minus(a) == whole(0) and whole(0).times(a) == whole(0)
 
-  share_a_bottom(a, a.top, whole(0), 0, a.bottom)
-  share_a_bottom(a, a.top, a, a.top, a.bottom)
-  share_a_bottom(a.plus(whole(0)), a.top, a, a.top, a.bottom)
-  share_a_bottom(a.minus(whole(0)), a.top, a, a.top, a.bottom)
   share_a_bottom(a.minus(a), 0, whole(0), 0, a.bottom)
-  share_a_bottom(whole(0).times(a), 0, whole(0), 0, a.bottom)
 }
 
 pub proof fn plus_undoes_minus(a: Rational, b: Rational) {
   claim b.plus(a.minus(b)) == a
 
   (a_top, b_top, bottom) = (a.top * b.bottom, b.top * a.bottom, a.bottom * b.bottom)
-  share_a_bottom(a, a_top, b, b_top, bottom)
   share_a_bottom(b, b_top, a.minus(b), a_top - b_top, bottom)
   share_a_bottom(b.plus(a.minus(b)), a_top, a, a_top, bottom)
 }
@@ -179,7 +168,6 @@ pub proof fn factor_scales_gap(a: Rational, b: Rational, factor: Rational) {
   (a_top, b_top, both) = (a.top * b.bottom, b.top * a.bottom, a.bottom * b.bottom)
   (gap_top, bottom) = ((a_top - b_top) * factor.top, both * factor.bottom)
   product_of_ratios(a, a_top, both, factor, factor.top, factor.bottom)
-  product_of_ratios(b, b_top, both, factor, factor.top, factor.bottom)
   product_of_ratios(a.minus(b), a_top - b_top, both, factor, factor.top, factor.bottom)
   share_a_bottom(a.times(factor), a_top * factor.top, b.times(factor), b_top * factor.top, bottom)
   share_a_bottom(
