@@ -48,7 +48,13 @@ pub fn Drift.cost(self, scheme: Scheme, name: Str, figures: Figures) -> Fraction
 }
 
 // Whether the amount's cost to date has grown by its drift times its number of payments.
-spec fn adds_cost(scheme: Scheme, name: Text, figures: Figures, last: Drift, now: Drift) -> Bool {
+pub spec fn adds_cost(
+  scheme: Scheme,
+  name: Text,
+  figures: Figures,
+  last: Drift,
+  now: Drift,
+) -> Bool {
   rule = scheme.rules.get(name) else return false
   real = figures.get(name) else return false
   never_rounded = now.never_rounded.get(name) else return false

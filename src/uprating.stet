@@ -98,6 +98,9 @@ spec fn is_fair_step(scheme: Scheme, indices: Indices, last: State, now: State) 
   now.year == last.year + 1
     and scheme.is_followed(now.year, last.figures, indices.factors(now.year), now.figures)
     and none_is_negative(now.figures)
+    and every name in scheme.names {
+      drift.adds_cost(scheme, name, now.figures, last.drift, now.drift)
+    }
 }
 
 spec fn none_is_negative(figures: Figures) -> Bool {
