@@ -41,6 +41,12 @@ test "each link of a chain is checked, and <= lets two thresholds meet" {
   ]
 }
 
+test "a threshold that has passed one further along its chain is reported too" {
+  orders = each("order high < low < floor", "order low < floor\norder high < low")
+  expect crossings_by_year(orders)[2]
+    == "low (40.00) is still above floor (15.00); high (20) is still above floor (15.00)"
+}
+
 expect crossings_by_year("")[2] == "not checked, since the rules have no 'order' line"
 
 test "a published figure is printed with all its digits" {
