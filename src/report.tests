@@ -56,3 +56,45 @@ test "a published figure is printed with all its digits" {
 }
 
 expect [signed("0.00"), signed("0.01"), signed("-3")] == ["0.00", "+0.01", "-3"]
+
+type Threshold = Int where 0 <= it < 5
+type Level = Int where 0 <= it <= 3
+data Link { lower: Threshold, upper: Threshold, is_strict: Bool }
+
+// Whether links lead up from one threshold to another, with a `<` among them if that is needed.
+fn leads_up(links: [Link], from: Int, to: Int, needs_strict: Bool) -> Bool {
+  var reached = Set.of([(from, false)])
+  for _ in 0..2 * links.size {
+    for (at, is_strict) in reached.keys() {
+      for link in links {
+        if link.lower == at { reached.add((link.upper, is_strict or link.is_strict)) }
+      }
+    }
+  }
+
+  reached.has((to, true)) or (not needs_strict and reached.has((to, false)))
+}
+
+test "two thresholds are reported, once, just when the rules put them the other way" (
+  levels: [Level; 5],
+  links: [Link; 4],
+) {
+  var rules = "start 2024\n"
+  for at, level in levels { rules.add("amount t{at}\nderive {level}\n") }
+  for link in links {
+    rules.add("order t{link.lower} {if link.is_strict { "<" } else { "<=" }} t{link.upper}\n")
+  }
+
+  scheme = rules_file.read(rules)
+  state = uprating.start(scheme)
+  lines = crossings(scheme, state, state).lines().map(line => "{line}")
+  for low in 0..5 {
+    for high in 0..5 {
+      if low == high { continue }
+      is_wrong =
+        levels[low] >= levels[high] and leads_up(links, low, high, levels[low] == levels[high])
+      reports = lines.count(line => line.starts_with("t{low} ") and line.contains(" t{high} "))
+      expect reports == if is_wrong { 1 } else { 0 }
+    }
+  }
+}
