@@ -9,7 +9,7 @@ SPEC.md is silent on these. Each says what the program does today.
 - **What does a catch-up restore?** The level that freezes held back, uprated since. It pays no arrears for the frozen years, and never cuts.
 - **Should a catch-up from a rounded figure repeat the frozen years' rounding?** It doesn't, so the amount can end above or below one that was never frozen. With `round nearest 1` and two rises of 0.4%, 100 stays at 100, but a freeze and then a catch-up give 101.
 - **When protection blocks a cut, is the cut taken out of later rises?** No. The hidden base is held too, and the next rise starts from there.
-- **Which thresholds can cross?** Those that the rules put in order. Unrelated amounts pass each other all the time, so they aren't compared.
+- **Which thresholds can cross?** Those that the rules put in order, directly or through others. Unrelated amounts pass each other all the time, so they aren't compared.
 - **Can an amount join a scheme partway?** No. Every amount exists from the start year, and saved figures that lack one are refused. To add one, give it a value for the start year and run from there.
 
 ## Rules that must always hold

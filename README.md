@@ -37,7 +37,7 @@ A CSV file with a row for each year, and a column for each index. A cell is the 
 
     order adult < couple
 
-`start` is the year of the values. Payments and thresholds are both written as an `amount`, in any order. `order a < b <= c` says how thresholds should stand, and neighbors that are out of order are reported. `#` begins a comment.
+`start` is the year of the values. Payments and thresholds are both written as an `amount`, in any order. `order a < b <= c` says how thresholds should stand. Any two that are out of order are reported, including `a` and `c`, even if the chain is spread over several lines. `#` begins a comment.
 
 | Under an amount | Meaning |
 |-|-|
@@ -90,7 +90,7 @@ The proofs start from the rules and index changes as they've been read, and stop
 
 **Proved of saving:** the text that's saved reads back as exactly the state that was saved, and the same rules don't refuse it. Stopping in any year and carrying on from that text gives every year the same figures, shortfalls and costs as one long run, if all three runs finish. The command saves the last year that it worked out, and carries on from the state that it read. That the file survives a crash is only tested.
 
-**Also proved:** each year adds an amount's drift times its payments to its cost to date, and the thresholds found to have crossed are exactly the listed pairs that are out of order.
+**Also proved:** each year adds an amount's drift times its payments to its cost to date, and the thresholds found to have crossed are exactly those of the ordered pairs that are out of order. Following `order` lines to find the pairs is only tested.
 
 **Checked on every run:** no published figure is below zero, and a run that would have one is refused. A run would also stop, and print nothing, if an amount were worked out before its sources.
 

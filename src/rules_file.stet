@@ -85,7 +85,7 @@ fn Draft.finish(self) -> Scheme {
     }
   }
 
-  Scheme(start, rules, @orders.keys()) catch link {
+  Scheme(start, rules, thresholds.with_implied(@orders.keys())) catch link {
     fail match link {
       :unknown_source(name, source) =>
         @amounts[name].mistake("{name} derives from {source}, which isn't an amount")

@@ -47,8 +47,10 @@ pub fn Scheme.new(start: Year, rules: Map<Text, Rule>, orders: [Order] = []) -> 
 
 pub fn Scheme.without_rounding(self) -> Scheme {
   Scheme {
-    ..self,
+    start: @start,
+    names: @names,
     rules: Map.of_pairs(@rules.map((name, rule) => (name, rule.without_rounding()))),
+    orders: [],  // Only published figures are compared.
   }
 }
 

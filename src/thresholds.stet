@@ -3,6 +3,28 @@ import ./figure { Figures }
 
 pub data Order { lower: Text, upper: Text, may_meet: Bool }
 
+// Returns one order for each pair that `written` puts in order, directly or through others. The
+// written pairs come first. `a < b` and `b <= c` give `a < c` too.
+pub fn with_implied(written: [Order]) -> List<Order> {
+  links = written.group_by(link => link.lower)
+  var by_pair = Map<(Text, Text), Order>(), pending = Deque.of(copy written)
+  while pending.pop_front() is some(order) {
+    pair = (order.lower, order.upper)
+    if by_pair.get(pair) is some(known) and (order.may_meet or not known.may_meet) { continue }
+    by_pair[pair] = order
+    for link in links.get(order.upper) else [] {
+      pending.push_back(Order {
+        ..order,
+        upper: link.upper,
+        may_meet: order.may_meet and link.may_meet,
+      })
+    }
+  }
+
+  // A circle of orders leads from a threshold back to itself, which isn't worth a line.
+  by_pair.values().filter(order => order.lower != order.upper or written.has(order))
+}
+
 pub type Standing = in_order | met | crossed
 
 // People are tested against the published figures, so those are what's compared.

@@ -153,9 +153,15 @@ def check(seed):
         amounts[f"a{at}"] = Amount(rng, list(amounts))
     changes = {year: {index: f"{rng.randint(-40, 90) / 10}" for index in ["cpi", "pay"]} for year in YEARS}
     names = rng.sample(list(amounts), len(amounts))
-    orders = [(low, rng.choice(["<", "<="]), high) for low, high in zip(names, names[1:])]
+    signs = [rng.choice(["<", "<="]) for _ in names[1:]]
+    orders = [
+        (names[at], "<" if "<" in signs[at : at + gap] else "<=", names[at + gap])
+        for gap in range(1, len(names))
+        for at in range(len(names) - gap)
+    ]
 
-    lines = [f"start {START}", f"order {names[0]} " + " ".join(f"{sign} {high}" for _, sign, high in orders)]
+    chain = " ".join(f"{sign} {high}" for sign, high in zip(signs, names[1:]))
+    lines = [f"start {START}", f"order {names[0]} {chain}"]
     for name in names:
         lines += [f"amount {name}", *amounts[name].lines()]
     Path("rules").write_text("\n".join(lines))
