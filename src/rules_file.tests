@@ -64,6 +64,11 @@ expect mistake_in("catch up 101% in 2026") == "line 3: a catch-up can't be over 
 expect mistake_in("catch up 2026")
   == "line 3: expected 'catch up in YEAR' or 'catch up 50% in YEAR'"
 
+test "a comment that ends in a lone CR doesn't swallow the next line" {
+  expect mistake_in("derive 1  # weekly\rprotected")
+    == "line 3: this comment has a line break that isn't LF or CRLF"
+}
+
 test "nothing is silently overridden" {
   expect mistake_in("start 2025") == "line 3: there's already a start year"
   expect mistake_in("amount a") == "line 3: there's already an amount named a"
