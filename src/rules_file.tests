@@ -69,6 +69,23 @@ test "a comment that ends in a lone CR doesn't swallow the next line" {
     == "line 3: this comment has a line break that isn't LF or CRLF"
 }
 
+const usual_endings: List<Text> = ["\n", "\r\n", "\r\r\n", "\n\u{c}\n"]
+const other_endings: List<Text> = ["\r", "\u{b}", "\u{c}", "\u{85}", "\u{2028}", "\u{2029}"]
+
+test "however a line ends, the next one is read or the file is refused" {
+  lines = ["", "start 2024", "amount a", "derive 1", "protected", "", "freeze 2025", "order a < a"]
+  after = each(1..lines.size)
+  comment = each("", "#", "  # £ a week", " # one # two ")
+  ending = each(usual_endings + other_endings)
+  text = "{lines[..after].join("\n")}{comment}{ending}{lines[after..].join("\n")}"
+  scheme = read(text) catch mistake {
+    expect other_endings.has(ending) and mistake.line == after
+    return
+  }
+
+  expect scheme == read(lines.join("\n"))
+}
+
 test "nothing is silently overridden" {
   expect mistake_in("start 2025") == "line 3: there's already a start year"
   expect mistake_in("amount a") == "line 3: there's already an amount named a"
