@@ -36,3 +36,4 @@ SPEC.md is silent on these. Each says what the program does today.
 - Rounding up to meet a minimum rise doesn't raise a hidden base. So when the minimum ends, an unprotected amount can fall back to its base.
 - An index can't fall by 100% or more.
 - Years are 1 to 9999. A name is an ASCII letter and then letters, digits or underscores, and its case matters. Numbers have no thousands separators.
+- A line ends in LF or CRLF. A comment that goes on after any other line break is refused, since it could hide a rule.

@@ -1,5 +1,6 @@
 // Reads the words, numbers, years and formulas on one line of a rules file.
 import scan
+import unicode
 import ./figure { Basis }
 import ./formula { Formula, Term }
 import ./fraction { Fraction }
@@ -18,7 +19,16 @@ const number_bytes = ascii_set("0123456789.")
 pub type Line { pub readonly number: Int, scanner: scan.Scanner }
 
 pub fn Line.new(number: Int, text: Str) -> Line {
+  // An editor may show what follows such a break as a line of its own.
+  if text.find('#') is some(at) and unicode.trim(text[at..]).chars.any(is_line_break) {
+    fail Mistake { line: number, message: "this comment has a line break that isn't LF or CRLF" }
+  }
+
   Line { number, scanner: scan.new(text, scan.Comments { line: "#" }) }
+}
+
+fn is_line_break(c: Char) -> Bool {
+  c is '\r' | '\u{b}' | '\u{c}' | '\u{85}' | '\u{2028}' | '\u{2029}'
 }
 
 pub fn Line.mistake(self, message: Str) -> Mistake { Mistake { line: @number, message } }
