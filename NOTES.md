@@ -6,11 +6,14 @@ SPEC.md is silent on these. Each says what the program does today.
 - **Does a freeze beat a minimum rise?** Yes. The missed minimum counts toward a later catch-up.
 - **May rounding eat into a minimum rise?** No. The published figure goes up to the next step, even if its rule rounds down, and the extra shows as drift. Some real schemes would publish the lower figure.
 - **Should there be a limit on how far minimum rises take a published figure above its base?** There's none. A minimum of less than a step still gives a whole step each year, so README.md's example publishes 150 on a base of 121.90. A limit would mean publishing between steps, or measuring the minimum from the base, which breaks rule 4.
+- **May an amount fall when its minimum rise ends?** Yes, unless it's protected. Rounding up to meet a minimum doesn't raise the hidden base, so that 150 would be followed by 125, though the index rose. A derived amount goes back to its formula.
 - **What does a catch-up restore?** The level that freezes held back, uprated since. It pays no arrears for the frozen years, and never cuts.
-- **Should a catch-up from a rounded figure repeat the frozen years' rounding?** It doesn't, so the amount can end above or below one that was never frozen. With `round nearest 1` and two rises of 0.4%, 100 stays at 100, but a freeze and then a catch-up give 101.
+- **Should a rule for the start year or earlier count, or be refused?** It's ignored, with no warning. With `start 2024` and `freeze 2023-2025`, a catch-up restores only 2025's rise. `freeze 25-27` means the years 25 to 27, and freezes nothing. To count earlier freezes, an amount would need an opening shortfall.
+- **Should a catch-up from a rounded figure repeat the frozen years' rounding?** It doesn't, so the amount can end many steps above or below one that was never frozen. With `round down 5` and ten rises of 2%, 100 stays at 100, but nine frozen years and then a catch-up give 120.
 - **When protection blocks a cut, is the cut taken out of later rises?** No. The hidden base is held too, and the next rise starts from there.
 - **Which thresholds can cross?** Those that the rules put in order, directly or through others. Unrelated amounts pass each other all the time, so they aren't compared.
-- **Can an amount join a scheme partway?** No. Every amount exists from the start year, and saved figures that lack one are refused. To add one, give it a value for the start year and run from there.
+- **Can an amount join a scheme partway?** No. Every amount exists from the start year, and saved figures that lack one are refused. To add one, give it a value for the start year and run from there. That reworks the earlier years by today's rules and indices.
+- **Should an amount that leaves the rules keep its cost to date?** It's dropped with no warning, so the total for all payments loses what its rounding had cost.
 
 ## Rules that must always hold
 1. An amount protected against cuts never falls.
@@ -28,12 +31,12 @@ SPEC.md is silent on these. Each says what the program does today.
 ## Other rules that a user would notice
 - A run that's refused prints no report and saves nothing.
 - `--save` can't name an input, including the `--from` file, so repeating a command never uprates twice. It replaces any other file.
-- With `--from`, the rules' `value` lines are ignored, and an edited rule applies only to the years that follow. An amount that's no longer in the rules is dropped, along with its cost to date.
+- With `--from`, the rules' `value` lines are ignored, and an edited rule applies only to the years that follow.
 - The year that a run starts from gets no report. Its figures are the first column of the next year's schedule.
 - An index is needed even in a frozen year, since a catch-up may be added later.
 - If the index fell during a freeze, an unprotected amount ends up ahead. A catch-up leaves that lead alone, and it's set against what later freezes hold back.
 - A `value` is published as it's written, even between steps, and a freeze or protection can hold it there.
-- Rounding up to meet a minimum rise doesn't raise a hidden base. So when the minimum ends, an unprotected amount can fall back to its base.
+- A line such as `freeze` belongs to the last `amount` above it, however it's indented, and even after an `order` line.
 - An index can't fall by 100% or more.
 - Years are 1 to 9999. A name is an ASCII letter and then letters, digits or underscores, and its case matters. Numbers have no thousands separators.
 - A line ends in LF or CRLF. A comment that goes on after any other line break is refused, since it could hide a rule.

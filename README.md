@@ -49,7 +49,7 @@ A CSV file with a row for each year, and a column for each index. A cell is the 
 | `protected` | It never falls. |
 | `minimum rise 2.5%`, `minimum rise 3.00 in 2025-2027` | It rises by at least this much, even after rounding. Of several, the highest wins. |
 | `freeze 2025`, `freeze 2025-2027` | Neither its published figure nor its base moves. Afterward, a derived amount goes back to its formula, and one that grows has lost those rises until it catches up. |
-| `catch up in 2028`, `catch up 50% in 2028` | After that year's rise, it closes all or part of its shortfall, which is the rises that its freezes held back, uprated since and never rounded. |
+| `catch up in 2028`, `catch up 50% in 2028` | After that year's rise, it closes all or part of its shortfall, which is the rises that its freezes held back after the start year, uprated since and never rounded. |
 | `paid 52 times`, `paid 52 times to 15000` | How often it's paid in a year, and to how many people. This puts a cost on its drift. |
 
 ## How far a published figure can be from its base
