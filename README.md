@@ -83,15 +83,18 @@ The proofs start from the rules and index changes as they've been read, and stop
 - A frozen amount doesn't move. Any other's published figure gets each of its minimum rises in full.
 - Unless it's frozen, a derived amount's unrounded figure is exactly the highest of its formula's value, last year's unrounded figure if it's protected, and that figure after each minimum rise. The formula uses the same year's rounded or unrounded sources, as the rule names them.
 - An amount that grows is worked out the same way from the base that its rule names and that year's change in its index, and then gets exactly its catch-up's share of the shortfall.
-- The published figure is exactly what the section above says, and keeps to its three limits.
+- The published figure is exactly what "How far a published figure can be from its base" says, and keeps to the three limits there.
 - An amount opens with its `value`, or else with its formula's value, rounded by its rule.
 
-**Proved of catch-ups:** one never cuts, never gives more than the shortfall, and gives nothing to an amount that has never been frozen. From an unrounded base, it never takes that base past where the same rule would have it with no freezes. That's proved a year at a time, for a rule that isn't edited between runs. From a rounded figure it's not so: see NOTES.md.
+**Proved of catch-ups:** one never cuts, never gives more than the shortfall, and gives nothing to an amount that has never been frozen. If an amount grows from its unrounded base, a catch-up never takes that base past where it would be with no freezes. These are proved a year at a time, for a rule that isn't edited between runs. An amount that grows from its rounded figure has no such limit, and can end well above or below one that was never frozen: see NOTES.md.
 
 **Proved of saving:** the text that's saved reads back as exactly the state that was saved, and the same rules don't refuse it. Stopping in any year and carrying on from that text gives every year the same figures, shortfalls and costs as one long run, if all three runs finish. The command saves the last year that it worked out, and carries on from the state that it read. That the file survives a crash is only tested.
 
-**Also proved:** each year adds an amount's drift times its payments to its cost to date, and the thresholds found to have crossed are exactly those of the ordered pairs that are out of order. Following `order` lines to find the pairs is only tested.
+**Partly proved:**
+
+- Each year adds an amount's drift times its payments to its cost to date. Working out the "never rounded" figures, which drift is measured from, is only tested. So is that costs start at zero.
+- Given pairs of thresholds and their figures, exactly those that are out of order are picked out. Finding the pairs from the `order` lines, and reporting them for the right year, is only tested.
 
 **Checked on every run:** no published figure is below zero, and a run that would have one is refused. A run would also stop, and print nothing, if an amount were worked out before its sources.
 
-**Only tested:** reading the rules and the indices, putting amounts in dependency order, taking the rounding out of the rules for the "never rounded" figures, the "why" column, and printing, including the list of crossed thresholds. So is that a run never crashes or hangs, and that it's refused at once just when it would be a year at a time. test/model.py compares every printed figure with a separate model's on random schemes, both at once and a year at a time. test/large.sh runs 1,000 amounts for 100 years, which takes about four seconds a run.
+**Only tested:** reading the rules and the indices, putting amounts in dependency order, stopping in the year that `--to` names, the "why" column, and printing. So is that a run never crashes or hangs, and that it's refused at once just when it would be a year at a time. test/model.py compares every printed figure with a separate model's on random schemes, both at once and a year at a time. test/large.sh runs 1,000 amounts for 100 years, which takes about four seconds a run.
