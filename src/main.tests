@@ -205,3 +205,107 @@ test "a run is refused in the same way at once as a year at a time" with scenari
     expect run_command("rules indices") == refused
   })
 }
+
+test "a full catch-up from a rounded figure ends where no freeze would have" with scenarios {
+  with_tool(() => {
+    write_file(
+      "rules",
+      """
+        start 2024
+        amount never_frozen
+          value 128
+          grow from rounded by cpi
+          round up 1
+        amount limit
+          value 128
+          grow from rounded by cpi
+          round up 1
+          freeze 2025-2026
+          catch up in 2027
+        amount coarse
+          value 100
+          grow from rounded by cpi
+          round down 5
+          freeze 2025-2026
+          catch up in 2027
+        amount floored
+          value 100
+          grow from rounded by cpi
+          round nearest 5
+          freeze 2025-2026
+          minimum rise 1%
+          catch up in 2027
+        amount hidden_base
+          value 128
+          grow from unrounded by cpi
+          round up 1
+          freeze 2025-2026
+          catch up in 2027
+        """,
+    )
+    write_file("indices", "year,cpi\n2025,4.1\n2026,1.9\n2027,4.8\n")
+    expect run_command("rules indices").stdout.contains("""
+      Schedule for 2027
+      amount        2026  2027  change  why
+      never_frozen   137   144      +7  indexed
+      limit          128   144     +16  catch-up
+      coarse         100   100       0  indexed
+      floored        100   115     +15  catch-up
+      hidden_base    128   143     +15  catch-up
+
+      Rounding drift in 2027
+      amount        unrounded  never rounded     drift  cost this year  cost to date
+      never_frozen   143.5760       142.2971   +1.7029
+      limit          144.0000       142.2971   +1.7029
+      coarse         104.8000       111.1696  -11.1696
+      floored        115.0000       111.1696   +3.8304
+      hidden_base    142.2971       142.2971   +0.7029
+      """)
+  })
+}
+
+test "half a catch-up goes halfway to the unfrozen figure, and a later run gives the rest"
+    with scenarios {
+  with_tool(() => {
+    write_file(
+      "rules",
+      """
+        start 2024
+        amount never_frozen
+          value 100
+          grow from rounded by cpi
+          round up 5
+        amount limit
+          value 100
+          grow from rounded by cpi
+          round up 5
+          freeze 2025-2026
+          catch up 50% in 2027
+          catch up in 2028
+        """,
+    )
+    write_file("indices", "year,cpi\n2025,2\n2026,2\n2027,2\n2028,2\n")
+    expect run_command("rules indices --to 2027 --save 2027").stdout.contains("""
+      Schedule for 2027
+      amount        2026  2027  change  why
+      never_frozen   110   115      +5  indexed
+      limit          100   110     +10  catch-up
+
+      Rounding drift in 2027
+      amount        unrounded  never rounded    drift  cost this year  cost to date
+      never_frozen   112.2000       106.1208  +8.8792
+      limit          108.5000       104.0604  +5.9396
+      """)
+    expect run_command("rules indices --from 2027").stdout.starts_with("""
+      Schedule for 2028
+      amount        2027  2028  change  why
+      never_frozen   115   120      +5  indexed
+      limit          110   120     +10  catch-up
+
+      Rounding drift in 2028
+      amount        unrounded  never rounded     drift  cost this year  cost to date
+      never_frozen   117.3000       108.2432  +11.7568
+      limit          120.0000       108.2432  +11.7568
+      """)
+  })
+}
