@@ -54,8 +54,7 @@ spec fn tracks(figure: Figure, twin: Figure) -> Bool {
 }
 
 // The shortfall is the program's own record, so this checks it against the same rule without its
-// freezes. It's false of an amount that grows from its rounded figure, as its twin rounds
-// differently.
+// freezes.
 pub proof fn never_passes_an_unfrozen_twin(
   rule: Growth,
   provisions: Provisions,
@@ -86,5 +85,56 @@ pub proof fn never_passes_an_unfrozen_twin(
   rational.plus_undoes_minus(twin_now.unrounded.value(), now.unrounded.value())
   if not provisions.holds_still(year) {
     gives_the_shortfall_at_most(rule, provisions, year, last, factor, now)
+  }
+}
+
+// The same as `tracks`, for an amount that grows from its rounded figure. Protection can hold the
+// twin between steps, where no catch-up could land, but then the amount is at least as high.
+spec fn tracks_published(provisions: Provisions, figure: Figure, twin: Figure) -> Bool {
+  published = figure.published.value()
+  unfrozen = twin.published.value()
+  is_held_off_step = provisions.is_protected and provisions.rounded(unfrozen) != unfrozen
+  published.plus(figure.shortfall.value()) == unfrozen
+    and twin.shortfall.value() == rational.whole(0)
+    and (not is_held_off_step or published.is_at_least(unfrozen))
+}
+
+// An amount and its twin open with the same figure.
+pub proof fn twins_open_together(provisions: Provisions, opening: Figure) {
+  require opening.shortfall.value() == rational.whole(0)
+  claim tracks(opening, opening) and tracks_published(provisions, opening, opening)
+
+  rational.zero_changes_nothing(opening.published.value())
+  rational.zero_changes_nothing(opening.unrounded.value())
+}
+
+// From a rounded figure, no catch-up publishes more than the twin does, and a full one publishes
+// just as much, unless the ordinary rise has already put the amount ahead.
+pub proof fn lands_on_an_unfrozen_twin(
+  rule: Growth,
+  provisions: Provisions,
+  year: Year,
+  factor: Rational,
+  last: Figure,
+  now: Figure,
+  twin_last: Figure,
+  twin_now: Figure,
+) {
+  require rule.basis == :rounded, tracks_published(provisions, last, twin_last)
+  require rule.leads_to(provisions, year, last, factor, now)
+  require rule.leads_to(Provisions { ..provisions, freezes: [] }, year, twin_last, factor, twin_now)
+
+  spec base = last.published.value()
+  spec ordinary = provisions.published(year, base, grown(provisions, year, base, factor))
+  spec highest = ordinary.max(twin_now.published.value())
+  claim tracks_published(provisions, now, twin_now)
+  claim if not provisions.holds_still(year) {
+    now.published.value().is_at_least(ordinary) and highest.is_at_least(now.published.value())
+  }
+
+  claim if not provisions.holds_still(year)
+      and rule.catch_ups.get(year) is some(share)
+      and share.value() == rational.whole(1) {
+    now.published.value() == highest
   }
 }

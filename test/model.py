@@ -103,7 +103,7 @@ def model(amounts, changes, rounds):
     """Returns a function that gives any amount's figure in any year."""
 
     @cache
-    def figure(name, year):
+    def figure(name, year, never_frozen=False):
         amount = amounts[name]
         step = Fraction(amount.step)
 
@@ -113,26 +113,31 @@ def model(amounts, changes, rounds):
         derived = sum(number(factor) * figure(source, year)[basis] for factor, basis, source in amount.terms)
         derived += sum(map(number, amount.constants))
         if year == START and not amount.has_value:
-            return dict(rounded=to_step(derived), unrounded=derived, shortfall=0)
+            return dict(rounded=to_step(derived), unrounded=derived)
         if year == START:
             value = Fraction(amount.value if rounds else amount.base)
-            return dict(rounded=value, unrounded=Fraction(amount.base), shortfall=0)
+            return dict(rounded=value, unrounded=Fraction(amount.base))
 
-        last = figure(name, year - 1)
+        last = figure(name, year - 1, never_frozen)
+        if year in amount.freezes and not never_frozen:
+            return dict(last, is_caught_up=False)
+
+        def publish(exact, is_caught_up=False):
+            held = max(to_step(exact), last["rounded"]) if amount.is_protected else to_step(exact)
+            owed = [to_step(least, "up") for least in amount.minimums_from(last["rounded"], year) if least > held]
+            return dict(rounded=max([held] + owed), unrounded=exact, is_caught_up=is_caught_up)
+
         if amount.terms:
-            base = last["unrounded"]
-            exact = unfrozen = amount.lift(derived, base, year)
-        else:
-            base, factor = last[amount.basis], 1 + Fraction(changes[year][amount.index]) / 100
-            exact = amount.lift(base * factor, base, year)
-            unfrozen = amount.lift((base + last["shortfall"]) * factor, base + last["shortfall"], year)
-        if year in amount.freezes:
-            return dict(last, shortfall=unfrozen - base)
+            return publish(amount.lift(derived, last["unrounded"], year))
 
-        exact += max(unfrozen - exact, 0) * Fraction(amount.catch_ups.get(year, 0), 100)
-        held = max(to_step(exact), last["rounded"]) if amount.is_protected else to_step(exact)
-        owed = [to_step(least, "up") for least in amount.minimums_from(last["rounded"], year) if least > held]
-        return dict(rounded=max([held] + owed), unrounded=exact, shortfall=unfrozen - exact)
+        base, factor = last[amount.basis], 1 + Fraction(changes[year][amount.index]) / 100
+        exact = amount.lift(base * factor, base, year)
+        ordinary = publish(exact)
+        if year in amount.catch_ups and not never_frozen:
+            unfrozen = figure(name, year, never_frozen=True)[amount.basis]
+            if ordinary[amount.basis] < unfrozen:
+                return publish(exact + (unfrozen - exact) * amount.catch_ups[year] / 100, is_caught_up=True)
+        return ordinary
 
     return figure
 
@@ -190,6 +195,8 @@ def check(seed):
 
             assert list(map(number, schedule[name][:3])) == [before, now, now - before], where
             assert (schedule[name][3] == "frozen") == (year in amounts[name].freezes), where
+            ruled_out = "indexed" if expected["is_caught_up"] else "catch-up"
+            assert schedule[name][3] != ruled_out, where
             row = [shown(exact, 4) for exact in [expected["unrounded"], never, now - never]]
             row += [shown(cost, 2), shown(costs[name], 2)] if amounts[name].payments else []
             assert list(map(number, drifts[name])) == row, where
