@@ -9,7 +9,6 @@ SPEC.md is silent on these. Each says what the program does today.
 - **May an amount fall when its minimum rise ends?** Yes, unless it's protected. Rounding up to meet a minimum doesn't raise the hidden base, so that 150 would be followed by 125, though the index rose. A derived amount goes back to its formula.
 - **What does a catch-up restore?** The level that freezes held back, uprated since. It pays no arrears for the frozen years, and never cuts.
 - **Should a rule for the start year or earlier count, or be refused?** It's ignored, with no warning. With `start 2024` and `freeze 2023-2025`, a catch-up restores only 2025's rise. `freeze 25-27` means the years 25 to 27, and freezes nothing. To count earlier freezes, an amount would need an opening shortfall.
-- **Should a catch-up from a rounded figure repeat the frozen years' rounding?** It doesn't, so the amount can end many steps above or below one that was never frozen. With `round down 5` and ten rises of 2%, 100 stays at 100, but nine frozen years and then a catch-up give 120.
 - **When protection blocks a cut, is the cut taken out of later rises?** No. The hidden base is held too, and the next rise starts from there.
 - **Which thresholds can cross?** Those that the rules put in order, directly or through others. Unrelated amounts pass each other all the time, so they aren't compared.
 - **Can an amount join a scheme partway?** No. Every amount exists from the start year, and saved figures that lack one are refused. To add one, give it a value for the start year and run from there. That reworks the earlier years by today's rules and indices.
@@ -26,12 +25,15 @@ SPEC.md is silent on these. Each says what the program does today.
    - Any other is a whole step above only through protection, which keeps last year's lead at most, or a minimum rise, which keeps that lead, raised by its percentage, and adds less than a step.
 6. Thresholds that have crossed are always reported.
 7. No amount is published below zero.
-8. An amount that grows gets its index's change on the base that its rule names, and a catch-up adds no more than its freezes held back.
+8. An amount that grows gets its index's change on the base that its rule names, and a catch-up never cuts it, or takes that base past where it would be had it never been frozen.
+9. Under unchanged rules, a full catch-up leaves an amount that grows from its rounded figure exactly where it would be had it never been frozen, unless it's already ahead.
 
 ## Other rules that a user would notice
 - A run that's refused prints no report and saves nothing.
 - `--save` can't name an input, including the `--from` file, so repeating a command never uprates twice. It replaces any other file.
 - With `--from`, the rules' `value` lines are ignored, and an edited rule applies only to the years that follow.
+- With `--from`, the saved year's unfrozen figure is the figure that the amount grows from plus its saved shortfall. That goes for files from earlier releases too, whose shortfalls left out the frozen years' rounding.
+- After such a file or an edited rule, protection can hold an unfrozen figure between steps. A full catch-up may then be rounded to below it, and does nothing if the unrounded figure is already as high.
 - The year that a run starts from gets no report. Its figures are the first column of the next year's schedule.
 - An index is needed even in a frozen year, since a catch-up may be added later.
 - If the index fell during a freeze, an unprotected amount ends up ahead. A catch-up leaves that lead alone, and it's set against what later freezes hold back.

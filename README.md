@@ -49,8 +49,14 @@ A CSV file with a row for each year, and a column for each index. A cell is the 
 | `protected` | It never falls. |
 | `minimum rise 2.5%`, `minimum rise 3.00 in 2025-2027` | It rises by at least this much, even after rounding. Of several, the highest wins. |
 | `freeze 2025`, `freeze 2025-2027` | Neither its published figure nor its base moves. Afterward, a derived amount goes back to its formula, and one that grows has lost those rises until it catches up. |
-| `catch up in 2028`, `catch up 50% in 2028` | After that year's rise, it closes all or part of its shortfall, which is the rises that its freezes held back after the start year, uprated since and never rounded. |
+| `catch up in 2028`, `catch up 50% in 2028` | After that year's rise, it makes up all or part of what its freezes held back. See "Catching up". |
 | `paid 52 times`, `paid 52 times to 15000` | How often it's paid in a year, and to how many people. This puts a cost on its drift. |
+
+## Catching up
+
+An amount's *unfrozen figure* is where it would be that year had it never been frozen, with every year's protection and minimum rises. If it grows from its hidden base, that's the base that it would have. If it grows from its rounded figure, it's what it would publish, with every year's rounding too.
+
+In a catch-up year, the amount first gets its ordinary rise. If the figure that it grows from is then below its unfrozen figure, its unrounded figure moves the catch-up's share of the way there, and is published by the usual rules. So an unrounded 102, an unfrozen 115 and `catch up 50%` give an unrounded 108.50. Otherwise the catch-up does nothing, and isn't named under "why". It never cuts either figure.
 
 ## How far a published figure can be from its base
 
@@ -82,11 +88,11 @@ The proofs start from the rules and index changes as they've been read, and stop
 - A protected amount's published figure never falls.
 - A frozen amount doesn't move. Any other's published figure gets each of its minimum rises in full.
 - Unless it's frozen, a derived amount's unrounded figure is exactly the highest of its formula's value, last year's unrounded figure if it's protected, and that figure after each minimum rise. The formula uses the same year's rounded or unrounded sources, as the rule names them.
-- An amount that grows is worked out the same way from the base that its rule names and that year's change in its index, and then gets exactly its catch-up's share of the shortfall.
+- An amount that grows is worked out the same way from the base that its rule names and that year's change in its index, and then, if it's behind, moves exactly its catch-up's share of the way to its unfrozen figure.
 - The published figure is exactly what "How far a published figure can be from its base" says, and keeps to the three limits there.
 - An amount opens with its `value`, or else with its formula's value, rounded by its rule.
 
-**Proved of catch-ups:** one never cuts, never gives more than the shortfall, and gives nothing to an amount that has never been frozen. If an amount grows from its unrounded base, a catch-up never takes that base past where it would be with no freezes. These are proved a year at a time, for a rule that isn't edited between runs. An amount that grows from its rounded figure has no such limit, and can end well above or below one that was never frozen: see NOTES.md.
+**Proved of catch-ups:** one never cuts the unrounded figure, and gives nothing to an amount that has never been frozen. If an amount grows from its unrounded base, a catch-up never takes that base past where it would be with no freezes. If it grows from its rounded figure, a catch-up never cuts what's published or takes it past what would be published with no freezes, and a full one gives exactly that, unless the amount is already ahead. These are proved a year at a time from the start year, for a rule that isn't edited between runs. Catching up from figures that an earlier release saved is only tested.
 
 **Proved of saving:** the text that's saved reads back as exactly the state that was saved, and the same rules don't refuse it. Stopping in any year and carrying on from that text gives every year the same figures, shortfalls and costs as one long run, if all three runs finish. The command saves the last year that it worked out, and carries on from the state that it read. That the file survives a crash is only tested.
 

@@ -49,7 +49,7 @@ pension_monthly       1022.88  1072.07  +49.19  derived
 jobseeker               92.00    95.50   +3.50  indexed
 jobseeker_couple       147.30   152.90   +5.60  derived
 lower_earnings_limit      130      136      +6  indexed
-upper_earnings_limit      128      143     +15  catch-up
+upper_earnings_limit      128      144     +16  catch-up
 
 Rounding drift in 2027
 amount                unrounded  never rounded    drift  cost this year  cost to date
@@ -58,7 +58,7 @@ pension_monthly       1072.0667      1071.8724  +0.1976
 jobseeker               95.5689        95.5689  -0.0689      -53,741.34   -163,300.77
 jobseeker_couple       152.9102       152.9102  -0.0102
 lower_earnings_limit   136.2400       136.7387  -0.7387
-upper_earnings_limit   142.2971       142.2971  +0.7029
+upper_earnings_limit   144.0000       142.2971  +1.7029
 all payments                                                +225,968.91   +146,798.28
 
 Crossed thresholds in 2027

@@ -17,11 +17,13 @@ pub proof fn gives_the_shortfall_at_most(
   require rule.leads_to(provisions, year, last, factor, now), not provisions.holds_still(year)
 
   spec indexed = grown(provisions, year, rule.base(last), factor)
-  spec unfrozen = grown(provisions, year, rule.base(last).plus(last.shortfall.value()), factor)
+  spec unfrozen =
+    rule.next_base(provisions, year, rule.base(last).plus(last.shortfall.value()), factor)
+  spec is_behind = rule.next_base(provisions, year, rule.base(last), factor).is_below(unfrozen)
   claim now.unrounded.value().is_at_least(indexed)
   claim indexed.max(unfrozen).is_at_least(now.unrounded.value())
   claim if rule.catch_ups.get(year) is some(share) and share.value() == rational.whole(1) {
-    now.unrounded.value() == indexed.max(unfrozen)
+    now.unrounded.value() == if is_behind { indexed.max(unfrozen) } else { indexed }
   }
 
   if rule.catch_ups.get(year) is some(share) and indexed.is_below(unfrozen) {
@@ -44,7 +46,7 @@ pub proof fn gives_nothing_without_a_freeze(
   claim now.shortfall.value() == rational.whole(0)
 
   rational.zero_changes_nothing(rule.base(last))
-  rational.zero_changes_nothing(now.unrounded.value())
+  rational.zero_changes_nothing(rule.base(now))
 }
 
 // Whether `figure` falls short of a twin that was never frozen by just what it says it does.
@@ -136,5 +138,27 @@ pub proof fn lands_on_an_unfrozen_twin(
       and rule.catch_ups.get(year) is some(share)
       and share.value() == rational.whole(1) {
     now.published.value() == highest
+  }
+
+  unfrozen = twin_now.published.value()
+  never_frozen = Provisions { ..provisions, freezes: [] }
+  gives_nothing_without_a_freeze(rule, never_frozen, year, twin_last, factor, twin_now)
+  prove unfrozen == rule.next_base(provisions, year, twin_last.published.value(), factor)
+  rational.plus_undoes_minus(unfrozen, now.published.value())
+  provisions.publishes_on_step_unless_held(
+    year,
+    twin_last.published.value(),
+    twin_now.unrounded.value(),
+  )
+  if not provisions.holds_still(year) {
+    indexed = grown(provisions, year, base, factor)
+    gives_the_shortfall_at_most(rule, provisions, year, last, factor, now)
+    provisions.publishes_on_step_unless_held(year, base, indexed)
+    provisions.publishing_keeps_order(year, base, now.unrounded.value(), indexed)
+    if ordinary.is_below(unfrozen) {
+      provisions.publishes_a_higher_step_as_it_is(year, base, indexed, unfrozen)
+      provisions.publishing_keeps_order(year, base, indexed, unfrozen)
+      provisions.publishing_keeps_order(year, base, unfrozen, now.unrounded.value())
+    }
   }
 }

@@ -18,7 +18,8 @@ pub table Reason | label: Str {
 pub data Figure {
   published: Fraction,
   unrounded: Fraction,
-  shortfall: Fraction = fraction.zero,  // how far freezes have held it back
+  // how far freezes have held back the value that it grows from
+  shortfall: Fraction = fraction.zero,
   reason: Reason,
 }
 

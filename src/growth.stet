@@ -26,22 +26,27 @@ pub fn Growth.next(
 
   base = last.on(@basis)
 
-  // The shortfall is uprated along with the amount, so a late catch-up is worth as much as a prompt
-  // one.
-  unfrozen_base = base.plus(last.shortfall)
-  unfrozen = provisions.lift(year, unfrozen_base, unfrozen_base.times(factor))
+  // Where the base would be had it never been frozen. That's uprated along with the amount, so a
+  // late catch-up is worth as much as a prompt one.
+  last_unfrozen = base.plus(last.shortfall)
+  var unfrozen = provisions.lift(year, last_unfrozen, last_unfrozen.times(factor))
+  if @basis == :rounded { unfrozen = provisions.publish(year, last_unfrozen, unfrozen) }
   if provisions.is_frozen(year) {
     return Figure { ..last, shortfall: unfrozen.minus(base), reason: :frozen }
   }
 
   var now = provisions.settle(year, last, base, base.times(factor), :indexed)
-  if @catch_ups.get(year) is some(share) and now.unrounded.is_below(unfrozen) {
+
+  // An unfrozen figure that's between steps can be above the published one and below the unrounded.
+  if @catch_ups.get(year) is some(share)
+      and now.on(@basis).is_below(unfrozen)
+      and now.unrounded.is_below(unfrozen) {
     restored = unfrozen.minus(now.unrounded).times(share)
     proof rational.share_of_gap_is_between(now.unrounded.value(), unfrozen.value(), share.value())
     now = provisions.settle(year, last, base, now.unrounded.plus(restored), :caught_up)
   }
 
-  Figure { ..now, shortfall: unfrozen.minus(now.unrounded) }
+  Figure { ..now, shortfall: unfrozen.minus(now.on(@basis)) }
 }
 
 // The rest says what growth means, apart from the code above.
@@ -56,25 +61,39 @@ pub spec fn Growth.leads_to(
 ) -> Bool {
   base = @base(last)
   indexed = grown(provisions, year, base, factor)
-  unfrozen = grown(provisions, year, base.plus(last.shortfall.value()), factor)
+  unfrozen = @next_base(provisions, year, base.plus(last.shortfall.value()), factor)
   if provisions.holds_still(year) {
     return now.published == last.published
       and now.unrounded == last.unrounded
       and now.shortfall.value() == unfrozen.minus(base)
   }
 
-  unrounded = if @catch_ups.get(year) is some(share) and indexed.is_below(unfrozen) {
+  is_behind =
+    @next_base(provisions, year, base, factor).is_below(unfrozen) and indexed.is_below(unfrozen)
+  unrounded = if @catch_ups.get(year) is some(share) and is_behind {
     indexed.plus(unfrozen.minus(indexed).times(share.value()))
   } else {
     indexed
   }
 
   provisions.settles_at(year, last, unrounded, now)
-    and now.shortfall.value() == unfrozen.minus(unrounded)
+    and now.shortfall.value() == unfrozen.minus(@base(now))
 }
 
 pub spec fn Growth.base(self, last: Figure) -> Rational {
   if @basis == :rounded { last.published.value() } else { last.unrounded.value() }
+}
+
+// What a year with no freeze and no catch-up makes of a base.
+pub spec fn Growth.next_base(
+  self,
+  provisions: Provisions,
+  year: Year,
+  base: Rational,
+  factor: Rational,
+) -> Rational {
+  unrounded = grown(provisions, year, base, factor)
+  if @basis == :rounded { provisions.published(year, base, unrounded) } else { unrounded }
 }
 
 pub spec fn grown(

@@ -77,10 +77,10 @@ test "a freeze beats a minimum rise, which a catch-up then restores" {
   expect history(growth, ["1", "1"], provisions) == "100 frozen, 110 catch-up"
 }
 
-test "a catch-up from a rounded figure doesn't make up for the rounding of the frozen years" {
+test "a catch-up from a rounded figure repeats the rounding of the frozen years" {
   growth = catching_up(:rounded, [(2026, "1")])
   expect history(growth, ["1.006", "1.006"]) == "101 indexed, 102 indexed"
-  expect history(growth, ["1.006", "1.006"], frozen_in_2025) == "100 frozen, 101 catch-up"
+  expect history(growth, ["1.006", "1.006"], frozen_in_2025) == "100 frozen, 102 catch-up"
   expect history(growth, ["1.004", "1.004"]) == "100 indexed, 100 indexed"
-  expect history(growth, ["1.004", "1.004"], frozen_in_2025) == "100 frozen, 101 catch-up"
+  expect history(growth, ["1.004", "1.004"], frozen_in_2025) == "100 frozen, 100 indexed"
 }

@@ -100,7 +100,7 @@ fn Provisions.round_up(self, exact: Fraction) -> Fraction {
 
 // Rounds a figure, given the one that was published last year. People are paid the published
 // figure, so the promises have to hold after rounding as well as before it.
-fn Provisions.publish(self, year: Year, last: Fraction, unrounded: Fraction) -> Fraction {
+pub fn Provisions.publish(self, year: Year, last: Fraction, unrounded: Fraction) -> Fraction {
   claim if @is_protected { result.value().is_at_least(last.value()) }
   claim @gives_minimum_rises(year, last, result)
   claim result.value() == @published(year, last.value(), unrounded.value())
@@ -214,5 +214,53 @@ spec fn value_of(number: Fraction?) -> Rational? { (try number).value() }
 spec fn Provisions.gives_minimum_rises(self, year: Year, last: Fraction, now: Fraction) -> Bool {
   every minimum in @minimum_rises {
     if minimum.is_due(year) { minimum.rise.is_given(last, now) }
+  }
+}
+
+pub proof fn Provisions.publishes_on_step_unless_held(
+  self,
+  year: Year,
+  last: Rational,
+  unrounded: Rational,
+) {
+  spec published = @published(year, last, unrounded)
+  claim @rounded(published) == published or (@is_protected and published == last)
+  claim if @is_protected { published.is_at_least(last) }
+
+  if @rounding is some(to) and rounding.is_on_step(published, to.step.value()) {
+    rounding.leaves_a_step_alone(published, to.direction, to.step.value())
+  }
+}
+
+pub proof fn Provisions.publishes_a_higher_step_as_it_is(
+  self,
+  year: Year,
+  last: Rational,
+  unrounded: Rational,
+  higher: Rational,
+) {
+  require @rounded(higher) == higher, @published(year, last, unrounded).is_below(higher)
+  claim @published(year, last, higher) == higher
+}
+
+pub proof fn Provisions.publishing_keeps_order(
+  self,
+  year: Year,
+  last: Rational,
+  high: Rational,
+  low: Rational,
+) {
+  claim if high.is_at_least(low) {
+    @published(year, last, high).is_at_least(@published(year, last, low))
+  }
+
+  if @rounding is some(to) and high.is_at_least(low) {
+    step = to.step.value()
+    rounding.keeps_order(high, low, to.direction, step)
+    if highest_minimum(@minimum_rises, year, last) is some(least)
+        and @rounded(high).is_at_least(least) {
+      rounding.keeps_order(@rounded(high), least, :up, step)
+      rounding.leaves_a_step_alone(@rounded(high), :up, step)
+    }
   }
 }

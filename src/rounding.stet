@@ -102,3 +102,50 @@ pub proof fn goes_to_a_neighbor(exact: Rational, direction: Direction, step: Rat
   rational.share_a_bottom(step, step_top, gain.plus(gain), 2 * error, bottom)
   rational.share_a_bottom(loss.plus(loss), -2 * error, step, step_top, bottom)
 }
+
+pub proof fn keeps_order(high: Rational, low: Rational, direction: Direction, step: Rational) {
+  require step.top > 0, high.is_at_least(low)
+  claim rounded(high, direction, step).is_at_least(rounded(low, direction, step))
+
+  (high_top, high_bottom) = (high.top * step.bottom, step.top * high.bottom)
+  (low_top, low_bottom) = (low.top * step.bottom, step.top * low.bottom)
+  high_steps = to_whole(high_top, high_bottom, direction)
+  low_steps = to_whole(low_top, low_bottom, direction)
+  prove high_top * low_bottom >= low_top * high_bottom
+  prove high_steps >= low_steps by {
+    floor_keeps_order(
+      2 * high_top + high_bottom,
+      2 * high_bottom,
+      2 * low_top + low_bottom,
+      2 * low_bottom,
+    )
+    floor_keeps_order(-low_top, low_bottom, -high_top, high_bottom)
+    floor_keeps_order(high_top, high_bottom, low_top, low_bottom)
+  }
+
+  rational.share_a_bottom(
+    rounded(high, direction, step),
+    high_steps * step.top,
+    rounded(low, direction, step),
+    low_steps * step.top,
+    step.bottom,
+  )
+}
+
+proof fn floor_keeps_order(high_top: Int, high_bottom: Int, low_top: Int, low_bottom: Int) {
+  require high_bottom > 0, low_bottom > 0, high_top * low_bottom >= low_top * high_bottom
+  claim high_top.floor_div(high_bottom) >= low_top.floor_div(low_bottom)
+
+  low = low_top.floor_div(low_bottom)
+  prove low * low_bottom * high_bottom <= low_top * high_bottom
+  prove low * high_bottom <= high_top
+}
+
+pub proof fn leaves_a_step_alone(exact: Rational, direction: Direction, step: Rational) {
+  require is_on_step(exact, step)
+  claim rounded(exact, direction, step) == exact
+
+  steps = to_whole(exact.top * step.bottom, step.top * exact.bottom, direction)
+  prove exact.top * step.bottom == steps * (step.top * exact.bottom)
+  rational.is_the_ratio(exact, steps * step.top, step.bottom)
+}

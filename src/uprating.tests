@@ -52,9 +52,9 @@ test "a catch-up restores nothing for the frozen years up to the start year" {
   expect decade("{lines}; freeze 2020-2025") == decade("{lines}; freeze 2025")
 }
 
-test "from a rounded figure, a catch-up can end several steps above an amount never frozen" {
+test "from a rounded figure, a catch-up gives none of the rises that rounding would have lost" {
   lines = "grow from rounded by cpi; round down 5"
   expect decade(lines) == "100 100 100 100 100 100 100 100 100 100 on 102.00"
   expect decade("{lines}; freeze 2025-2033; catch up in 2034")
-    == "100 100 100 100 100 100 100 100 100 120 on 121.90"
+    == "100 100 100 100 100 100 100 100 100 100 on 102.00"
 }
