@@ -108,3 +108,18 @@ test "an amount's lines have to make sense together" {
   expect mistake_in("derive rounded b\namount b\nderive rounded a")
     == "line 2: a derives from itself: a -> b -> a"
 }
+
+const growing = "value 100\ngrow from rounded by cpi"
+
+test "a rule for the start year or an earlier one is refused" {
+  expect mistake_in("{growing}\nfreeze 25-27")
+    == "line 5: the year 25 isn't after the start year, 2024"
+  expect mistake_in("{growing}\nfreeze 2023-2025\ncatch up in 2026")
+    == "line 5: the year 2023 isn't after the start year, 2024"
+  expect mistake_in("{growing}\nfreeze 2025\ncatch up in 26")
+    == "line 6: the year 26 isn't after the start year, 2024"
+  expect read("amount a\n{growing}\nminimum rise 20% in 2024\nstart 2024") fails Mistake {
+    line: 4,
+    message: "the year 2024 isn't after the start year, 2024",
+  }
+}
