@@ -309,3 +309,17 @@ test "half a catch-up goes halfway to the unfrozen figure, and a later run gives
       """)
   })
 }
+
+test "a rule's years go by the start line, and not by --from or the indices" with scenarios {
+  with_tool(() => {
+    extra = "{small_rules}amount extra\nderive rounded adult"
+    write_file("rules", "{extra}\nfreeze 2025-2026\nfreeze 2040")
+    expect run_command("rules indices --to 2026 --save 2026").exit_code == 0
+    expect run_command("rules indices --from 2026").exit_code == 0
+
+    write_file("rules", "{extra}\nfreeze 2024-2026")
+    refused = refusal(1, "rules: line 14: the year 2024 isn't after the start year, 2024")
+    expect run_command("rules indices") == refused
+    expect run_command("rules indices --from 2026") == refused
+  })
+}

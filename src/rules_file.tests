@@ -123,3 +123,33 @@ test "a rule for the start year or an earlier one is refused" {
     message: "the year 2024 isn't after the start year, 2024",
   }
 }
+
+const dated_lines: List<Text> = [
+  "freeze YEAR",
+  "freeze YEAR-9999",
+  "catch up in YEAR",
+  "catch up 50% in YEAR",
+  "minimum rise 1% in YEAR",
+  "minimum rise 3 in YEAR-9999",
+]
+
+test "a line that names a year is accepted just when that's after the start, wherever that stands" {
+  start = each(1, 2024, 9999)
+  year = each(1, 2, 2023, 2024, 2025, 9999)
+  dated = each(dated_lines).replace("YEAR", "{year}")
+  var lines: List<Text> = [
+    "amount a",
+    "value 1",
+    "minimum rise 1",
+    dated,
+    "grow from rounded by cpi",
+  ]
+  lines.insert(each(0..=lines.size), "start {start}")
+  _ = read(lines.join("\n")) catch mistake {
+    expect year <= start and lines[mistake.line - 1] == dated
+    expect mistake.message == "the year {year} isn't after the start year, {start}"
+    return
+  }
+
+  expect year > start
+}
