@@ -8,7 +8,6 @@ SPEC.md is silent on these. Each says what the program does today.
 - **Should there be a limit on how far minimum rises take a published figure above its base?** There's none. A minimum of less than a step still gives a whole step each year, so README.md's example publishes 150 on a base of 121.90. A limit would mean publishing between steps, or measuring the minimum from the base, which breaks rule 4.
 - **May an amount fall when its minimum rise ends?** Yes, unless it's protected. Rounding up to meet a minimum doesn't raise the hidden base, so that 150 would be followed by 125, though the index rose. A derived amount goes back to its formula.
 - **What does a catch-up restore?** The level that freezes held back, uprated since. It pays no arrears for the frozen years, and never cuts.
-- **Should a rule for the start year or earlier count, or be refused?** It's ignored, with no warning. With `start 2024` and `freeze 2023-2025`, a catch-up restores only 2025's rise. `freeze 25-27` means the years 25 to 27, and freezes nothing. To count earlier freezes, an amount would need an opening shortfall.
 - **When protection blocks a cut, is the cut taken out of later rises?** No. The hidden base is held too, and the next rise starts from there.
 - **Which thresholds can cross?** Those that the rules put in order, directly or through others. Unrelated amounts pass each other all the time, so they aren't compared.
 - **Can an amount join a scheme partway?** No. Every amount exists from the start year, and saved figures that lack one are refused. To add one, give it a value for the start year and run from there. That reworks the earlier years by today's rules and indices.

@@ -52,6 +52,8 @@ A CSV file with a row for each year, and a column for each index. A cell is the 
 | `catch up in 2028`, `catch up 50% in 2028` | After that year's rise, it makes up all or part of what its freezes held back. See "Catching up". |
 | `paid 52 times`, `paid 52 times to 15000` | How often it's paid in a year, and to how many people. This puts a cost on its drift. |
 
+A `freeze`, `catch up` or `minimum rise` line that names the `start` year or an earlier one is refused, even if that only begins a span. `--from` makes no difference to this, and years beyond the indices are allowed. So to catch up an older freeze, the scheme has to start before it.
+
 ## Catching up
 
 An amount's *unfrozen figure* is where it would be that year had it never been frozen, with every year's protection and minimum rises. If it grows from its hidden base, that's the base that it would have. If it grows from its rounded figure, it's what it would publish, with every year's rounding too.

@@ -15,8 +15,9 @@ const to_the_cent = Rounding { direction: :nearest, step: fraction.one.percent()
 type Draft {
   start: Year? = none,
   amounts: Map<Text, Amount> = Map(),
-  current: Text? = none,            // the amount whose lines are being read
-  orders: Map<Order, Int> = Map(),  // with the line that each is on
+  current: Text? = none,                   // the amount whose lines are being read
+  orders: Map<Order, Int> = Map(),         // with the line that each is on
+  earliest_years: Map<Int, Year> = Map(),  // by line, for the amounts' lines that name a year
 }
 
 type Amount {
@@ -57,6 +58,7 @@ fn Draft.read(edit self, edit line: Line) {
     else => {
       name = @current else fail line.mistake("expected start, amount or order")
       @amounts[name].read(keyword, edit line)
+      if line.earliest_year is some(year) { @earliest_years[line.number] = year }
     }
   }
 }
@@ -77,6 +79,12 @@ fn Draft.read_orders(edit self, edit line: Line) {
 fn Draft.finish(self) -> Scheme {
   start = @start
     else fail Mistake { line: 1, message: "the rules need a start year, as in 'start 2024'" }
+  for line, year in @earliest_years {
+    if year <= start {
+      fail Mistake { line, message: "the year {year} isn't after the start year, {start}" }
+    }
+  }
+
   var rules = Map<Text, Rule>()
   for name, amount in @amounts { rules[name] = amount.finish(name) }
   for order, line in @orders {

@@ -47,11 +47,6 @@ test "when the minimum ends, a figure falls back, or waits for its base if it's 
   expect decade("{lines}; protected") == "105 110 115 115 115 115 115 115 120 120 on 121.90"
 }
 
-test "a catch-up restores nothing for the frozen years up to the start year" {
-  lines = "grow from unrounded by cpi; catch up in 2026"
-  expect decade("{lines}; freeze 2020-2025") == decade("{lines}; freeze 2025")
-}
-
 test "from a rounded figure, a catch-up gives none of the rises that rounding would have lost" {
   lines = "grow from rounded by cpi; round down 5"
   expect decade(lines) == "100 100 100 100 100 100 100 100 100 100 on 102.00"
