@@ -153,3 +153,9 @@ test "a line that names a year is accepted just when that's after the start, whe
 
   expect year > start
 }
+
+test "a freeze after an order line doesn't land on the last amount" {
+  expect mistake_in(
+    "{growing}\namount b\nvalue 200\ngrow from rounded by cpi\norder a < b\nfreeze 2025"
+  ) == "line 9: expected start, amount or order, since an 'order' line ends the amount above it"
+}
