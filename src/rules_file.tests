@@ -159,3 +159,31 @@ test "a freeze after an order line doesn't land on the last amount" {
     "{growing}\namount b\nvalue 200\ngrow from rounded by cpi\norder a < b\nfreeze 2025"
   ) == "line 9: expected start, amount or order, since an 'order' line ends the amount above it"
 }
+
+test "wherever an order line stands, no line after it goes to an amount above it" {
+  lines: List<Text> = [
+    "amount a",
+    "value 1",
+    "grow from rounded by cpi",
+    "round up 1",
+    "protected",
+    "start 2024",
+    "minimum rise 1%",
+    "freeze 2025",
+    "catch up in 2026",
+    "paid 52 times",
+    "amount b",
+    "derive 1",
+  ]
+
+  at = each(0..=lines.size)
+  inserted: List<Text> = ["order a < b", "", "# a comment"]
+  next = lines[at..].find_where(line => not line.starts_with("start"))
+  text = (lines[..at] + inserted + lines[at..]).join(each("\n", "\n  "))
+  if next is some(offset) and not lines[at + offset].starts_with("amount") {
+    line = at + inserted.size + offset + 1
+    expect read(text) fails Mistake { line: line, .. }
+  } else {
+    expect read(text) == read((inserted + lines).join("\n"))
+  }
+}
