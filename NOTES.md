@@ -37,7 +37,7 @@ SPEC.md is silent on these. Each says what the program does today.
 - An index is needed even in a frozen year, since a catch-up may be added later.
 - If the index fell during a freeze, an unprotected amount ends up ahead. A catch-up leaves that lead alone, and it's set against what later freezes hold back.
 - A `value` is published as it's written, even between steps, and a freeze or protection can hold it there.
-- A line such as `freeze` belongs to the last `amount` above it, however it's indented, and even after an `order` line.
+- A line such as `freeze` belongs to the last `amount` above it, however it's indented, unless an `order` line comes between them. A `start` line doesn't end an amount.
 - An index can't fall by 100% or more.
 - Years are 1 to 9999. A name is an ASCII letter and then letters, digits or underscores, and its case matters. Numbers have no thousands separators.
 - A line ends in LF or CRLF. A comment that goes on after any other line break is refused, since it could hide a rule.

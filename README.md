@@ -37,7 +37,7 @@ A CSV file with a row for each year, and a column for each index. A cell is the 
 
     order adult < couple
 
-`start` is the year of the values. Payments and thresholds are both written as an `amount`, in any order. `order a < b <= c` says how thresholds should stand. Any two that are out of order are reported, including `a` and `c`, even if the chain is spread over several lines. `#` begins a comment.
+`start` is the year of the values. Payments and thresholds are both written as an `amount`, in any order. `order a < b <= c` says how thresholds should stand. Any two that are out of order are reported, including `a` and `c`, even if the chain is spread over several lines. An `order` line ends the amount above it, so a line such as `freeze` is refused between it and the next `amount`. `#` begins a comment.
 
 | Under an amount | Meaning |
 |-|-|

@@ -54,9 +54,15 @@ fn Draft.read(edit self, edit line: Line) {
       @amounts[name] = Amount { line: line.number }
       @current = name
     }
-    "order" => @read_orders(edit line)
+    "order" => {
+      @read_orders(edit line)
+      @current = none
+    }
     else => {
-      name = @current else fail line.mistake("expected start, amount or order")
+      if @amounts.is_empty() { fail line.mistake("expected start, amount or order") }
+      name = @current else fail line.mistake(
+        "expected start, amount or order, since an 'order' line ends the amount above it"
+      )
       @amounts[name].read(keyword, edit line)
       if line.earliest_year is some(year) { @earliest_years[line.number] = year }
     }
