@@ -1,17 +1,7 @@
 # Notes
 
 ## Open questions
-SPEC.md is silent on these. Each says what the program does today.
-
-- **Does a freeze beat a minimum rise?** Yes. The missed minimum counts toward a later catch-up.
-- **May rounding eat into a minimum rise?** No. The published figure goes up to the next step, even if its rule rounds down, and the extra shows as drift. Some real schemes would publish the lower figure.
-- **Should there be a limit on how far minimum rises take a published figure above its base?** There's none. A minimum of less than a step still gives a whole step each year, so README.md's example publishes 150 on a base of 121.90. A limit would mean publishing between steps, or measuring the minimum from the base, which breaks rule 4.
-- **May an amount fall when its minimum rise ends?** Yes, unless it's protected. Rounding up to meet a minimum doesn't raise the hidden base, so that 150 would be followed by 125, though the index rose. A derived amount goes back to its formula.
-- **What does a catch-up restore?** The level that freezes held back, uprated since. It pays no arrears for the frozen years, and never cuts.
-- **When protection blocks a cut, is the cut taken out of later rises?** No. The hidden base is held too, and the next rise starts from there.
-- **Which thresholds can cross?** Those that the rules put in order, directly or through others. Unrelated amounts pass each other all the time, so they aren't compared.
-- **Can an amount join a scheme partway?** No. Every amount exists from the start year, and saved figures that lack one are refused. To add one, give it a value for the start year and run from there. That reworks the earlier years by today's rules and indices.
-- **Should an amount that leaves the rules keep its cost to date?** It's dropped with no warning, so the total for all payments loses what its rounding had cost.
+None.
 
 ## Rules that must always hold
 1. An amount protected against cuts never falls.
@@ -28,6 +18,13 @@ SPEC.md is silent on these. Each says what the program does today.
 9. Under unchanged rules, a full catch-up leaves an amount that grows from its rounded figure exactly where it would be had it never been frozen, unless it's already ahead.
 
 ## Other rules that a user would notice
+- A freeze beats a minimum rise.
+- An amount may fall when its minimum rise ends, unless it's protected. Rounding up to meet a minimum doesn't raise the hidden base, so README.md's 150 on a base of 121.90 would be followed by 125. A derived amount goes back to its formula.
+- A catch-up pays no arrears for the frozen years.
+- A cut that protection blocks isn't taken out of later rises. The hidden base is held too, and the next rise starts from there.
+- Only thresholds that the rules put in order, directly or through others, can cross.
+- An amount can't join partway, so saved figures that lack one are refused. To add one, give it a value for the start year and run from there, which reworks the earlier years by today's rules and indices.
+- An amount that's deleted from the rules takes its cost to date out of the total for all payments, with no warning.
 - A run that's refused prints no report and saves nothing.
 - `--save` can't name an input, including the `--from` file, so repeating a command never uprates twice. It replaces any other file.
 - With `--from`, the rules' `value` lines are ignored, and an edited rule applies only to the years that follow.
