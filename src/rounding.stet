@@ -111,7 +111,6 @@ pub proof fn keeps_order(high: Rational, low: Rational, direction: Direction, st
   (low_top, low_bottom) = (low.top * step.bottom, step.top * low.bottom)
   high_steps = to_whole(high_top, high_bottom, direction)
   low_steps = to_whole(low_top, low_bottom, direction)
-  prove high_top * low_bottom >= low_top * high_bottom
   prove high_steps >= low_steps by {
     floor_keeps_order(
       2 * high_top + high_bottom,
@@ -138,7 +137,6 @@ proof fn floor_keeps_order(high_top: Int, high_bottom: Int, low_top: Int, low_bo
 
   low = low_top.floor_div(low_bottom)
   prove low * low_bottom * high_bottom <= low_top * high_bottom
-  prove low * high_bottom <= high_top
 }
 
 pub proof fn leaves_a_step_alone(exact: Rational, direction: Direction, step: Rational) {
