@@ -2,14 +2,14 @@
 // or a minimum rise is in both runs, and a source's drift reaches all that derives from it.
 import ./figure { Figures }
 import ./fraction { Fraction }
-import ./rational
+import ./rational { Rational }
 import ./rule { Factors }
 import ./scheme { Scheme }
 import ./years { Year }
 
 pub data Drift {
   never_rounded: Figures,
-  cost_to_date: Map<Text, Fraction>,  // over all the years after the start year
+  cost_to_date: Map<Text, Fraction>,  // since the start year, and kept after an amount ends
 }
 
 pub fn start(scheme: Scheme) -> Drift {
@@ -22,16 +22,20 @@ pub fn start(scheme: Scheme) -> Drift {
 // `figures` are the real ones for `year`.
 pub fn Drift.next(self, scheme: Scheme, year: Year, factors: Factors, figures: Figures) -> Drift {
   claim if succeeds {
-    every name in scheme.names { adds_cost(scheme, name, figures, self, result) }
+    every name in scheme.names { adds_cost(scheme, name, year, figures, self, result) }
   }
 
   never_rounded = scheme.without_rounding().next_figures(year, @never_rounded, factors)
   var now = Drift { never_rounded, cost_to_date: Map() }
   for at, name in scheme.names {
-    invariant every done in scheme.names[..at] { adds_cost(scheme, done, figures, self, now) }
+    invariant every done in scheme.names[..at] { adds_cost(scheme, done, year, figures, self, now) }
 
-    cost = now.cost(scheme, name, figures)
-    now.cost_to_date[name] = @cost_to_date[name].plus(cost)
+    so_far = @cost_to_date.get(name) else fraction.zero
+    if scheme.rules[name].in_force.covers(year) {
+      now.cost_to_date[name] = so_far.plus(now.cost(scheme, name, figures))
+    } else {
+      now.cost_to_date[name] = so_far
+    }
   }
 
   now
@@ -47,20 +51,29 @@ pub fn Drift.cost(self, scheme: Scheme, name: Str, figures: Figures) -> Fraction
   @of(name, figures).times(scheme.rules[name].payments_a_year else fraction.zero)
 }
 
-// Whether the amount's cost to date has grown by its drift times its number of payments.
+// Whether the amount's cost to date has grown by its drift times its number of payments, or has
+// stayed as it was if the amount isn't in force.
 pub spec fn adds_cost(
   scheme: Scheme,
   name: Text,
+  year: Year,
   figures: Figures,
   last: Drift,
   now: Drift,
 ) -> Bool {
   rule = scheme.rules.get(name) else return false
+  if not (rule.in_force.first <= year <= rule.in_force.last) {
+    return now.accrued(name) == last.accrued(name)
+  }
+
   real = figures.get(name) else return false
   never_rounded = now.never_rounded.get(name) else return false
-  before = last.cost_to_date.get(name) else return false
   after = now.cost_to_date.get(name) else return false
   payments = if rule.payments_a_year is some(count) { count.value() } else { rational.whole(0) }
   drift = real.published.value().minus(never_rounded.published.value())
-  after.value() == before.value().plus(drift.times(payments))
+  after.value() == last.accrued(name).plus(drift.times(payments))
+}
+
+spec fn Drift.accrued(self, name: Text) -> Rational {
+  if @cost_to_date.get(name) is some(cost) { cost.value() } else { rational.whole(0) }
 }

@@ -23,7 +23,7 @@ pub data Figure {
   reason: Reason,
 }
 
-// A year's figures, by the amount's name.
+// A year's figures, by name, for just the amounts that are in force.
 pub type Figures = Map<Text, Figure>
 
 pub fn Figure.on(self, basis: Basis) -> Fraction {

@@ -323,3 +323,55 @@ test "a rule's years go by the start line, and not by --from or the indices" wit
     expect run_command("rules indices --from 2026") == refused
   })
 }
+
+const widow = "amount widow\nvalue 40\ngrow from rounded by rpi\nround down 1\npaid 100 times\n"
+const indices_with_rpi_for_2025 = "year,cpi,rpi\n2025,0,2\n2026,0,\n2027,0,\n2028,0,\n"
+
+test "an ended amount is listed once more, needs no index and keeps its cost" with scenarios {
+  with_tool(() => {
+    write_file("rules", "start 2024\n{widow}ends 2025")
+    write_file("indices", indices_with_rpi_for_2025)
+    tables = run_command("rules indices").stdout.split_text("\n\n").map(table => "{table}")
+    costs = """
+      amount         unrounded  never rounded  drift  cost this year  cost to date
+      ended amounts                                                         -80.00
+      all payments                                              0.00        -80.00
+      """
+    expect not tables[1].contains("ended")
+    expect tables[3].lines()[2..] == ["widow     40     -       -  ended"]
+    expect tables[4] == "Rounding drift in 2026\n{costs}"
+    expect tables[6] == "Schedule for 2027\namount  2026  2027  change  why"
+    expect tables[7] == "Rounding drift in 2027\n{costs}"
+  })
+}
+
+test "an end may be written after saving, if it agrees with the saved year" with scenarios {
+  with_tool(() => {
+    write_file("indices", indices_with_rpi_for_2025)
+    write_file("open", "{small_rules}{widow}")
+    write_file("ended", "{small_rules}{widow}ends 2025")
+    write_file("too_early", "{small_rules}{widow}ends 2024")
+    early = run_command("open indices --to 2025 --save 2025").stdout
+    late = run_command("ended indices --from 2025 --to 2026 --save 2026").stdout
+    expect run_command("ended indices --to 2026") == CommandResult { stdout: early + late }
+    expect run_command("too_early indices --from 2025")
+      == refusal(1, "2025: it has figures for widow, which isn't in force in 2025")
+    expect run_command("open indices --from 2026")
+      == refusal(1, "2026: it has no figures for widow")
+  })
+}
+
+test "an ended amount has no cost once it's deleted, or if the saved file never had it"
+    with scenarios {
+  with_tool(() => {
+    write_file("indices", indices_with_rpi_for_2025)
+    write_file("ended", "{small_rules}{widow}ends 2025")
+    _ = run_command("ended indices --to 2026 --save with")
+    _ = run_command("rules indices --to 2026 --save without")
+    stdout = run_command("rules indices --from without").stdout
+    expect run_command("rules indices --from with") == CommandResult { stdout }
+    expect run_command("ended indices --from without").stdout
+      .lines()
+      .any(line => line.words().list() == ["ended", "amounts", "0.00"])
+  })
+}

@@ -17,8 +17,12 @@ fn schedule(scheme: Scheme, last: State, now: State) -> Text {
   var rows: List<List<Text>> = [["amount", "{last.year}", "{now.year}", "change", "why"]]
   for name in scheme.names {
     rule = scheme.rules[name]
-    before = last.figures[name].published
-    figure = now.figures[name]
+    before = last.figures.get(name)?.published else continue
+    figure = now.figures.get(name) else {
+      rows.push([name, exactly(before, rule), "-", "-", "ended"])
+      continue
+    }
+
     rows.push([
       name,
       exactly(before, rule),
@@ -35,8 +39,15 @@ fn drift_table(scheme: Scheme, now: State) -> Text {
   var rows: List<List<Text>> = [
     ["amount", "unrounded", "never rounded", "drift", "cost this year", "cost to date"],
   ]
-  var total = fraction.zero, total_to_date = fraction.zero
+  var total = fraction.zero, total_to_date = fraction.zero, ended_to_date: Fraction? = none
   for name in scheme.names {
+    to_date = now.drift.cost_to_date[name]
+    total_to_date = total_to_date.plus(to_date)
+    if not now.figures.has(name) {
+      ended_to_date = to_date.plus(ended_to_date else fraction.zero)
+      continue
+    }
+
     var row: List<Text> = [
       name,
       now.figures[name].unrounded.to_fixed(shown_places),
@@ -45,16 +56,15 @@ fn drift_table(scheme: Scheme, now: State) -> Text {
     ]
 
     cost = now.drift.cost(scheme, name, now.figures)
-    to_date = now.drift.cost_to_date[name]
     if scheme.rules[name].payments_a_year is not none or to_date != fraction.zero {
       row.append([money(cost), money(to_date)])
     }
 
     rows.push(row)
     total = total.plus(cost)
-    total_to_date = total_to_date.plus(to_date)
   }
 
+  if ended_to_date is some(cost) { rows.push(["ended amounts", "", "", "", "", money(cost)]) }
   rows.push(["all payments", "", "", "", money(total), money(total_to_date)])
   columns = unicode.format_table(rows, [:left, :right, :right, :right, :right, :right])
   "Rounding drift in {now.year}\n{columns}"
@@ -79,11 +89,12 @@ fn crossings(scheme: Scheme, last: State, now: State) -> Text {
 }
 
 table describe(standing: thresholds.Standing, is_new: Bool) -> Str {
-  :crossed  | true  => "has crossed above"
-  :crossed  | false => "is still above"
-  :met      | true  => "has met"
-  :met      | false => "still equals"
-  :in_order | _     => "is in order with"
+  :crossed      | true  => "has crossed above"
+  :crossed      | false => "is still above"
+  :met          | true  => "has met"
+  :met          | false => "still equals"
+  :in_order     | _     => "is in order with"
+  :not_compared | _     => "isn't compared with"
 }
 
 fn with_figure(name: Str, scheme: Scheme, now: State) -> Text {

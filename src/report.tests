@@ -98,3 +98,11 @@ test "two thresholds are reported, once, just when the rules put them the other 
     }
   }
 }
+
+test "an ended threshold isn't compared, but an order still passes through it" {
+  expect crossings_by_year("amount middle\nderive 12\nends 2025\norder low < middle < floor")[..2]
+    == [
+      "low (20.00) has crossed above middle (12.00); low (20.00) has crossed above floor (15.00)",
+      "low (20.00) is still above floor (15.00)",
+    ]
+}

@@ -5,10 +5,11 @@ import ./fraction { Fraction }
 import ./growth { Growth }
 import ./provisions { Provisions }
 import ./rational
-import ./years { Year }
+import ./years { Span, Year }
 
 pub data Rule {
   method: Method,
+  in_force: Span = years.always,
   opening: Opening? = none,
   provisions: Provisions = Provisions {},
   payments_a_year: Fraction? = none,  // to all its recipients together

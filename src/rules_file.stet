@@ -7,7 +7,7 @@ import ./rounding { Direction, Rounding }
 import ./rule { Method, Opening, Rule }
 import ./scheme { Scheme }
 import ./thresholds { Order }
-import ./years { Year }
+import ./years { Span, Year }
 
 const to_the_cent = Rounding { direction: :nearest, step: fraction.one.percent() }
 
@@ -15,9 +15,8 @@ const to_the_cent = Rounding { direction: :nearest, step: fraction.one.percent()
 type Draft {
   start: Year? = none,
   amounts: Map<Text, Amount> = Map(),
-  current: Text? = none,                   // the amount whose lines are being read
-  orders: Map<Order, Int> = Map(),         // with the line that each is on
-  earliest_years: Map<Int, Year> = Map(),  // by line, for the amounts' lines that name a year
+  current: Text? = none,            // the amount whose lines are being read
+  orders: Map<Order, Int> = Map(),  // with the line that each is on
 }
 
 type Amount {
@@ -27,7 +26,12 @@ type Amount {
   provisions: Provisions = Provisions {},
   catch_ups: Map<Year, Share> = Map(),
   payments_a_year: Fraction? = none,
+  ends: Dated? = none,
+  dated_changes: List<Dated> = [],  // lines such as `freeze`, which act on the years that they name
 }
+
+// A line, and the earliest year that it names.
+data Dated { line: Int, year: Year }
 
 pub fn read(text: Str) -> Scheme {
   var draft = Draft {}
@@ -64,7 +68,6 @@ fn Draft.read(edit self, edit line: Line) {
         "expected start, amount or order, since an 'order' line ends the amount above it"
       )
       @amounts[name].read(keyword, edit line)
-      if line.earliest_year is some(year) { @earliest_years[line.number] = year }
     }
   }
 }
@@ -85,11 +88,7 @@ fn Draft.read_orders(edit self, edit line: Line) {
 fn Draft.finish(self) -> Scheme {
   start = @start
     else fail Mistake { line: 1, message: "the rules need a start year, as in 'start 2024'" }
-  for line, year in @earliest_years {
-    if year <= start {
-      fail Mistake { line, message: "the year {year} isn't after the start year, {start}" }
-    }
-  }
+  for name, amount in @amounts { amount.check_years(name, start) }
 
   var rules = Map<Text, Rule>()
   for name, amount in @amounts { rules[name] = amount.finish(name) }
@@ -103,6 +102,8 @@ fn Draft.finish(self) -> Scheme {
     fail match link {
       :unknown_source(name, source) =>
         @amounts[name].mistake("{name} derives from {source}, which isn't an amount")
+      :source_out_of_force(name, source) =>
+        @amounts[name].mistake("{name} is in force in a year when its source, {source}, isn't")
       :circle(names) => @amounts[names[0]].mistake(
         "{names[0]} derives from itself: {names.join(" -> ")} -> {names[0]}"
       )
@@ -138,10 +139,17 @@ fn Amount.read(edit self, keyword: Str, edit line: Line) {
       if @payments_a_year is not none { fail line.mistake("this amount is already paid") }
       @payments_a_year = read_payments(edit line)
     }
+    "ends" => {
+      if @ends is not none { fail line.mistake("this amount already ends") }
+      @ends = Dated { line: line.number, year: line.year() }
+      return
+    }
     else => fail line.mistake(
-      "expected amount, value, grow, derive, round, protected, minimum rise, freeze, catch up or paid"
+      "expected amount, value, grow, derive, round, protected, minimum rise, freeze, catch up, paid or ends"
     )
   }
+
+  if line.earliest_year is some(year) { @dated_changes.push(Dated { line: line.number, year }) }
 }
 
 fn read_growth(edit line: Line) -> Growth {
@@ -193,6 +201,22 @@ fn Amount.read_catch_up(edit self, edit line: Line) {
   @catch_ups[year] = share
 }
 
+fn Amount.check_years(self, name: Str, start: Year) {
+  if @ends is some(ends) and ends.year < start {
+    fail Mistake { line: ends.line, message: "{name} can't end before its first year, {start}" }
+  }
+
+  for Dated { line, year } in @dated_changes {
+    if year <= start {
+      fail Mistake { line, message: "the year {year} isn't after the start year, {start}" }
+    }
+
+    if @ends is some(ends) and year > ends.year {
+      fail Mistake { line, message: "the year {year} is after {name}'s last year, {ends.year}" }
+    }
+  }
+}
+
 fn Amount.finish(self, name: Str) -> Rule {
   var method = @method else fail @mistake("{name} needs a 'grow' or a 'derive' line")
   match edit method {
@@ -212,7 +236,8 @@ fn Amount.finish(self, name: Str) -> Rule {
   }
 
   provisions = Provisions { ..@provisions, rounding: @provisions.rounding else to_the_cent }
-  Rule { method, opening: @opening, provisions, payments_a_year: @payments_a_year }
+  in_force = Span { ..years.always, last: @ends?.year else years.always.last }
+  Rule { method, in_force, opening: @opening, provisions, payments_a_year: @payments_a_year }
 }
 
 fn Amount.mistake(self, message: Str) -> Mistake { Mistake { line: @line, message } }

@@ -187,3 +187,24 @@ test "wherever an order line stands, no line after it goes to an amount above it
     expect read(text) == read((inserted + lines).join("\n"))
   }
 }
+
+test "an amount ends once, in its first year or later" {
+  expect mistake_in("derive 1\nends 2024") == "none"
+  expect mistake_in("derive 1\nends 2023") == "line 4: a can't end before its first year, 2024"
+  expect mistake_in("ends 2026\nends 2026") == "line 4: this amount already ends"
+  expect mistake_in("ends 2026-2027") == "line 3: unexpected '-2027'"
+}
+
+test "a line can't start after an amount's last year, though its span may run past it" {
+  year = each(2025, 2026, 2027)
+  dated = each(dated_lines).replace("YEAR", "{year}")
+  expect mistake_in("{growing}\n{dated}\nends 2026")
+    == if year == 2027 { "line 5: the year 2027 is after a's last year, 2026" } else { "none" }
+}
+
+test "a derived amount can't outlast a source" {
+  sources = "derive rounded b + rounded c\namount b\nderive 1\namount c\nderive 1\nends 2030"
+  expect mistake_in("{each("ends 2029", "ends 2030")}\n{sources}") == "none"
+  expect mistake_in("{each("ends 2031", "")}\n{sources}")
+    == "line 2: a is in force in a year when its source, c, isn't"
+}

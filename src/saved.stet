@@ -5,13 +5,14 @@ import ./scheme { Scheme }
 import ./uprating { State, leads_to, run }
 import ./years { Year }
 
-pub type Mismatch = before_start | missing_amount(Text)
+pub type Mismatch = before_start | missing_amount(Text) | out_of_force(Text, Year)
 
 pub Mismatch is Shown {
   fn text(self) -> Text {
     match self {
       :before_start => "it's from before the rules' start year"
       :missing_amount(name) => "it has no figures for {name}"
+      :out_of_force(name, year) => "it has figures for {name}, which isn't in force in {year}"
     }
   }
 }
@@ -42,6 +43,11 @@ pub fn read(text: Str, scheme: Scheme) -> State {
 
   // Starting an amount again from its opening value would cut one that had only been renamed.
   for name in scheme.names {
+    if not scheme.rules[name].in_force.covers(state.year) {
+      if state.figures.has(name) { fail Mismatch.out_of_force(name, state.year) }
+      continue
+    }
+
     is_saved = state.figures.has(name)
       and state.drift.never_rounded.has(name)
       and state.drift.cost_to_date.has(name)

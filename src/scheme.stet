@@ -13,7 +13,10 @@ pub type Scheme {
   pub readonly orders: List<Order>,
 }
 
-pub type BadLink = unknown_source(amount: Text, source: Text) | circle(List<Text>)
+pub type BadLink =
+  | unknown_source(amount: Text, source: Text)
+  | source_out_of_force(amount: Text, source: Text)
+  | circle(List<Text>)
 
 pub fn Scheme.new(start: Year, rules: Map<Text, Rule>, orders: [Order] = []) -> Scheme {
   require orders.all(order => rules.has(order.lower) and rules.has(order.upper))
@@ -28,7 +31,11 @@ pub fn Scheme.new(start: Year, rules: Map<Text, Rule>, orders: [Order] = []) -> 
   var links = List<(Text, Text)>()
   for name, rule in rules {
     for term in rule.terms() {
-      if not rules.has(term.source) { fail BadLink.unknown_source(name, term.source) }
+      source = rules.get(term.source) else fail BadLink.unknown_source(name, term.source)
+      if not source.in_force.includes(rule.in_force) {
+        fail BadLink.source_out_of_force(name, term.source)
+      }
+
       links.push((name, term.source))
     }
   }
@@ -72,7 +79,7 @@ pub fn Scheme.first_figures(self) -> Figures {
   figures
 }
 
-// Returns the figures for `year`. `last` has to hold every amount's figure for the year before.
+// Returns the figures of the amounts in force in `year`. `last` has to hold the year before's.
 pub fn Scheme.next_figures(self, year: Year, last: Figures, factors: Factors) -> Figures {
   claim if succeeds { @is_followed(year, last, factors, result) }
 
@@ -83,6 +90,7 @@ pub fn Scheme.next_figures(self, year: Year, last: Figures, factors: Factors) ->
       _rest.has(done) or moves_by_rule(done, its_rule, year, last, factors, figures)
     }
 
+    if not rule.in_force.covers(year) { continue }
     spec before = figures
     figures[name] = rule.next(year, last[name], factors, figures)
     proof formula.other_figures_change_nothing(before, figures)
@@ -91,7 +99,8 @@ pub fn Scheme.next_figures(self, year: Year, last: Figures, factors: Factors) ->
   figures
 }
 
-// Every amount keeps its provisions, and follows its index or its sources' figures in `now`.
+// Every amount in force keeps its provisions, and follows its index or its sources' figures in
+// `now`. No other has a figure.
 pub spec fn Scheme.is_followed(
   self,
   year: Year,
@@ -118,6 +127,8 @@ spec fn moves_by_rule(
   factors: Factors,
   now: Figures,
 ) -> Bool {
+  if not (rule.in_force.first <= year <= rule.in_force.last) { return not now.has(name) }
+
   last.has(name)
     and now.has(name)
     and rule.provisions.are_kept(year, last[name], now[name])

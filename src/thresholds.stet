@@ -25,12 +25,12 @@ pub fn with_implied(written: [Order]) -> List<Order> {
   by_pair.values().filter(order => order.lower != order.upper or written.has(order))
 }
 
-pub type Standing = in_order | met | crossed
+pub type Standing = not_compared | in_order | met | crossed
 
 // People are tested against the published figures, so those are what's compared.
 pub fn Order.standing(self, figures: Figures) -> Standing {
-  lower = figures[@lower].published
-  upper = figures[@upper].published
+  lower = figures.get(@lower)?.published else return :not_compared
+  upper = figures.get(@upper)?.published else return :not_compared
   if upper.is_below(lower) { return :crossed }
   if @may_meet or lower.is_below(upper) { :in_order } else { :met }
 }
@@ -40,12 +40,13 @@ pub fn broken(orders: [Order], figures: Figures) -> List<Order> {
     result.has(order) == (orders.has(order) and not order.holds(figures))
   }
 
-  orders.filter(order => order.standing(figures) != :in_order)
+  orders.filter(order => order.standing(figures) is :met | :crossed)
 }
 
+// An order asks nothing of a threshold that isn't in force.
 spec fn Order.holds(self, figures: Figures) -> Bool {
-  lower = figures.get(@lower)?.published else return false
-  upper = figures.get(@upper)?.published else return false
+  lower = figures.get(@lower)?.published else return true
+  upper = figures.get(@upper)?.published else return true
   if @may_meet {
     upper.value().is_at_least(lower.value())
   } else {

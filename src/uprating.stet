@@ -12,7 +12,11 @@ pub State is Json { is_saved = true }
 
 pub spec fn State.fits(self, scheme: Scheme) -> Bool {
   @year >= scheme.start and every name in scheme.names {
-    @figures.has(name) and @drift.never_rounded.has(name) and @drift.cost_to_date.has(name)
+    if scheme.rules.get(name) is some(rule) and rule.in_force.first <= @year <= rule.in_force.last {
+      @figures.has(name) and @drift.never_rounded.has(name) and @drift.cost_to_date.has(name)
+    } else {
+      not @figures.has(name)
+    }
   }
 }
 
@@ -99,7 +103,7 @@ spec fn is_fair_step(scheme: Scheme, indices: Indices, last: State, now: State) 
     and scheme.is_followed(now.year, last.figures, indices.factors(now.year), now.figures)
     and none_is_negative(now.figures)
     and every name in scheme.names {
-      drift.adds_cost(scheme, name, now.figures, last.drift, now.drift)
+      drift.adds_cost(scheme, name, now.year, now.figures, last.drift, now.drift)
     }
 }
 
