@@ -9,13 +9,14 @@ import ./years { Year }
 
 pub data Drift {
   never_rounded: Figures,
-  cost_to_date: Map<Text, Fraction>,  // since the start year, and kept after an amount ends
+  cost_to_date: Map<Text, Fraction>,  // for each amount that has begun, even if it has since ended
 }
 
 pub fn start(scheme: Scheme) -> Drift {
+  begun = scheme.names.filter(name => scheme.rules[name].in_force.covers(scheme.start))
   Drift {
     never_rounded: scheme.without_rounding().first_figures(),
-    cost_to_date: Map.of(scheme.names, name => (name, fraction.zero)),
+    cost_to_date: Map.of(begun, name => (name, fraction.zero)),
   }
 }
 
@@ -31,9 +32,10 @@ pub fn Drift.next(self, scheme: Scheme, year: Year, factors: Factors, figures: F
     invariant every done in scheme.names[..at] { adds_cost(scheme, done, year, figures, self, now) }
 
     so_far = @cost_to_date.get(name) else fraction.zero
-    if scheme.rules[name].in_force.covers(year) {
+    in_force = scheme.rules[name].in_force
+    if in_force.covers(year) {
       now.cost_to_date[name] = so_far.plus(now.cost(scheme, name, figures))
-    } else {
+    } else if year > in_force.last or @cost_to_date.has(name) {
       now.cost_to_date[name] = so_far
     }
   }
@@ -62,9 +64,7 @@ pub spec fn adds_cost(
   now: Drift,
 ) -> Bool {
   rule = scheme.rules.get(name) else return false
-  if not (rule.in_force.first <= year <= rule.in_force.last) {
-    return now.accrued(name) == last.accrued(name)
-  }
+  if not rule.is_in_force(year) { return now.accrued(name) == last.accrued(name) }
 
   real = figures.get(name) else return false
   never_rounded = now.never_rounded.get(name) else return false

@@ -33,3 +33,9 @@ test "a freeze or a minimum rise isn't drift" {
 test "an opening base brings its drift with it" {
   expect outcome("amount a; value 100 unrounded 101; grow from rounded by cpi") == "-1.21 0"
 }
+
+test "a new amount's drift counts in its first year, along with its source's" {
+  expect outcome(
+    "amount a; begins 2026; derive 2 * rounded b; paid 1 times; amount b; {fifteen}; grow from rounded by cpi"
+  ) == "-2.3 -2.3"
+}

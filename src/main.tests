@@ -370,8 +370,50 @@ test "an ended amount has no cost once it's deleted, or if the saved file never 
     _ = run_command("rules indices --to 2026 --save without")
     stdout = run_command("rules indices --from without").stdout
     expect run_command("rules indices --from with") == CommandResult { stdout }
-    expect run_command("ended indices --from without").stdout
-      .lines()
-      .any(line => line.words().list() == ["ended", "amounts", "0.00"])
+    expect rows_of(run_command("ended indices --from without").stdout, "ended amounts")
+      == ["0.00", "0.00"]
+  })
+}
+
+const carer = "amount carer\nvalue 60 unrounded 60.02\ngrow from unrounded by rpi\npaid 100 times\n"
+
+test "a new amount is in no table until it opens, with no rise and no index" with scenarios {
+  with_tool(() => {
+    write_file("budget", "{small_rules}{carer}begins 2026\nminimum rise 5")
+    early = run_command("rules indices --to 2025 --save 2025").stdout
+    late = run_command("budget indices --from 2025 --to 2026").stdout
+    expect run_command("budget indices --to 2026") == CommandResult { stdout: early + late }
+    expect rows_of(late, "carer") == ["- 60.00 - new", "60.0200 60.0200 -0.0200 -2.00 -2.00"]
+    expect run_command("budget indices") == refusal(1, "the indices have no rpi for 2027")
+  })
+}
+
+// The other cells of each row that has this label.
+fn rows_of(output: Str, label: Str) -> List<Text> {
+  output.lines().filter_map(line => (try line.strip_prefix("{label}  ")).words().list().join(" "))
+}
+
+test "a beginning has to agree with the saved year" with scenarios {
+  with_tool(() => {
+    _ = run_command("rules indices --to 2026 --save 2026")
+    write_file("budget", "{small_rules}{carer}begins {each(2025, 2026)}")
+    expect run_command("budget indices --from 2026")
+      == refusal(1, "2026: it has no figures for carer")
+
+    write_file("budget", small_rules.replace("amount couple", "amount couple\nbegins 2027"))
+    expect run_command("budget indices --from 2026")
+      == refusal(1, "2026: it has figures for couple, which isn't in force in 2026")
+  })
+}
+
+test "an ended amount's cost stays in the total if its name is used again" with scenarios {
+  with_tool(() => {
+    write_file("indices", indices_with_rpi_for_2025)
+    write_file("rules", "start 2024\n{widow}ends 2025")
+    _ = run_command("rules indices --to 2026 --save 2026")
+    write_file("rules", "start 2024\n{carer.replace("carer", "widow")}begins 2028")
+    output = run_command("rules indices --from 2026").stdout
+    expect rows_of(output, "all payments") == ["0.00 -80.00", "-2.00 -82.00"]
+    expect rows_of(output, "ended amounts") == ["-80.00"]
   })
 }

@@ -17,17 +17,24 @@ fn schedule(scheme: Scheme, last: State, now: State) -> Text {
   var rows: List<List<Text>> = [["amount", "{last.year}", "{now.year}", "change", "why"]]
   for name in scheme.names {
     rule = scheme.rules[name]
-    before = last.figures.get(name)?.published else continue
+    before = last.figures.get(name) else {
+      if now.figures.get(name) is some(opening) {
+        rows.push([name, "-", exactly(opening.published, rule), "-", "new"])
+      }
+
+      continue
+    }
+
     figure = now.figures.get(name) else {
-      rows.push([name, exactly(before, rule), "-", "-", "ended"])
+      rows.push([name, exactly(before.published, rule), "-", "-", "ended"])
       continue
     }
 
     rows.push([
       name,
-      exactly(before, rule),
+      exactly(before.published, rule),
       exactly(figure.published, rule),
-      signed(exactly(figure.published.minus(before), rule)),
+      signed(exactly(figure.published.minus(before.published), rule)),
       figure.reason.label,
     ])
   }
@@ -41,7 +48,7 @@ fn drift_table(scheme: Scheme, now: State) -> Text {
   ]
   var total = fraction.zero, total_to_date = fraction.zero, ended_to_date: Fraction? = none
   for name in scheme.names {
-    to_date = now.drift.cost_to_date[name]
+    to_date = now.drift.cost_to_date.get(name) else continue  // It hasn't begun.
     total_to_date = total_to_date.plus(to_date)
     if not now.figures.has(name) {
       ended_to_date = to_date.plus(ended_to_date else fraction.zero)

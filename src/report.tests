@@ -106,3 +106,11 @@ test "an ended threshold isn't compared, but an order still passes through it" {
       "low (20.00) is still above floor (15.00)",
     ]
 }
+
+test "a pair that wasn't compared last year is never still out of order" {
+  expect crossings_by_year("amount late\nbegins 2026\nderive 20\norder high < late < floor")[..2]
+    == [
+      "high (20) is still above floor (15.00)",
+      "high (20) has met late (20.00); late (20.00) has crossed above floor (15.00); high (20) is still above floor (15.00)",
+    ]
+}

@@ -9,7 +9,7 @@ import ./years { Span, Year }
 
 pub data Rule {
   method: Method,
-  in_force: Span = years.always,
+  in_force: Span = years.always,  // with no `begins`, it opens in the scheme's start year
   opening: Opening? = none,
   provisions: Provisions = Provisions {},
   payments_a_year: Fraction? = none,  // to all its recipients together
@@ -17,7 +17,7 @@ pub data Rule {
 
 pub type Method = grown(Growth) | derived(Formula)
 
-// An amount's figures in the start year. A derived amount can do without them.
+// An amount's figures in its first year. A derived amount can do without them.
 pub data Opening { published: Fraction, unrounded: Fraction }
 
 // One year's change in each index, such as 1.025 for a rise of 2.5%.
@@ -38,7 +38,7 @@ pub fn Rule.without_rounding(self) -> Rule {
   Rule { ..self, opening, provisions: Provisions { ..@provisions, rounding: none } }
 }
 
-// Returns the start year's figure. `sources` has that year's figures for the rule's terms.
+// Returns its first year's figure. `sources` has that year's figures for the rule's terms.
 pub fn Rule.first(self, sources: Figures) -> Figure {
   claim @opens_with(sources, result)
 
@@ -67,6 +67,8 @@ pub fn Rule.next(self, year: Year, last: Figure, factors: Factors, sources: Figu
       @provisions.settle(year, last, last.unrounded, formula.value(sources), :derived)
   }
 }
+
+pub spec fn Rule.is_in_force(self, year: Year) -> Bool { @in_force.first <= year <= @in_force.last }
 
 // An amount opens with its value as it's written, or else with its formula's, rounded by its rule.
 pub spec fn Rule.opens_with(self, sources: Figures, now: Figure) -> Bool {

@@ -26,6 +26,7 @@ type Amount {
   provisions: Provisions = Provisions {},
   catch_ups: Map<Year, Share> = Map(),
   payments_a_year: Fraction? = none,
+  begins: Dated? = none,
   ends: Dated? = none,
   dated_changes: List<Dated> = [],  // lines such as `freeze`, which act on the years that they name
 }
@@ -139,13 +140,18 @@ fn Amount.read(edit self, keyword: Str, edit line: Line) {
       if @payments_a_year is not none { fail line.mistake("this amount is already paid") }
       @payments_a_year = read_payments(edit line)
     }
+    "begins" => {
+      if @begins is not none { fail line.mistake("this amount already begins") }
+      @begins = Dated { line: line.number, year: line.year() }
+      return
+    }
     "ends" => {
       if @ends is not none { fail line.mistake("this amount already ends") }
       @ends = Dated { line: line.number, year: line.year() }
       return
     }
     else => fail line.mistake(
-      "expected amount, value, grow, derive, round, protected, minimum rise, freeze, catch up, paid or ends"
+      "expected amount, value, grow, derive, round, protected, minimum rise, freeze, catch up, paid, begins or ends"
     )
   }
 
@@ -202,13 +208,22 @@ fn Amount.read_catch_up(edit self, edit line: Line) {
 }
 
 fn Amount.check_years(self, name: Str, start: Year) {
-  if @ends is some(ends) and ends.year < start {
-    fail Mistake { line: ends.line, message: "{name} can't end before its first year, {start}" }
+  if @begins is some(begins) and begins.year <= start {
+    fail Mistake { line: begins.line, message: "{name} has to begin after the start year, {start}" }
+  }
+
+  first = @begins?.year else start
+  if @ends is some(ends) and ends.year < first {
+    fail Mistake { line: ends.line, message: "{name} can't end before its first year, {first}" }
   }
 
   for Dated { line, year } in @dated_changes {
     if year <= start {
       fail Mistake { line, message: "the year {year} isn't after the start year, {start}" }
+    }
+
+    if year <= first {
+      fail Mistake { line, message: "the year {year} isn't after {name}'s first year, {first}" }
     }
 
     if @ends is some(ends) and year > ends.year {
@@ -236,7 +251,11 @@ fn Amount.finish(self, name: Str) -> Rule {
   }
 
   provisions = Provisions { ..@provisions, rounding: @provisions.rounding else to_the_cent }
-  in_force = Span { ..years.always, last: @ends?.year else years.always.last }
+  in_force = Span {
+    first: @begins?.year else years.always.first,
+    last: @ends?.year else years.always.last,
+  }
+
   Rule { method, in_force, opening: @opening, provisions, payments_a_year: @payments_a_year }
 }
 

@@ -208,3 +208,27 @@ test "a derived amount can't outlast a source" {
   expect mistake_in("{each("ends 2031", "")}\n{sources}")
     == "line 2: a is in force in a year when its source, c, isn't"
 }
+
+test "an amount begins once, after the start year, and no later than it ends" {
+  expect mistake_in("derive 1\nbegins 2025\nends 2025\nminimum rise 1%") == "none"
+  expect mistake_in("derive 1\nbegins {each(1, 2023, 2024)}")
+    == "line 4: a has to begin after the start year, 2024"
+  expect mistake_in("derive 1\nends 2025\nbegins 2026")
+    == "line 4: a can't end before its first year, 2026"
+  expect mistake_in("begins 2026\nbegins 2026") == "line 4: this amount already begins"
+}
+
+test "a line has to start after an amount's first year" {
+  year = each(2025, 2026, 2027)
+  dated = each(dated_lines).replace("YEAR", "{year}")
+  refused = "line 5: the year {year} isn't after a's first year, 2026"
+  expect mistake_in("{growing}\n{dated}\nbegins 2026")
+    == if year == 2027 { "none" } else { refused }
+}
+
+test "a derived amount can't begin before a source, even with a value of its own" {
+  source = "{each("", "value 5")}\nderive rounded b\namount b\nderive 1\nbegins 2030"
+  expect mistake_in("{each("begins 2030", "begins 2031")}\n{source}") == "none"
+  expect mistake_in("{each("begins 2029", "ends 2026", "")}\n{source}")
+    == "line 2: a is in force in a year when its source, b, isn't"
+}

@@ -68,9 +68,10 @@ pub fn Scheme.first_figures(self) -> Figures {
   for name, rule in @rules {
     invariant every done, _ in figures { not _rest.has(done) }
     invariant every done, its_rule in @rules {
-      _rest.has(done) or opens_by_rule(done, its_rule, figures)
+      _rest.has(done) or opens_by_rule(done, its_rule, @start, figures)
     }
 
+    if not rule.in_force.covers(@start) { continue }
     spec before = figures
     figures[name] = rule.first(figures)
     proof formula.other_figures_change_nothing(before, figures)
@@ -92,15 +93,20 @@ pub fn Scheme.next_figures(self, year: Year, last: Figures, factors: Factors) ->
 
     if not rule.in_force.covers(year) { continue }
     spec before = figures
-    figures[name] = rule.next(year, last[name], factors, figures)
+    figures[name] = if year == rule.in_force.first {
+      rule.first(figures)
+    } else {
+      rule.next(year, last[name], factors, figures)
+    }
+
     proof formula.other_figures_change_nothing(before, figures)
   }
 
   figures
 }
 
-// Every amount in force keeps its provisions, and follows its index or its sources' figures in
-// `now`. No other has a figure.
+// Every amount in force either opens, or keeps its provisions and follows its index or its sources'
+// figures in `now`. No other has a figure.
 pub spec fn Scheme.is_followed(
   self,
   year: Year,
@@ -112,10 +118,11 @@ pub spec fn Scheme.is_followed(
 }
 
 pub spec fn Scheme.opens_with(self, figures: Figures) -> Bool {
-  every name, rule in @rules { opens_by_rule(name, rule, figures) }
+  every name, rule in @rules { opens_by_rule(name, rule, @start, figures) }
 }
 
-spec fn opens_by_rule(name: Text, rule: Rule, now: Figures) -> Bool {
+spec fn opens_by_rule(name: Text, rule: Rule, year: Year, now: Figures) -> Bool {
+  if not rule.is_in_force(year) { return not now.has(name) }
   now.has(name) and rule.opens_with(now, now[name])
 }
 
@@ -127,7 +134,8 @@ spec fn moves_by_rule(
   factors: Factors,
   now: Figures,
 ) -> Bool {
-  if not (rule.in_force.first <= year <= rule.in_force.last) { return not now.has(name) }
+  if not rule.is_in_force(year) { return not now.has(name) }
+  if year == rule.in_force.first { return opens_by_rule(name, rule, year, now) }
 
   last.has(name)
     and now.has(name)

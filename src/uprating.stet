@@ -12,7 +12,7 @@ pub State is Json { is_saved = true }
 
 pub spec fn State.fits(self, scheme: Scheme) -> Bool {
   @year >= scheme.start and every name in scheme.names {
-    if scheme.rules.get(name) is some(rule) and rule.in_force.first <= @year <= rule.in_force.last {
+    if scheme.rules.get(name) is some(rule) and rule.is_in_force(@year) {
       @figures.has(name) and @drift.never_rounded.has(name) and @drift.cost_to_date.has(name)
     } else {
       not @figures.has(name)
