@@ -13,6 +13,7 @@ pub table Reason | label: Str {
   protected      | "protected"
   frozen         | "frozen"
   caught_up      | "catch-up"
+  set            | "set"
 }
 
 pub data Figure {

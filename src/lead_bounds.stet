@@ -17,6 +17,7 @@ pub proof fn published_figure_stays_near(
   now: Figure,
 ) {
   require rule.leads_to(year, last, factors, sources, now), not rule.provisions.holds_still(year)
+  require not rule.set_figures.has(year)  // `leads_to` says that a set figure has no lead at all.
 
   spec published = now.published.value()
   spec unrounded = now.unrounded.value()

@@ -74,6 +74,9 @@ fn uprate(options: Options) {
       Failure(failure) => failure
       MissingIndex(missing) => bad_input("the indices have no {missing.index} for {missing.year}")
       uprating.BelowZero(amount) => bad_input("{amount.name} would be below zero in {amount.year}")
+      uprating.SetTooLow(low) => bad_input(
+        "{low.name} is set too low in {low.year}: its protection or minimum rise needs {low.least}"
+      )
     }
   }
 

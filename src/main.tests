@@ -417,3 +417,29 @@ test "an ended amount's cost stays in the total if its name is used again" with 
     expect rows_of(output, "ended amounts") == ["-80.00"]
   })
 }
+
+test "a set figure that's too low stops just the runs that reach its year" with scenarios {
+  with_tool(() => {
+    _ = run_command("rules indices --to 2026 --save 2026")
+    write_file("budget", small_rules.replace("protected", "protected\nset 101.99 in 2026"))
+    expect run_command("budget indices --to 2025 --save 2025").exit_code == 0
+    refused = refusal(1, "adult is set too low in 2026: its protection or minimum rise needs 102")
+    expect run_command("budget indices") == refused
+    expect run_command("budget indices --from 2025") == refused
+    expect run_command("budget indices --from 2026") == run_command("rules indices --from 2026")
+  })
+}
+
+test "a set figure needs no index, and reaches what derives from it that year" with scenarios {
+  with_tool(() => {
+    write_file("budget", small_rules.replace("protected", "protected\nset 120.5 in 2026"))
+    write_file("indices", "year,cpi\n2025,2.9\n2027,10")
+    output = run_command("budget indices --to 2026 --save 2026").stdout
+    expect rows_of(output, "adult")[2..]
+      == ["102 120.50 +18.50 set", "120.5000 120.5000 0.0000 0.00 -4,680.00"]
+    expect rows_of(output, "couple")[2..]
+      == ["154.40 180.80 +26.40 derived", "180.7500 180.7500 +0.0500"]
+    expect rows_of(run_command("budget indices --from 2026").stdout, "adult")
+      == ["120.50 132 +11.50 indexed", "132.5500 132.5500 -0.5500 -2,860.00 -7,540.00"]
+  })
+}

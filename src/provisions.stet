@@ -125,6 +125,12 @@ pub spec fn Provisions.are_kept(self, year: Year, last: Figure, now: Figure) -> 
   }
 }
 
+// Whether protection and the year's minimum rises let one published figure follow another.
+pub spec fn Provisions.allow(self, year: Year, last: Fraction, now: Fraction) -> Bool {
+  (not @is_protected or now.value().is_at_least(last.value()))
+    and @gives_minimum_rises(year, last, now)
+}
+
 pub spec fn Provisions.holds_still(self, year: Year) -> Bool {
   @freezes.any(span => span.first <= year <= span.last)
 }

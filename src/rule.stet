@@ -11,9 +11,12 @@ pub data Rule {
   method: Method,
   in_force: Span = years.always,  // with no `begins`, it opens in the scheme's start year
   opening: Opening? = none,
+  set_figures: Map<Year, Fraction> = Map(),
   provisions: Provisions = Provisions {},
   payments_a_year: Fraction? = none,  // to all its recipients together
-} where method is :derived(_) or opening is not none
+}
+  where (method is :derived(_) or opening is not none)
+    and set_figures.all((year, _) => not provisions.is_frozen(year))
 
 pub type Method = grown(Growth) | derived(Formula)
 
@@ -51,11 +54,17 @@ pub fn Rule.first(self, sources: Figures) -> Figure {
   Figure { published: @provisions.round(unrounded), unrounded, reason: :opening }
 }
 
-// Returns the figure for `year`. `sources` has that year's figures for the rule's terms.
+// Returns the figure for `year`. `sources` has that year's figures for the rule's terms. A set
+// figure isn't judged here, since the never rounded run takes it whatever last year's was.
 pub fn Rule.next(self, year: Year, last: Figure, factors: Factors, sources: Figures) -> Figure {
-  claim if succeeds { @provisions.are_kept(year, last, result) }
+  claim if succeeds and not @set_figures.has(year) { @provisions.are_kept(year, last, result) }
   claim if succeeds { @leads_to(year, last, factors, sources, result) }
-  claim fails == (@method is :grown(growth) and not factors.has(growth.index))
+  claim fails
+    == (not @set_figures.has(year) and @method is :grown(growth) and not factors.has(growth.index))
+
+  if @set_figures.get(year) is some(decided) {
+    return Figure { published: decided, unrounded: decided, reason: :set }
+  }
 
   match @method {
     :grown(growth) => {
@@ -92,6 +101,12 @@ pub spec fn Rule.leads_to(
   sources: Figures,
   now: Figure,
 ) -> Bool {
+  if @set_figures.get(year) is some(decided) {
+    return now.published == decided
+      and now.unrounded == decided
+      and now.shortfall.value() == rational.whole(0)
+  }
+
   match @method {
     :grown(growth) => factors.get(growth.index) is some(factor)
       and growth.leads_to(@provisions, year, last, factor.value(), now)

@@ -26,6 +26,7 @@ type Amount {
   provisions: Provisions = Provisions {},
   catch_ups: Map<Year, Share> = Map(),
   payments_a_year: Fraction? = none,
+  set_figures: Map<Year, Fraction> = Map(),
   begins: Dated? = none,
   ends: Dated? = none,
   dated_changes: List<Dated> = [],  // lines such as `freeze`, which act on the years that they name
@@ -140,6 +141,7 @@ fn Amount.read(edit self, keyword: Str, edit line: Line) {
       if @payments_a_year is not none { fail line.mistake("this amount is already paid") }
       @payments_a_year = read_payments(edit line)
     }
+    "set" => @read_set(edit line)
     "begins" => {
       if @begins is not none { fail line.mistake("this amount already begins") }
       @begins = Dated { line: line.number, year: line.year() }
@@ -151,7 +153,7 @@ fn Amount.read(edit self, keyword: Str, edit line: Line) {
       return
     }
     else => fail line.mistake(
-      "expected amount, value, grow, derive, round, protected, minimum rise, freeze, catch up, paid, begins or ends"
+      "expected amount, value, grow, derive, round, protected, minimum rise, freeze, catch up, paid, set, begins or ends"
     )
   }
 
@@ -207,6 +209,14 @@ fn Amount.read_catch_up(edit self, edit line: Line) {
   @catch_ups[year] = share
 }
 
+fn Amount.read_set(edit self, edit line: Line) {
+  decided = line.decimal()
+  line.expect_word("in")
+  year = line.year()
+  if @set_figures.has(year) { fail line.mistake("this amount is already set in {year}") }
+  @set_figures[year] = decided
+}
+
 fn Amount.check_years(self, name: Str, start: Year) {
   if @begins is some(begins) and begins.year <= start {
     fail Mistake { line: begins.line, message: "{name} has to begin after the start year, {start}" }
@@ -250,13 +260,30 @@ fn Amount.finish(self, name: Str) -> Rule {
     }
   }
 
+  for year, _ in @set_figures {
+    if @provisions.is_frozen(year) {
+      fail @mistake("{name} can't be set in {year}, when it's frozen")
+    }
+
+    if @catch_ups.has(year) {
+      fail @mistake("{name} can't be set in {year}, when it catches up")
+    }
+  }
+
   provisions = Provisions { ..@provisions, rounding: @provisions.rounding else to_the_cent }
   in_force = Span {
     first: @begins?.year else years.always.first,
     last: @ends?.year else years.always.last,
   }
 
-  Rule { method, in_force, opening: @opening, provisions, payments_a_year: @payments_a_year }
+  Rule {
+    method,
+    in_force,
+    opening: @opening,
+    set_figures: @set_figures,
+    provisions,
+    payments_a_year: @payments_a_year,
+  }
 }
 
 fn Amount.mistake(self, message: Str) -> Mistake { Mistake { line: @line, message } }

@@ -131,6 +131,7 @@ const dated_lines: List<Text> = [
   "catch up 50% in YEAR",
   "minimum rise 1% in YEAR",
   "minimum rise 3 in YEAR-9999",
+  "set 120 in YEAR",
 ]
 
 test "a line that names a year is accepted just when that's after the start, wherever that stands" {
@@ -231,4 +232,17 @@ test "a derived amount can't begin before a source, even with a value of its own
   expect mistake_in("{each("begins 2030", "begins 2031")}\n{source}") == "none"
   expect mistake_in("{each("begins 2029", "ends 2026", "")}\n{source}")
     == "line 2: a is in force in a year when its source, b, isn't"
+}
+
+test "a figure is set once a year at most, and not when it's frozen or catches up" {
+  lines = "{growing}\nset 120 in 2026"
+  expect mistake_in("{lines}\nset 1 in 2028\nfreeze 2025\ncatch up in 2027") == "none"
+  expect mistake_in("{lines}\nset 120 in 2026") == "line 6: this amount is already set in 2026"
+  expect mistake_in("{lines}\nfreeze {each("2026", "2025-2026", "2025-2027")}")
+    == "line 2: a can't be set in 2026, when it's frozen"
+  expect mistake_in("{lines}\ncatch up {each("", "0%")} in 2026")
+    == "line 2: a can't be set in 2026, when it catches up"
+  expect mistake_in(each("set 120", "set 5% in 2026")) == "line 3: expected 'in'"
+  expect mistake_in("set -1 in 2026") == "line 3: expected a number such as 12.50"
+  expect mistake_in("set 1 in 2026-2027") == "line 3: unexpected '-2027'"
 }

@@ -105,8 +105,8 @@ pub fn Scheme.next_figures(self, year: Year, last: Figures, factors: Factors) ->
   figures
 }
 
-// Every amount in force either opens, or keeps its provisions and follows its index or its sources'
-// figures in `now`. No other has a figure.
+// Every amount in force opens, is set, or keeps its provisions and follows its index or its
+// sources' figures in `now`. No other has a figure.
 pub spec fn Scheme.is_followed(
   self,
   year: Year,
@@ -139,6 +139,6 @@ spec fn moves_by_rule(
 
   last.has(name)
     and now.has(name)
-    and rule.provisions.are_kept(year, last[name], now[name])
+    and (rule.set_figures.has(year) or rule.provisions.are_kept(year, last[name], now[name]))
     and rule.leads_to(year, last[name], factors, now, now[name])
 }

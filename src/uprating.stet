@@ -2,6 +2,7 @@
 import json { Json }
 import ./drift { Drift }
 import ./figure { Figures }
+import ./fraction { Fraction }
 import ./indices { Indices }
 import ./scheme { Scheme }
 import ./years { Year }
@@ -21,6 +22,7 @@ pub spec fn State.fits(self, scheme: Scheme) -> Bool {
 }
 
 pub data BelowZero { name: Text, year: Year }
+pub data SetTooLow { name: Text, year: Year, least: Fraction }
 
 pub fn start(scheme: Scheme) -> State {
   claim if succeeds {
@@ -42,8 +44,23 @@ fn advance(scheme: Scheme, indices: Indices, last: State) -> State {
   year = last.year + 1
   factors = indices.factors(year)
   figures = scheme.next_figures(year, last.figures, factors)
+  refuse_low_set_figures(scheme, year, last.figures)
   refuse_negatives(year, figures)
   State { year, figures, drift: last.drift.next(scheme, year, factors, figures) }
+}
+
+fn refuse_low_set_figures(scheme: Scheme, year: Year, last: Figures) {
+  claim succeeds == every name, rule in scheme.rules {
+    if rule.set_figures.get(year) is some(decided) and last.get(name) is some(before) {
+      rule.provisions.allow(year, before.published, decided)
+    }
+  }
+
+  for name, rule in scheme.rules {
+    decided = rule.set_figures.get(year) else continue
+    least = rule.provisions.lift(year, last[name].published, decided)
+    if decided.is_below(least) { fail SetTooLow { name, year, least } }
+  }
 }
 
 fn refuse_negatives(year: Year, figures: Figures) {
@@ -101,10 +118,22 @@ pub spec fn leads_to(scheme: Scheme, indices: Indices, last: State, now: State) 
 spec fn is_fair_step(scheme: Scheme, indices: Indices, last: State, now: State) -> Bool {
   now.year == last.year + 1
     and scheme.is_followed(now.year, last.figures, indices.factors(now.year), now.figures)
+    and keeps_provisions(scheme, last, now)
     and none_is_negative(now.figures)
     and every name in scheme.names {
       drift.adds_cost(scheme, name, now.year, now.figures, last.drift, now.drift)
     }
+}
+
+// This makes no exception for a figure that's set.
+spec fn keeps_provisions(scheme: Scheme, last: State, now: State) -> Bool {
+  every name, rule in scheme.rules {
+    if rule.is_in_force(last.year) and rule.is_in_force(now.year) {
+      last.figures.get(name) is some(before)
+        and now.figures.get(name) is some(after)
+        and rule.provisions.are_kept(now.year, before, after)
+    }
+  }
 }
 
 spec fn none_is_negative(figures: Figures) -> Bool {
