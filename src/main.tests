@@ -764,3 +764,28 @@ test "an amount that outlasts its source is refused, whatever years are run" wit
       == refusal(1, "rules: line 6: monthly is in force in a year when its source, weekly, isn't")
   })
 }
+
+type BudgetYear = Int where 2026 <= it <= 2029
+
+test "a budget changes nothing before its year, whether it's written early or late" (
+  changes: [Change; 5],
+  year: BudgetYear,
+) with scenarios {
+  with_tool(() => {
+    rows = List.filled_by(5, at => "{2025 + at},{changes[at]},{changes[4 - at]}")
+    write_file("indices", "year,cpi,rpi\n{rows.join("\n")}")
+    write_file("rules", "{small_rules}{widow}")
+    with_set = small_rules.replace("protected", "protected\nset 300.5 in {year}")
+    write_file(
+      "budget",
+      "{carer}begins {year}\n{with_set}{widow}ends {year - 1}\norder adult < carer",
+    )
+
+    early = run_command("rules indices --to {year - 1} --save without")
+    expect run_command("budget indices --to {year - 1} --save with") == early
+    expect read_file("with") == read_file("without")
+
+    stdout = early.stdout + run_command("budget indices --from without").stdout
+    expect run_command("budget indices") == CommandResult { stdout }
+  })
+}

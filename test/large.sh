@@ -27,3 +27,15 @@ cmp at_once.json halves.json
 
 # Each year has a row for each amount in both of its tables.
 [ "$(grep -cE '^(link|rate)' at_once)" = 200000 ]
+
+# A budget written after 2050 ends every link, sets every rate and begins 500 more amounts.
+awk '{ print }
+  /^amount link/ { print "ends 2050" }
+  /^amount rate/ { print "set 5000.123 in 2051" }
+  END {
+    for (i = 1; i <= 500; i++) print "amount extra" i "\nbegins 2051\nderive rounded rate" i " / 3"
+  }' rules > budget
+"$PROGRAM" budget indices --from 2050.json > after_budget
+for why in ended set new; do
+  [ "$(grep -c " $why\$" after_budget)" = 500 ]
+done

@@ -14,6 +14,7 @@ from functools import cache
 from pathlib import Path
 
 START = 2024
+NO_END = 9999
 YEARS = range(2025, 2035)
 ROUNDINGS = {"up": math.ceil, "down": math.floor, "nearest": lambda x: math.floor(x + Fraction(1, 2))}
 BASES = ["rounded", "unrounded"]
@@ -41,11 +42,11 @@ def span_text(span):
 
 
 class Amount:
-    """A random rule, which may derive from the amounts named in `earlier`."""
+    """A random rule, which may derive from the amounts in `earlier`."""
 
-    def __init__(self, rng, earlier):
+    def __init__(self, rng, earlier, has_budgets):
         self.terms = [
-            (rng.choice(["1", "0.35", "52/12", "160%"]), rng.choice(BASES), rng.choice(earlier))
+            (rng.choice(["1", "0.35", "52/12", "160%"]), rng.choice(BASES), rng.choice(list(earlier)))
             for _ in range(rng.choice([0, 0, 1, 2]) if earlier else 0)
         ]
         # These take away less than the rest adds, so no run is refused as below zero.
@@ -71,8 +72,35 @@ class Amount:
             for year in YEARS
             if not self.terms and year not in self.freezes and rng.random() < 0.3
         }
+        self.first, self.last, self.sets = START, NO_END, {}
+        if has_budgets:
+            self.add_budgets(rng, [earlier[source] for _, _, source in self.terms])
 
-    def lines(self):
+    def add_budgets(self, rng, sources):
+        """Picks its years in force, and drops the lines that they rule out."""
+        earliest = max([START] + [source.first for source in sources])
+        latest = min([NO_END] + [source.last for source in sources])
+        if latest < earliest:
+            self.terms, earliest, latest = self.terms[:1], sources[0].first, sources[0].last
+        self.first = min(earliest + rng.choice([0, 0, 0, 1, 2, 5]), latest)
+        self.last = min(rng.choice([NO_END, self.first + rng.randint(0, 8)]), latest)
+        later = range(self.first + 1, self.last + 1)
+        self.minimums = [(rise, span) for rise, span in self.minimums if span is YEARS or span[0] in later]
+        self.freeze_spans = [span for span in self.freeze_spans if span[0] in later]
+        self.freezes = {year for span in self.freeze_spans for year in span}
+        self.catch_ups = {year: share for year, share in self.catch_ups.items() if year in later}
+
+    def is_in_force(self, year):
+        return self.first <= year <= self.last
+
+    def may_be_set(self, year):
+        return self.first < year <= self.last and year not in self.freezes and year not in self.catch_ups
+
+    def lines(self, through):
+        """Leaves out an end or a set figure that takes effect after the year `through`."""
+        yield f"begins {self.first}" if self.first > START else ""
+        yield f"ends {self.last}" if self.last < through else ""
+        yield from (f"set {figure} in {year}" for year, figure in self.sets.items() if year <= through)
         if self.terms:
             parts = [f"{factor} * {basis} {name}" for factor, basis, name in self.terms] + self.constants
             yield "derive " + " + ".join(parts).replace("+ -", "- ")
@@ -112,9 +140,11 @@ def model(amounts, changes, rounds):
 
         derived = sum(number(factor) * figure(source, year)[basis] for factor, basis, source in amount.terms)
         derived += sum(map(number, amount.constants))
-        if year == START and not amount.has_value:
+        if year in amount.sets:
+            return dict.fromkeys(BASES, Fraction(amount.sets[year]))
+        if year == amount.first and not amount.has_value:
             return dict(rounded=to_step(derived), unrounded=derived)
-        if year == START:
+        if year == amount.first:
             value = Fraction(amount.value if rounds else amount.base)
             return dict(rounded=value, unrounded=Fraction(amount.base))
 
@@ -142,6 +172,17 @@ def model(amounts, changes, rounds):
     return figure
 
 
+def set_some_figures(rng, amounts, changes):
+    """Sets figures at the least that's allowed, to the thousandth, or above it."""
+    for year in YEARS:
+        real = model(amounts, changes, rounds=True)
+        for name, amount in amounts.items():
+            if amount.may_be_set(year) and rng.random() < 0.15:
+                least = amount.lift(0, real(name, year - 1)["rounded"], year)
+                thousandths = math.ceil(least * 1000) + rng.choice([0, 3, 120000])
+                amount.sets[year] = f"{thousandths // 1000}.{thousandths % 1000:03}"
+
+
 def uprate(*options):
     return subprocess.check_output([os.environ["PROGRAM"], "rules", "indices", *options], text=True)
 
@@ -151,12 +192,14 @@ def table(text):
     return {name: cells for name, *cells in map(str.split, text.splitlines()[2:])}
 
 
-def check(seed):
+def check(seed, has_budgets):
     rng = random.Random(seed)
     amounts = {}
     for at in range(12):
-        amounts[f"a{at}"] = Amount(rng, list(amounts))
+        amounts[f"a{at}"] = Amount(rng, amounts, has_budgets)
     changes = {year: {index: f"{rng.randint(-40, 90) / 10}" for index in ["cpi", "pay"]} for year in YEARS}
+    if has_budgets:
+        set_some_figures(rng, amounts, changes)
     names = rng.sample(list(amounts), len(amounts))
     signs = [rng.choice(["<", "<="]) for _ in names[1:]]
     orders = [
@@ -166,36 +209,59 @@ def check(seed):
     ]
 
     chain = " ".join(f"{sign} {high}" for sign, high in zip(signs, names[1:]))
-    lines = [f"start {START}", f"order {names[0]} {chain}"]
-    for name in names:
-        lines += [f"amount {name}", *amounts[name].lines()]
-    Path("rules").write_text("\n".join(lines))
+
+    def write_rules(through):
+        lines = [f"start {START}", f"order {names[0]} {chain}"]
+        for name in names:
+            lines += [f"amount {name}", *amounts[name].lines(through)]
+        Path("rules").write_text("\n".join(lines))
+
     rows = [f"{year},{row['cpi']},{row['pay']}" for year, row in changes.items()]
     Path("indices").write_text("\n".join(["year,cpi,pay"] + rows))
 
     real, never_rounded = model(amounts, changes, rounds=True), model(amounts, changes, rounds=False)
+
+    def verbs(low, sign, high, year):
+        """Returns the words for a pair that's newly and still out of order, or None if it isn't."""
+        if not (amounts[low].is_in_force(year) and amounts[high].is_in_force(year)):
+            return None
+        gap = real(high, year)["rounded"] - real(low, year)["rounded"]
+        if gap < 0:
+            return "has crossed above", "is still above"
+        return ("has met", "still equals") if gap == 0 and sign == "<" else None
+
     reports, costs = "", dict.fromkeys(names, 0)
     for year in YEARS:
+        write_rules(through=year)
         resume = ["--from", f"{year - 1}.json"] if year - 1 > START else []
         report = uprate("--to", str(year), "--save", f"{year}.json", *resume)
         reports += report
         schedule, drifts, crossings, _ = report.split("\n\n")
-        schedule, drifts = table(schedule), table(drifts.replace("all payments", "all"))
-        assert list(schedule) == names and list(drifts) == names + ["all"], (seed, year)
+        schedule, drifts = table(schedule), table(drifts.replace(" payments", "").replace(" amounts", ""))
+        in_force = [name for name in names if amounts[name].is_in_force(year)]
+        ended = [name for name in names if amounts[name].last < year]
+        listed = [name for name in names if name in in_force or amounts[name].last == year - 1]
+        assert list(schedule) == listed, (seed, year)
+        assert list(drifts) == in_force + (["ended"] if ended else []) + ["all"], (seed, year)
         state = json.loads(Path(f"{year}.json").read_text())
-        published, total = {}, 0
-        for name in names:
+        total = 0
+        for name in in_force:
             where, expected = (seed, year, name), real(name, year)
-            before, now = real(name, year - 1)["rounded"], expected["rounded"]
+            now = expected["rounded"]
             never = never_rounded(name, year)["rounded"]
             cost = PAYMENTS[amounts[name].payments] * (now - never)
-            published[name] = now
             costs[name] += cost
             total += cost
 
-            assert list(map(number, schedule[name][:3])) == [before, now, now - before], where
+            if year == amounts[name].first:
+                before, figure, change, why = schedule[name]
+                assert (before, number(figure), change, why) == ("-", now, "-", "new"), where
+            else:
+                before = real(name, year - 1)["rounded"]
+                assert list(map(number, schedule[name][:3])) == [before, now, now - before], where
+            assert (schedule[name][3] == "set") == (year in amounts[name].sets), where
             assert (schedule[name][3] == "frozen") == (year in amounts[name].freezes), where
-            ruled_out = "indexed" if expected["is_caught_up"] else "catch-up"
+            ruled_out = "indexed" if expected.get("is_caught_up") else "catch-up"
             assert schedule[name][3] != ruled_out, where
             row = [shown(exact, 4) for exact in [expected["unrounded"], never, now - never]]
             row += [shown(cost, 2), shown(costs[name], 2)] if amounts[name].payments else []
@@ -204,16 +270,24 @@ def check(seed):
             assert Fraction(state["drift"]["cost_to_date"][name]) == costs[name], where
 
         assert list(map(number, drifts["all"])) == [shown(total, 2), shown(sum(costs.values()), 2)], (seed, year)
+        assert sum(map(Fraction, state["drift"]["cost_to_date"].values())) == sum(costs.values()), (seed, year)
+        for name in set(listed) - set(in_force):
+            before, *rest = schedule[name]
+            assert [number(before), *rest] == [real(name, year - 1)["rounded"], "-", "-", "ended"], (seed, name)
+        if ended:
+            assert list(map(number, drifts["ended"])) == [shown(sum(map(costs.get, ended)), 2)], (seed, year)
         crossed = [
-            (low, high)
+            (low, words[words == verbs(low, sign, high, year - 1)], high)
             for low, sign, high in orders
-            if published[low] > published[high] or (sign == "<" and published[low] == published[high])
+            if (words := verbs(low, sign, high, year))
         ]
-        assert re.findall(r"(a\d+) .* (a\d+) ", crossings) == crossed, (seed, year)
+        assert re.findall(r"(a\d+) \S+ (.*) (a\d+) ", crossings) == crossed, (seed, year)
 
+    # This run knows every decision from the start, and those above heard of each in its own year.
+    write_rules(through=NO_END)
     assert uprate("--save", "all.json") == reports, seed
     assert json.loads(Path("all.json").read_text()) == state, seed
 
 
-for seed in range(60):
-    check(seed)
+for seed in range(120):
+    check(seed, has_budgets=seed >= 60)
