@@ -30,6 +30,7 @@ pub fn Drift.next(self, scheme: Scheme, year: Year, factors: Factors, figures: F
   var now = Drift { never_rounded, cost_to_date: Map() }
   for at, name in scheme.names {
     invariant every done in scheme.names[..at] { adds_cost(scheme, done, year, figures, self, now) }
+    invariant every done, _ in now.cost_to_date { scheme.names[..at].has(done) }
 
     so_far = @cost_to_date.get(name) else fraction.zero
     in_force = scheme.rules[name].in_force

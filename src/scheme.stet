@@ -28,6 +28,13 @@ pub fn Scheme.new(start: Year, rules: Map<Text, Rule>, orders: [Order] = []) -> 
     every name, rule in result.rules { rules.get(name) is some(given) and identical(rule, given) }
   }
 
+  // No formula is left without a source in any year.
+  claim if succeeds {
+    every _, rule in rules {
+      every term in rule.terms() { is_there_for(rule, rules.get(term.source)) }
+    }
+  }
+
   var links = List<(Text, Text)>()
   for name, rule in rules {
     for term in rule.terms() {
@@ -119,6 +126,12 @@ pub spec fn Scheme.is_followed(
 
 pub spec fn Scheme.opens_with(self, figures: Figures) -> Bool {
   every name, rule in @rules { opens_by_rule(name, rule, @start, figures) }
+}
+
+spec fn is_there_for(rule: Rule, source: Rule?) -> Bool {
+  source is some(known) and every year: Year {
+    if rule.is_in_force(year) { known.is_in_force(year) }
+  }
 }
 
 spec fn opens_by_rule(name: Text, rule: Rule, year: Year, now: Figures) -> Bool {
