@@ -37,11 +37,11 @@ A CSV file with a row for each year, and a column for each index. A cell is the 
 
     order adult < couple
 
-`start` is the year of the values. Payments and thresholds are both written as an `amount`, in any order. `order a < b <= c` says how thresholds should stand. Any two that are out of order are reported, including `a` and `c`, even if the chain is spread over several lines. An `order` line ends the amount above it, so a line such as `freeze` is refused between it and the next `amount`. `#` begins a comment.
+`start` is the first year of every amount that has no `begins`. Payments and thresholds are both written as an `amount`, in any order. `order a < b <= c` says how thresholds should stand. Any two that are out of order are reported, including `a` and `c`, even if the chain is spread over several lines. An `order` line ends the amount above it, so a line such as `freeze` is refused between it and the next `amount`. `#` begins a comment.
 
 | Under an amount | Meaning |
 |-|-|
-| `value 90.50`, `value 90.50 unrounded 90.5312` | Its published figure in the start year, and its hidden base if that differs. A derived amount needs none. |
+| `value 90.50`, `value 90.50 unrounded 90.5312` | Its published figure in its first year, and its hidden base if that differs. A derived amount needs none. |
 | `grow from rounded by cpi` | It grows from last year's published figure. |
 | `grow from unrounded by cpi` | It grows from its hidden base. |
 | `derive rounded a * 52 / 12 + 50% * unrounded b - 10` | It's a sum of multiples of this year's amounts. Each source has to say `rounded` or `unrounded`. |
@@ -51,8 +51,58 @@ A CSV file with a row for each year, and a column for each index. A cell is the 
 | `freeze 2025`, `freeze 2025-2027` | Neither its published figure nor its base moves. Afterward, a derived amount goes back to its formula, and one that grows has lost those rises until it catches up. |
 | `catch up in 2028`, `catch up 50% in 2028` | After that year's rise, it makes up all or part of what its freezes held back. See "Catching up". |
 | `paid 52 times`, `paid 52 times to 15000` | How often it's paid in a year, and to how many people. This puts a cost on its drift. |
+| `begins 2026`, `ends 2027` | Its first year, and its last. It's *in force* from the one through the other. See "A year's budget". |
+| `set 120 in 2026` | That year's figure is exactly this, in place of its rise or formula. It may be set in several years. |
 
-A `freeze`, `catch up` or `minimum rise` line that names the `start` year or an earlier one is refused, even if that only begins a span. `--from` makes no difference to this, and years beyond the indices are allowed. So to catch up an older freeze, the scheme has to start before it.
+A `set`, `freeze`, `catch up` or `minimum rise ... in` line is refused if it starts in or before the amount's first year, or after its last. A span may run past its last. `--from` makes no difference to this, and years beyond the indices are allowed. So to catch up an older freeze, the scheme has to start before it.
+
+## A year's budget
+
+Say that 2025's figures have been saved as above, and the budget for 2026 fixes the pension, closes the two jobseeker's payments and brings in another. [example/budget.rules](example/budget.rules) adds these lines, where `...` stands for those that were there:
+
+    amount pension
+      ...
+      set 240 in 2026
+
+    amount jobseeker
+      ...
+      ends 2025
+
+    amount jobseeker_couple
+      ...
+      ends 2025
+
+    amount work_support
+      begins 2026
+      value 98
+      grow from unrounded by cpi
+      paid 52 times to 15000
+
+Then `tmp/main example/budget.rules example/indices.csv --from tmp/2025.json --to 2026` begins:
+
+    Schedule for 2026
+    amount                  2025     2026  change  why
+    pension               230.25   240.00   +9.75  set
+    pension_monthly       997.75  1040.00  +42.25  derived
+    jobseeker              92.00        -       -  ended
+    jobseeker_couple      147.30        -       -  ended
+    work_support               -    98.00       -  new
+    lower_earnings_limit     128      130      +2  indexed
+    upper_earnings_limit     128      128       0  frozen
+
+- **An amount that begins** opens with its `value` or formula, and is in no table before then. That year it gets no rise and needs no index, but its drift and cost count.
+- **An amount that has ended** is listed once more, and needs no index. Its cost to date stays in the total, in a row for all `ended amounts`. Leave it in the rules, since deleting it drops that cost.
+- **A set figure** becomes the published, unrounded, never rounded and unfrozen figure, even between steps, so earlier freezes leave nothing to catch up. It needs no index, and what derives from it uses it that same year. Afterward the amount grows from it, or returns to its formula, with its usual protection and minimum rises. If it falls short of either of those, judged on last year's published figure, a run that reaches its year is refused.
+- **Two thresholds** are compared only while both are in force, though an order still passes through one that isn't.
+
+Whatever years are run, the rules are refused if:
+
+- an amount begins in or before the `start` year, or ends before its first year
+- it has a second `begins` or `ends`, or two `set` lines for one year
+- it's set in a year when it's frozen or catches up
+- it's in force in any year when one of its sources isn't
+
+With `--from`, the rules and the saved figures have to agree on whether each amount in the rules was in force in the saved year.
 
 ## Catching up
 
@@ -62,7 +112,7 @@ In a catch-up year, the amount first gets its ordinary rise. If the figure that 
 
 ## How far a published figure can be from its base
 
-In a year that isn't frozen, the published figure is the unrounded one, rounded to a neighboring step as its rule says. Two things can put it higher. Protection holds it at last year's published figure. And if it's still short of a minimum rise on last year's published figure, it goes up to the first step that gives that rise.
+In a year when it isn't new, frozen or set, the published figure is the unrounded one, rounded to a neighboring step as its rule says. Two things can put it higher. Protection holds it at last year's published figure. And if it's still short of a minimum rise on last year's published figure, it goes up to the first step that gives that rise.
 
 - It's never a whole step below its unrounded figure.
 - If it grows from its rounded figure, it's never a whole step above either.
@@ -70,7 +120,7 @@ In a year that isn't frozen, the published figure is the unrounded one, rounded 
 
 **So under a minimum rise, the lead has no fixed limit.** Take `value 100`, `grow from unrounded by cpi`, `round nearest 5` and `minimum rise 1%`, with cpi at 2. Each year's 1% takes a whole step, so after ten years 150 is published on a base of 121.90. The drift table shows the difference. A step that's small beside the minimum rise slows this down.
 
-An opening `value` is as far from its base as it's written, and a freeze leaves both where they were.
+An opening `value` is as far from its base as it's written, a freeze leaves both where they were, and a set figure is its own base.
 
 ## The drift table
 
@@ -87,22 +137,24 @@ The proofs start from the rules and index changes as they've been read, and stop
 
 **Proved of every year of a run:**
 
-- A protected amount's published figure never falls.
-- A frozen amount doesn't move. Any other's published figure gets each of its minimum rises in full.
-- Unless it's frozen, a derived amount's unrounded figure is exactly the highest of its formula's value, last year's unrounded figure if it's protected, and that figure after each minimum rise. The formula uses the same year's rounded or unrounded sources, as the rule names them.
+- An amount has a figure in just the years when it's in force, and its sources are in force in all of those.
+- In its first year, it opens with its `value`, or else with its formula's value, rounded by its rule. The rest of this list is about its later years in force.
+- A protected amount's published figure never falls, even if it's set.
+- A frozen amount doesn't move. Any other's published figure gets each of its minimum rises in full, even if it's set.
+- An amount that's set has exactly that as its published and unrounded figure, and nothing left to catch up. The check on set figures refuses just those that would break protection or a minimum rise.
+- Unless it's frozen or set, a derived amount's unrounded figure is exactly the highest of its formula's value, last year's unrounded figure if it's protected, and that figure after each minimum rise. The formula uses the same year's rounded or unrounded sources, as the rule names them.
 - An amount that grows is worked out the same way from the base that its rule names and that year's change in its index, and then, if it's behind, moves exactly its catch-up's share of the way to its unfrozen figure.
 - The published figure is exactly what "How far a published figure can be from its base" says, and keeps to the three limits there.
-- An amount opens with its `value`, or else with its formula's value, rounded by its rule.
 
-**Proved of catch-ups:** one never cuts the unrounded figure, and gives nothing to an amount that has never been frozen. If an amount grows from its unrounded base, a catch-up never takes that base past where it would be with no freezes. If it grows from its rounded figure, a catch-up never cuts what's published or takes it past what would be published with no freezes, and a full one gives exactly that, unless the amount is already ahead. These are proved a year at a time from the start year, for a rule that isn't edited between runs. Catching up from figures that an earlier release saved is only tested.
+**Proved of catch-ups:** one never cuts the unrounded figure, and gives nothing to an amount that has never been frozen. If an amount grows from its unrounded base, a catch-up never takes that base past where it would be with no freezes. If it grows from its rounded figure, a catch-up never cuts what's published or takes it past what would be published with no freezes, and a full one gives exactly that, unless the amount is already ahead. These are proved a year at a time from an amount's first year or its latest set figure, for a rule that isn't edited between runs. Catching up from figures that an earlier release saved is only tested.
 
-**Proved of saving:** the text that's saved reads back as exactly the state that was saved, and the same rules don't refuse it. Stopping in any year and carrying on from that text gives every year the same figures, shortfalls and costs as one long run, if all three runs finish. The command saves the last year that it worked out, and carries on from the state that it read. That the file survives a crash is only tested.
+**Proved of saving:** the text that's saved reads back as exactly the state that was saved, and the same rules don't refuse it. Rules that disagree with it on whether an amount was in force do. Stopping in any year and carrying on from that text gives every year the same figures, shortfalls and costs as one long run, if all three runs finish. The command saves the last year that it worked out, and carries on from the state that it read. That the file survives a crash is only tested.
 
 **Partly proved:**
 
-- Each year adds an amount's drift times its payments to its cost to date. Working out the "never rounded" figures, which drift is measured from, is only tested. So is that costs start at zero.
-- Given pairs of thresholds and their figures, exactly those that are out of order are picked out. Finding the pairs from the `order` lines, and reporting them for the right year, is only tested.
+- Each year adds an amount's drift times its payments to its cost to date, and leaves that alone if the amount isn't in force. Working out the "never rounded" figures, which drift is measured from, is only tested. So is that costs start at zero, and adding them up for `ended amounts` and `all payments`.
+- Given pairs of thresholds and their figures, exactly those that both have a figure and are out of order are picked out. Finding the pairs from the `order` lines, and reporting them for the right year, is only tested.
 
 **Checked on every run:** no published figure is below zero, and a run that would have one is refused. A run would also stop, and print nothing, if an amount were worked out before its sources.
 
-**Only tested:** reading the rules and the indices, putting amounts in dependency order, stopping in the year that `--to` names, the "why" column, and printing. So is that a run never crashes or hangs, and that it's refused at once just when it would be a year at a time. test/model.py compares every printed figure with a separate model's on random schemes, both at once and a year at a time. test/large.sh runs 1,000 amounts for 100 years, which takes about four seconds a run.
+**Only tested:** reading the rules and the indices, putting amounts in dependency order, stopping in the year that `--to` names, the "why" column, and printing. So is that a run never crashes or hangs, that a `begins`, `ends` or `set` changes no earlier year, and that a run is refused at once just when it would be a year at a time. test/model.py compares every printed figure with a separate model's on random schemes, both at once and a year at a time. test/large.sh runs 1,000 amounts for 100 years, which takes about four seconds a run.

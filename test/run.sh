@@ -22,6 +22,12 @@ cp "$(dirname "$0")"/../example/* .
 expect_exit 0 "$PROGRAM" benefits.rules indices.csv
 diff report.txt out
 
+# README.md shows the schedule that its budget gives.
+expect_exit 0 "$PROGRAM" benefits.rules indices.csv --to 2025 --save 2025.json
+expect_exit 0 "$PROGRAM" budget.rules indices.csv --from 2025.json --to 2026
+sed -n '/^    Schedule for 2026/,/^$/p' "$(dirname "$0")"/../README.md | sed 's/^    //' > shown
+sed '/^$/q' out | diff shown -
+
 expect_exit 2 "$PROGRAM" missing indices.csv
 expect_text err 'no such file or folder'
 
