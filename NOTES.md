@@ -1,7 +1,8 @@
 # Notes
 
 ## Open questions
-- May an ended amount's name be used again, by giving it a later `begins` under `--from`? For now it may, since the rules and the saved figures agree that it wasn't in force. It opens afresh, with no protection from its old figure. Its old cost has to stay in the total, so that's under `ended amounts` until it begins, and in its own row from then on.
+- Should a ceiling beat protection, a minimum rise or a freeze? The ticket cuts "an amount that was already higher", but names none of them, and rules 1 and 4 must always hold. So for now they win, by no more than they need, and "why" names them. A minimum rise with no end takes an amount further above its ceiling every year.
+- May a full catch-up pass a ceiling, when protection or a minimum rise has put the unfrozen figure above it? For now it stops at the ceiling, as the ticket says that a catch-up must, and rule 9 gives way. A later catch-up can give the rest.
 
 ## Rules that must always hold
 1. An amount protected against cuts never falls.
@@ -14,27 +15,33 @@
    - Any other is a whole step above only through protection, which keeps last year's lead at most, or a minimum rise, which keeps that lead, raised by its percentage, and adds less than a step.
 6. Thresholds that have crossed are always reported while both are in force.
 7. No amount is published below zero.
-8. After its first year, an amount that grows gets its index's change on the base that its rule names, unless its figure is set. A catch-up never cuts it, or takes that base past where it would be had it never been frozen.
-9. Under unchanged rules, a full catch-up leaves an amount that grows from its rounded figure exactly where it would be had it never been frozen, unless it's already ahead.
+8. After its first year, an amount that grows gets its index's change on the base that its rule names, unless its figure is set or a ceiling holds it back. A catch-up never cuts it, or takes that base past where it would be had it never been frozen.
+9. Under unchanged rules, a full catch-up leaves an amount that grows from its rounded figure exactly where it would be had it never been frozen, unless it's already ahead. If that's above its ceiling, the catch-up stops at the ceiling.
 10. Beginning an amount, ending one or setting a figure never changes any figure or cost of a year before it takes effect.
 11. Unless an amount is deleted, the total cost to date is exactly last year's plus this year's cost.
+12. No index, formula or catch-up takes an amount above its ceiling.
+13. A ceiling changes no figure or cost of a year before the first that it covers.
 
 ## Other rules that a user would notice
 - A freeze beats a minimum rise.
 - An amount may fall when its minimum rise ends, unless it's protected. Rounding up to meet a minimum doesn't raise the hidden base, so README.md's 150 on a base of 121.90 would be followed by 125. A derived amount goes back to its formula.
 - A catch-up pays no arrears for the frozen years.
 - A cut that protection blocks isn't taken out of later rises. The hidden base is held too, and the next rise starts from there.
+- Whether protection or a minimum rise beats a ceiling is judged on last year's published figure. So a ceiling of 105 takes a protected 105 on a base of 105.30 to 105 on 105, while a ceiling of 100 is blocked and leaves both alone.
+- The never rounded and unfrozen figures are judged on what they would have published. So a protected never rounded 105.30 stays there under a ceiling of 105, and the 0.30 is still drift.
 - Only thresholds that the rules put in order, directly or through others, can cross.
 - A year in which no ordered pair is in force has `none` under its crossed thresholds.
 - A set figure has to reach last year's published figure plus its minimum rise, and not the step above that.
 - The `ended amounts` row first appears in the year after an amount's last, even if that amount was never paid.
 - An amount that ended before the saved year, and that the saved file doesn't mention, has a cost to date of zero.
+- An ended amount's name may be used again, by giving it a later `begins` under `--from`. It opens afresh, with no protection from its old figure. Its old cost is under `ended amounts` until it begins, and in its own row from then on.
 - An amount that's deleted from the rules takes its cost to date out of the total for all payments, with no warning.
 - A run that's refused prints no report and saves nothing.
 - `--save` can't name an input, including the `--from` file, so repeating a command never uprates twice. It replaces any other file.
-- With `--from`, a `value` line is ignored unless its amount begins after the saved year, and an edited rule applies only to the years that follow. So a `set` for the saved year or an earlier one is neither applied nor judged.
+- With `--from`, a `value` line is ignored unless its amount begins after the saved year, and an edited rule applies only to the years that follow. So a `set` for the saved year or an earlier one isn't applied, or judged against protection and minimum rises. It's still refused if it's above a ceiling for its year.
 - With `--from`, the saved year's unfrozen figure is the figure that the amount grows from plus its saved shortfall. That goes for files from earlier releases too, whose shortfalls left out the frozen years' rounding.
 - After such a file or an edited rule, protection can hold an unfrozen figure between steps. A full catch-up may then be rounded to below it, and does nothing if the unrounded figure is already as high.
+- A file from before ceilings doesn't say what an unfrozen hidden base would have been published as. That's taken to be the unfrozen base, rounded by its rule, or the published figure if there's no shortfall.
 - The year that a run starts from gets no report. Its figures are the first column of the next year's schedule, and thresholds that were out of order in it are "still" so.
 - An index is needed even in a frozen year, since a catch-up may be added later.
 - If the index fell during a freeze, an unprotected amount ends up ahead. A catch-up leaves that lead alone, and it's set against what later freezes hold back.
