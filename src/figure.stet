@@ -14,6 +14,7 @@ pub table Reason | label: Str {
   frozen         | "frozen"
   caught_up      | "catch-up"
   set            | "set"
+  ceiling        | "ceiling"
 }
 
 pub data Figure {

@@ -130,6 +130,12 @@ pub fn Fraction.max(self, other: Fraction) -> Fraction {
   if @is_below(other) { other } else { self }
 }
 
+pub fn Fraction.min(self, other: Fraction) -> Fraction {
+  claim result.value() == @value().min(other.value())
+
+  if other.is_below(self) { other } else { self }
+}
+
 // Reads digits with an optional sign and point, such as -12.5.
 pub fn read_decimal(text: Str) -> Fraction? {
   claim if Digits.read(text) is some(digits) {

@@ -35,7 +35,7 @@ pub fn Growth.next(
     return Figure { ..last, shortfall: unfrozen.minus(base), reason: :frozen }
   }
 
-  var now = provisions.settle(year, last, base, base.times(factor), :indexed)
+  var now = provisions.settle(year, last.published, base, base.times(factor), :indexed)
 
   // An unfrozen figure that's between steps can be above the published one and below the unrounded.
   if @catch_ups.get(year) is some(share)
@@ -43,7 +43,7 @@ pub fn Growth.next(
       and now.unrounded.is_below(unfrozen) {
     restored = unfrozen.minus(now.unrounded).times(share)
     proof rational.share_of_gap_is_between(now.unrounded.value(), unfrozen.value(), share.value())
-    now = provisions.settle(year, last, base, now.unrounded.plus(restored), :caught_up)
+    now = provisions.settle(year, last.published, base, now.unrounded.plus(restored), :caught_up)
   }
 
   Figure { ..now, shortfall: unfrozen.minus(now.on(@basis)) }
@@ -76,7 +76,7 @@ pub spec fn Growth.leads_to(
     indexed
   }
 
-  provisions.settles_at(year, last, unrounded, now)
+  provisions.values(year, last.published.value(), unrounded).describes(now)
     and now.shortfall.value() == unfrozen.minus(@base(now))
 }
 

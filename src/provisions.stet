@@ -11,6 +11,7 @@ pub data Provisions {
   is_protected: Bool = false,
   minimum_rises: List<MinimumRise> = [],
   freezes: List<Span> = [],
+  ceilings: List<Ceiling> = [],
 }
 
 pub fn Provisions.is_frozen(self, year: Year) -> Bool {
@@ -19,31 +20,55 @@ pub fn Provisions.is_frozen(self, year: Year) -> Bool {
   @freezes.any(span => span.covers(year))
 }
 
-// Turns what an index or a formula proposes into the year's figure. Before rounding, a rise or a
-// cut is measured from `base`. `reason` stands unless a provision changes the figure.
+// Turns what an index, a formula or a catch-up proposes into the figure for a year with no freeze.
+// A rise or a cut is measured from `base` before rounding, and from `last` after it. `reason`
+// stands unless a provision changes the figure.
 pub fn Provisions.settle(
   self,
   year: Year,
-  last: Figure,
+  last: Fraction,
   base: Fraction,
   proposed: Fraction,
   reason: Reason,
 ) -> Figure {
-  proved require not @is_frozen(year)
-  claim @are_kept(year, last, result)
-  claim @settles_at(year, last, @lifted(year, base.value(), proposed.value()), result)
+  claim @allow(year, last, result.published)
+  claim @settled(year, last.value(), base.value(), proposed.value()).describes(result)
 
-  unrounded = @lift(year, base, proposed)
-  published = @publish(year, last.published, unrounded)
-  if unrounded == proposed and published == @round(proposed) {
-    return Figure { published, unrounded, reason }
+  ceiling = @ceiling(year)
+  unrounded = @lift(year, base, if ceiling is some(limit) { proposed.min(limit) } else { proposed })
+  published = @publish(year, last, unrounded)
+  promise: Reason = if @has_minimum_rise(year) { :minimum_rise } else { :protected }
+  if ceiling is some(limit) {
+    // Protection and minimum rises beat a ceiling, but only as far as the published figure needs.
+    most = @publish(year, last, limit)
+    is_beaten = limit.is_below(most)
+    if most.is_below(published) or (limit.is_below(proposed) and not is_beaten) {
+      return Figure {
+        published: most,
+        unrounded: most,
+        reason: if is_beaten { promise } else { :ceiling },
+      }
+    }
   }
 
-  Figure {
-    published,
-    unrounded,
-    reason: if @has_minimum_rise(year) { :minimum_rise } else { :protected },
+  is_as_proposed = unrounded == proposed and published == @round(proposed)
+  Figure { published, unrounded, reason: if is_as_proposed { reason } else { promise } }
+}
+
+pub data Ceiling { limit: Fraction, span: Span = years.always }
+
+// Returns the lowest of the year's ceilings, or none if it has none.
+pub fn Provisions.ceiling(self, year: Year) -> Fraction? {
+  claim value_of(result) == lowest_ceiling(@ceilings, year)
+
+  var lowest: Fraction? = none
+  for at, ceiling in @ceilings {
+    invariant value_of(lowest) == lowest_ceiling(@ceilings[..at], year)
+
+    if ceiling.span.covers(year) { lowest = ceiling.limit.min(lowest else ceiling.limit) }
   }
+
+  lowest
 }
 
 pub type Rise = share(Fraction) | cash(Fraction)
@@ -135,17 +160,64 @@ pub spec fn Provisions.holds_still(self, year: Year) -> Bool {
   @freezes.any(span => span.first <= year <= span.last)
 }
 
-// Whether `now` is exactly the figure that these provisions make of `unrounded`.
-pub spec fn Provisions.settles_at(
+// The two values of a figure.
+pub spec data Values { published: Rational, unrounded: Rational }
+
+pub spec fn Values.describes(self, figure: Figure) -> Bool {
+  figure.published.value() == @published and figure.unrounded.value() == @unrounded
+}
+
+// What these provisions make of a proposal. If it's above the ceiling, the ceiling takes its place.
+// Promises then lift the unrounded figure as usual, except where the ceiling itself would keep
+// them, or where that would publish more than they need.
+pub spec fn Provisions.settled(
   self,
   year: Year,
-  last: Figure,
-  unrounded: Rational,
-  now: Figure,
-) -> Bool {
-  now.unrounded.value() == unrounded
-    and now.published.value() == @published(year, last.published.value(), unrounded)
+  last: Rational,
+  base: Rational,
+  proposed: Rational,
+) -> Values {
+  opaque
+
+  usual = @values(year, last, @lifted(year, base, @capped(year, proposed)))
+  ceiling = lowest_ceiling(@ceilings, year) else return usual
+  most = @published(year, last, ceiling)
+  gets_ceiling = ceiling.is_below(proposed) and ceiling.is_at_least(most)
+  if gets_ceiling or most.is_below(usual.published) {
+    Values { published: most, unrounded: most }
+  } else {
+    usual
+  }
 }
+
+// An unrounded figure, along with what it's published as.
+pub spec fn Provisions.values(self, year: Year, last: Rational, unrounded: Rational) -> Values {
+  Values { published: @published(year, last, unrounded), unrounded }
+}
+
+pub spec fn Provisions.capped(self, year: Year, proposed: Rational) -> Rational {
+  if lowest_ceiling(@ceilings, year) is some(ceiling) { proposed.min(ceiling) } else { proposed }
+}
+
+pub spec fn lowest_ceiling(ceilings: [Ceiling], year: Year) -> Rational? {
+  claim every ceiling in ceilings {
+    if ceiling.covers(year) {
+      result is some(lowest) and ceiling.limit.value().is_at_least(lowest)
+    }
+  }
+
+  claim if result is some(lowest) {
+    any ceiling in ceilings { ceiling.covers(year) and lowest == ceiling.limit.value() }
+  }
+
+  ceiling = try ceilings.last()
+  earlier = lowest_ceiling(ceilings[..ceilings.size - 1], year)
+  if not ceiling.covers(year) { return earlier }
+  limit = ceiling.limit.value()
+  limit.min(earlier else limit)
+}
+
+pub spec fn Ceiling.covers(self, year: Year) -> Bool { @span.first <= year <= @span.last }
 
 // The highest of what was proposed, a protected base, and the base after each minimum rise.
 pub spec fn Provisions.lifted(self, year: Year, base: Rational, proposed: Rational) -> Rational {

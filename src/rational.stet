@@ -50,3 +50,7 @@ pub spec fn Rational.is_below(self, other: Rational) -> Bool { not @is_at_least(
 pub spec fn Rational.max(self, other: Rational) -> Rational {
   if @is_below(other) { other } else { self }
 }
+
+pub spec fn Rational.min(self, other: Rational) -> Rational {
+  if other.is_below(self) { other } else { self }
+}

@@ -73,7 +73,7 @@ pub fn Rule.next(self, year: Year, last: Figure, factors: Factors, sources: Figu
     }
     :derived(_) if @provisions.is_frozen(year) => Figure { ..last, reason: :frozen }
     :derived(formula) =>
-      @provisions.settle(year, last, last.unrounded, formula.value(sources), :derived)
+      @provisions.settle(year, last.published, last.unrounded, formula.value(sources), :derived)
   }
 }
 
@@ -113,8 +113,13 @@ pub spec fn Rule.leads_to(
     :derived(_) if @provisions.holds_still(year) =>
       now.published == last.published and now.unrounded == last.unrounded
     :derived(formula) => {
-      unrounded = @provisions.lifted(year, last.unrounded.value(), formula.total(sources))
-      formula.has_sources(sources) and @provisions.settles_at(year, last, unrounded, now)
+      settled = @provisions.settled(
+        year,
+        last.published.value(),
+        last.unrounded.value(),
+        formula.total(sources),
+      )
+      formula.has_sources(sources) and settled.describes(now)
     }
   }
 }

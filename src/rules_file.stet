@@ -2,7 +2,7 @@
 import ./fraction { Fraction }
 import ./growth { Growth, Share }
 import ./line { Line, Mistake }
-import ./provisions { MinimumRise, Provisions, Rise }
+import ./provisions { Ceiling, MinimumRise, Provisions, Rise }
 import ./rounding { Direction, Rounding }
 import ./rule { Method, Opening, Rule }
 import ./scheme { Scheme }
@@ -136,6 +136,7 @@ fn Amount.read(edit self, keyword: Str, edit line: Line) {
     "protected" => @provisions.is_protected = true
     "minimum" => @provisions.minimum_rises.push(read_minimum_rise(edit line))
     "freeze" => @provisions.freezes.push(line.span())
+    "ceiling" => @provisions.ceilings.push(read_ceiling(edit line))
     "catch" => @read_catch_up(edit line)
     "paid" => {
       if @payments_a_year is not none { fail line.mistake("this amount is already paid") }
@@ -153,7 +154,7 @@ fn Amount.read(edit self, keyword: Str, edit line: Line) {
       return
     }
     else => fail line.mistake(
-      "expected amount, value, grow, derive, round, protected, minimum rise, freeze, catch up, paid, set, begins or ends"
+      "expected amount, value, grow, derive, round, protected, minimum rise, freeze, ceiling, catch up, paid, set, begins or ends"
     )
   }
 
@@ -180,6 +181,11 @@ fn read_minimum_rise(edit line: Line) -> MinimumRise {
   size = line.decimal()
   rise: Rise = if line.eat_symbol("%") { :share(size.percent()) } else { :cash(size) }
   MinimumRise { rise, span: if line.eat_word("in") { line.span() } else { years.always } }
+}
+
+fn read_ceiling(edit line: Line) -> Ceiling {
+  limit = line.decimal()
+  Ceiling { limit, span: if line.eat_word("in") { line.span() } else { years.always } }
 }
 
 fn read_payments(edit line: Line) -> Fraction {

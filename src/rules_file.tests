@@ -15,6 +15,8 @@ test "every kind of line is read" {
       minimum rise 3 in 2025
       freeze 2026-2027
       catch up in 2029
+      ceiling 200
+      ceiling 180.05 in 2026-2028
     """)
 
   catch_ups: Map<Year, Share> = Map.of_pairs([(2028, number("0.5")), (2029, number("1"))])
@@ -30,6 +32,10 @@ test "every kind of line is read" {
         MinimumRise { rise: :cash(number("3")), span: Span { first: 2025, last: 2025 } },
       ],
       freezes: [Span { first: 2026, last: 2027 }],
+      ceilings: [
+        Ceiling { limit: number("200") },
+        Ceiling { limit: number("180.05"), span: Span { first: 2026, last: 2028 } },
+      ],
     },
   }
 }

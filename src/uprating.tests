@@ -86,3 +86,86 @@ test "a set figure is judged on last year's published figure alone" {
 
   expect decade("{lines}; minimum rise 1 in 2027; set 0 in 2026").starts_with("100 0 5 ")
 }
+
+// Each year's state from 2025 on, for an amount named a, given each year's change in cpi.
+fn states_of(lines: Str, changes: [Int]) -> List<State> {
+  scheme = rules_file.read("start 2024\namount a\n{lines.replace("; ", "\n")}")
+  rows = List.filled_by(changes.size, at => "{2025 + at},{changes[at]}")
+  cpi = indices.read("year,cpi\n{rows.join("\n")}")
+  run(scheme, cpi, start(scheme), 2024 + changes.size)[1..]
+}
+
+// Each year's published figure, its unrounded one if that differs, and why.
+fn history(lines: Str, changes: [Int]) -> Text {
+  entries = states_of(lines, changes).map(state => {
+    now = state.figures["a"]
+    base = if now.unrounded == now.published { "" } else { " on {now.unrounded}" }
+    "{now.published}{base} {now.reason.label}"
+  })
+
+  entries.join(", ")
+}
+
+const growing: List<Text> = ["grow from rounded by cpi", "grow from unrounded by cpi"]
+const rising: List<Text> = growing + ["derive 500"]
+const with_hidden_base: List<Text> = ["grow from unrounded by cpi", "derive 500"]
+
+test "what a ceiling holds back is lost" {
+  expect history("value 100; {each(growing)}; ceiling 105 in 2025-2026", [10, 10, 20])
+    == "105 ceiling, 105 ceiling, 126 indexed"
+  expect history("derive 120; ceiling 105 in 2026", [0, 0, 0])
+    == "120 derived, 105 ceiling, 120 derived"
+}
+
+test "the lowest of a year's ceilings counts, in any order" {
+  ceilings = each("ceiling 105; ceiling 0 in 2026", "ceiling 0 in 2026; ceiling 105; ceiling 105")
+  expect history("derive 120; {ceilings}", [0, 0, 0]) == "105 ceiling, 0 ceiling, 105 ceiling"
+}
+
+test "a ceiling leaves an amount's first year alone" {
+  opening = each("derive 120", "value 120; grow from rounded by cpi")
+  expect history("begins 2025; {opening}; ceiling 105", [0, 0]) == "120 opening value, 105 ceiling"
+}
+
+test "a ceiling is named only when it's passed before rounding" {
+  lines = "value 100; {each(growing)}; ceiling 105"
+  expect history(lines, [5]) == "105 indexed"
+  expect history("{lines}; round up 5", [4]) == "105 on 104 indexed"
+  expect history("{lines}; round down 5", [6]) == "105 ceiling"
+  expect history("{lines}; minimum rise 5", [1]) == "105 minimum rise"
+}
+
+test "protection, a minimum rise and a freeze each beat a ceiling" {
+  lines = "value 100; {each(rising)}; round nearest 1"
+  expect history("{lines}; ceiling 90; protected", [10]) == "100 protected"
+  expect history("{lines}; ceiling 90; freeze 2025", [10, 10]) == "100 frozen, 90 ceiling"
+  expect history("{lines}; ceiling 105; minimum rise 2% in 2025-2026", [10, 10, 10])
+    == "105 ceiling, 108 on 107.1 minimum rise, 105 ceiling"
+}
+
+test "a ceiling cuts the hidden base, unless it would break a promise about the published figure" {
+  lines = "value 105 unrounded 105.3; {each(with_hidden_base)}; round nearest 1"
+  expect history("{lines}; protected; ceiling 105", [10]) == "105 ceiling"
+  expect history("{lines}; protected; ceiling 104", [10]) == "105 on 105.3 protected"
+  expect history("{lines}; minimum rise 2; ceiling 107", [10]) == "107 ceiling"
+  expect history("{lines}; minimum rise 2; ceiling 106", [10]) == "107 on 107.3 minimum rise"
+}
+
+test "an amount passes its ceiling by no more than was promised, whatever its index does" {
+  lines = "{each(rising)}; round up 5; protected; ceiling 100"
+  change = each(-50, 10)
+  expect history("value 118; {lines}", [change]) == "118 protected"
+  expect history("value 110 unrounded 130; {lines}", [change]) == "110 protected"
+}
+
+test "a protected base can't take an amount past its ceiling, and is ignored from a rounded figure" {
+  lines = "value 95 unrounded 130; protected; ceiling 100"
+  expect history("{lines}; {each(with_hidden_base)}", [each(-50, 10)]) == "100 ceiling"
+  expect history("{lines}; grow from rounded by cpi", [-50, 10]) == "95 protected, 100 ceiling"
+}
+
+test "the never rounded figure has the same ceiling, and its own protection" {
+  (lines, never_rounded) = each(("", "105"), ("protected", "105.3"))
+  states = states_of("value 105 unrounded 105.3; {each(rising)}; ceiling 105; {lines}", [10])
+  expect "{states[0].drift.never_rounded["a"].published}" == never_rounded
+}
