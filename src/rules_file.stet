@@ -33,7 +33,7 @@ type Amount {
 }
 
 // A line, and the earliest year that it names.
-data Dated { line: Int, year: Year }
+data Dated { line: Int, year: Year, is_ceiling: Bool = false }
 
 pub fn read(text: Str) -> Scheme {
   var draft = Draft {}
@@ -158,7 +158,9 @@ fn Amount.read(edit self, keyword: Str, edit line: Line) {
     )
   }
 
-  if line.earliest_year is some(year) { @dated_changes.push(Dated { line: line.number, year }) }
+  if line.earliest_year is some(year) {
+    @dated_changes.push(Dated { line: line.number, year, is_ceiling: keyword == "ceiling" })
+  }
 }
 
 fn read_growth(edit line: Line) -> Growth {
@@ -233,8 +235,9 @@ fn Amount.check_years(self, name: Str, start: Year) {
     fail Mistake { line: ends.line, message: "{name} can't end before its first year, {first}" }
   }
 
-  for Dated { line, year } in @dated_changes {
-    if year <= start {
+  for Dated { line, year, is_ceiling } in @dated_changes {
+    // A ceiling is left to the next refusal, which names its amount.
+    if year <= start and not is_ceiling {
       fail Mistake { line, message: "the year {year} isn't after the start year, {start}" }
     }
 
@@ -277,6 +280,18 @@ fn Amount.finish(self, name: Str) -> Rule {
   }
 
   provisions = Provisions { ..@provisions, rounding: @provisions.rounding else to_the_cent }
+  for ceiling in provisions.ceilings {
+    if provisions.round(ceiling.limit) != ceiling.limit {
+      fail @mistake("{name}'s ceiling of {ceiling.limit} isn't a multiple of its rounding step")
+    }
+  }
+
+  for year, decided in @set_figures {
+    if provisions.ceiling(year) is some(limit) and limit.is_below(decided) {
+      fail @mistake("{name} can't be set to {decided} in {year}, when its ceiling is {limit}")
+    }
+  }
+
   in_force = Span {
     first: @begins?.year else years.always.first,
     last: @ends?.year else years.always.last,

@@ -252,3 +252,39 @@ test "a figure is set once a year at most, and not when it's frozen or catches u
   expect mistake_in("set -1 in 2026") == "line 3: expected a number such as 12.50"
   expect mistake_in("set 1 in 2026-2027") == "line 3: unexpected '-2027'"
 }
+
+test "a ceiling is a cash figure" {
+  expect mistake_in(each("ceiling", "ceiling -1")) == "line 3: expected a number such as 12.50"
+  expect mistake_in("ceiling 5%") == "line 3: unexpected '%'"
+  expect mistake_in("ceiling 150 2026") == "line 3: unexpected '2026'"
+}
+
+test "every ceiling is a multiple of the step, wherever that's written" {
+  lines = "derive 1\nceiling 0\nceiling 152.5 {each("", "in 9999")}"
+  expect mistake_in("{lines}\n{each("", "round up 2.5")}") == "none"
+  expect mistake_in("{lines}\nround {each(Direction.all).name} 5")
+    == "line 2: a's ceiling of 152.5 isn't a multiple of its rounding step"
+  expect mistake_in("derive 1\nceiling 1.005")
+    == "line 2: a's ceiling of 1.005 isn't a multiple of its rounding step"
+}
+
+test "a figure can't be set above the lowest of its year's ceilings" {
+  lines = "derive 1\nceiling 200\nceiling 150 in 2026-2027"
+  year = each(2026, 2027)
+  expect mistake_in("{lines}\nset 150 in {year}\nset 200 in {each(2025, 2028)}") == "none"
+  expect mistake_in("set 150.001 in {year}\n{lines}")
+    == "line 2: a can't be set to 150.001 in {year}, when its ceiling is 150"
+}
+
+test "a ceiling that starts outside an amount's later years is refused by the amount's name" {
+  year = each(2023..=2029)
+  (begins, first) = each(("", 2024), ("begins 2026", 2026))
+  expect mistake_in("derive 1\nceiling 5 in {year}{each("", "-9999")}\n{begins}\nends 2028")
+    == if year <= first {
+      "line 4: the year {year} isn't after a's first year, {first}"
+    } else if year > 2028 {
+      "line 4: the year {year} is after a's last year, 2028"
+    } else {
+      "none"
+    }
+}
