@@ -1,11 +1,12 @@
 // What a catch-up can never do. `Growth.next` is proved to meet `leads_to`, so this holds of it.
 import ./figure { Figure }
-import ./growth { Growth, grown }
+import ./growth { Growth }
 import ./provisions { Provisions }
 import ./rational { Rational }
 import ./years { Year }
 
-// A catch-up never cuts, and gives no more than the shortfall. A full one gives all of it.
+// A catch-up never cuts, and gives no more than the shortfall. A full one gives all of it that fits
+// under the ceiling.
 pub proof fn gives_the_shortfall_at_most(
   rule: Growth,
   provisions: Provisions,
@@ -16,14 +17,14 @@ pub proof fn gives_the_shortfall_at_most(
 ) {
   require rule.leads_to(provisions, year, last, factor, now), not provisions.holds_still(year)
 
-  spec indexed = grown(provisions, year, rule.base(last), factor)
-  spec unfrozen =
-    rule.next_base(provisions, year, rule.base(last).plus(last.shortfall.value()), factor)
-  spec is_behind = rule.next_base(provisions, year, rule.base(last), factor).is_below(unfrozen)
+  spec ordinary = rule.indexed(provisions, year, last.values(), factor)
+  spec indexed = ordinary.unrounded
+  spec unfrozen = rule.base(rule.indexed(provisions, year, rule.unfrozen(provisions, last), factor))
+  spec highest = indexed.max(provisions.capped(year, unfrozen))
   claim now.unrounded.value().is_at_least(indexed)
-  claim indexed.max(unfrozen).is_at_least(now.unrounded.value())
+  claim highest.is_at_least(now.unrounded.value())
   claim if rule.catch_ups.get(year) is some(share) and share.value() == rational.whole(1) {
-    now.unrounded.value() == if is_behind { indexed.max(unfrozen) } else { indexed }
+    now.unrounded.value() == if rule.base(ordinary).is_below(unfrozen) { highest } else { indexed }
   }
 
   if rule.catch_ups.get(year) is some(share) and indexed.is_below(unfrozen) {
@@ -41,18 +42,17 @@ pub proof fn gives_nothing_without_a_freeze(
   now: Figure,
 ) {
   require rule.leads_to(provisions, year, last, factor, now), not provisions.holds_still(year)
-  require last.shortfall.value() == rational.whole(0)
-  claim now.unrounded.value() == grown(provisions, year, rule.base(last), factor)
-  claim now.shortfall.value() == rational.whole(0)
+  require last.has_lost_nothing()
+  claim now.values() == rule.indexed(provisions, year, last.values(), factor)
+  claim now.has_lost_nothing()
 
-  rational.zero_changes_nothing(rule.base(last))
-  rational.zero_changes_nothing(rule.base(now))
+  rational.zero_changes_nothing(rule.base(last.values()))
+  rational.zero_changes_nothing(rule.base(now.values()))
 }
 
 // Whether `figure` falls short of a twin that was never frozen by just what it says it does.
-spec fn tracks(figure: Figure, twin: Figure) -> Bool {
-  figure.unrounded.value().plus(figure.shortfall.value()) == twin.unrounded.value()
-    and twin.shortfall.value() == rational.whole(0)
+spec fn tracks(rule: Growth, provisions: Provisions, figure: Figure, twin: Figure) -> Bool {
+  rule.unfrozen(provisions, figure) == twin.values() and twin.has_lost_nothing()
 }
 
 // The shortfall is the program's own record, so this checks it against the same rule without its
@@ -67,12 +67,12 @@ pub proof fn never_passes_an_unfrozen_twin(
   twin_last: Figure,
   twin_now: Figure,
 ) {
-  require rule.basis == :unrounded, tracks(last, twin_last)
+  require rule.basis == :unrounded, tracks(rule, provisions, last, twin_last)
   require rule.leads_to(provisions, year, last, factor, now)
   require rule.leads_to(Provisions { ..provisions, freezes: [] }, year, twin_last, factor, twin_now)
 
-  spec indexed = grown(provisions, year, last.unrounded.value(), factor)
-  claim tracks(now, twin_now)
+  spec indexed = rule.indexed(provisions, year, last.values(), factor).unrounded
+  claim tracks(rule, provisions, now, twin_now)
   claim provisions.holds_still(year)
     or indexed.max(twin_now.unrounded.value()).is_at_least(now.unrounded.value())
 
@@ -97,21 +97,22 @@ spec fn tracks_published(provisions: Provisions, figure: Figure, twin: Figure) -
   unfrozen = twin.published.value()
   is_held_off_step = provisions.is_protected and provisions.rounded(unfrozen) != unfrozen
   published.plus(figure.shortfall.value()) == unfrozen
-    and twin.shortfall.value() == rational.whole(0)
+    and twin.has_lost_nothing()
     and (not is_held_off_step or published.is_at_least(unfrozen))
 }
 
 // An amount and its twin open with the same figure.
-pub proof fn twins_open_together(provisions: Provisions, opening: Figure) {
-  require opening.shortfall.value() == rational.whole(0)
-  claim tracks(opening, opening) and tracks_published(provisions, opening, opening)
+pub proof fn twins_open_together(rule: Growth, provisions: Provisions, opening: Figure) {
+  require opening.has_lost_nothing()
+  claim if rule.basis == :unrounded { tracks(rule, provisions, opening, opening) }
+  claim tracks_published(provisions, opening, opening)
 
   rational.zero_changes_nothing(opening.published.value())
   rational.zero_changes_nothing(opening.unrounded.value())
 }
 
-// From a rounded figure, no catch-up publishes more than the twin does, and a full one publishes
-// just as much, unless the ordinary rise has already put the amount ahead.
+// From a rounded figure, no catch-up publishes more than the twin does or the ceiling allows, and a
+// full one publishes just that much, unless the ordinary rise has already put the amount ahead.
 pub proof fn lands_on_an_unfrozen_twin(
   rule: Growth,
   provisions: Provisions,
@@ -127,8 +128,8 @@ pub proof fn lands_on_an_unfrozen_twin(
   require rule.leads_to(Provisions { ..provisions, freezes: [] }, year, twin_last, factor, twin_now)
 
   spec base = last.published.value()
-  spec ordinary = provisions.published(year, base, grown(provisions, year, base, factor))
-  spec highest = ordinary.max(twin_now.published.value())
+  spec ordinary = rule.indexed(provisions, year, last.values(), factor).published
+  spec highest = ordinary.max(provisions.capped(year, twin_now.published.value()))
   claim tracks_published(provisions, now, twin_now)
   claim if not provisions.holds_still(year) {
     now.published.value().is_at_least(ordinary) and highest.is_at_least(now.published.value())
@@ -143,7 +144,7 @@ pub proof fn lands_on_an_unfrozen_twin(
   unfrozen = twin_now.published.value()
   never_frozen = Provisions { ..provisions, freezes: [] }
   gives_nothing_without_a_freeze(rule, never_frozen, year, twin_last, factor, twin_now)
-  prove unfrozen == rule.next_base(provisions, year, twin_last.published.value(), factor)
+  prove unfrozen == rule.indexed(provisions, year, twin_last.values(), factor).published
   rational.plus_undoes_minus(unfrozen, now.published.value())
   provisions.publishes_on_step_unless_held(
     year,
@@ -151,7 +152,7 @@ pub proof fn lands_on_an_unfrozen_twin(
     twin_now.unrounded.value(),
   )
   if not provisions.holds_still(year) {
-    indexed = grown(provisions, year, base, factor)
+    indexed = rule.indexed(provisions, year, last.values(), factor).unrounded
     gives_the_shortfall_at_most(rule, provisions, year, last, factor, now)
     provisions.publishes_on_step_unless_held(year, base, indexed)
     provisions.publishing_keeps_order(year, base, now.unrounded.value(), indexed)

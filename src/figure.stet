@@ -1,5 +1,6 @@
 // One amount in one year.
 import ./fraction { Fraction }
+import ./rational { Rational }
 
 // Which of a figure's two values a rule reads.
 pub type Basis = rounded | unrounded
@@ -22,6 +23,8 @@ pub data Figure {
   unrounded: Fraction,
   // how far freezes have held back the value that it grows from
   shortfall: Fraction = fraction.zero,
+  // if it grows from its hidden base, what it would publish had it never been frozen
+  unfrozen_published: Fraction? = none,
   reason: Reason,
 }
 
@@ -33,4 +36,17 @@ pub fn Figure.on(self, basis: Basis) -> Fraction {
     :rounded => @published
     :unrounded => @unrounded
   }
+}
+
+// A figure's two values, as claims speak of them.
+pub spec data Values { published: Rational, unrounded: Rational }
+
+pub spec fn Figure.values(self) -> Values {
+  Values { published: @published.value(), unrounded: @unrounded.value() }
+}
+
+// Whether it stands just where it would have with no freezes.
+pub spec fn Figure.has_lost_nothing(self) -> Bool {
+  @shortfall.value() == rational.whole(0)
+    and (@unfrozen_published else @published).value() == @published.value()
 }

@@ -111,7 +111,7 @@ spec fn carried(rise: Rise, lead: Rational) -> Rational {
 }
 
 spec fn base(rule: Rule, last: Figure) -> Rational {
-  if rule.method is :grown(growth) { growth.base(last) } else { last.unrounded.value() }
+  if rule.method is :grown(growth) { growth.base(last.values()) } else { last.unrounded.value() }
 }
 
 spec fn keeps_promises(

@@ -1,6 +1,6 @@
 // What a rule promises about an amount, whether that amount grows by an index or derives from
 // others.
-import ./figure { Figure, Reason }
+import ./figure { Figure, Reason, Values }
 import ./fraction { Fraction }
 import ./rational { Rational }
 import ./rounding { Rounding }
@@ -32,13 +32,12 @@ pub fn Provisions.settle(
   reason: Reason,
 ) -> Figure {
   claim @allow(year, last, result.published)
-  claim @settled(year, last.value(), base.value(), proposed.value()).describes(result)
+  claim result.values() == @settled(year, last.value(), base.value(), proposed.value())
 
-  ceiling = @ceiling(year)
-  unrounded = @lift(year, base, if ceiling is some(limit) { proposed.min(limit) } else { proposed })
+  unrounded = @lift(year, base, @cap(year, proposed))
   published = @publish(year, last, unrounded)
   promise: Reason = if @has_minimum_rise(year) { :minimum_rise } else { :protected }
-  if ceiling is some(limit) {
+  if @ceiling(year) is some(limit) {
     // Protection and minimum rises beat a ceiling, but only as far as the published figure needs.
     most = @publish(year, last, limit)
     is_beaten = limit.is_below(most)
@@ -69,6 +68,12 @@ pub fn Provisions.ceiling(self, year: Year) -> Fraction? {
   }
 
   lowest
+}
+
+pub fn Provisions.cap(self, year: Year, proposed: Fraction) -> Fraction {
+  claim result.value() == @capped(year, proposed.value())
+
+  if @ceiling(year) is some(limit) { proposed.min(limit) } else { proposed }
 }
 
 pub type Rise = share(Fraction) | cash(Fraction)
@@ -158,13 +163,6 @@ pub spec fn Provisions.allow(self, year: Year, last: Fraction, now: Fraction) ->
 
 pub spec fn Provisions.holds_still(self, year: Year) -> Bool {
   @freezes.any(span => span.first <= year <= span.last)
-}
-
-// The two values of a figure.
-pub spec data Values { published: Rational, unrounded: Rational }
-
-pub spec fn Values.describes(self, figure: Figure) -> Bool {
-  figure.published.value() == @published and figure.unrounded.value() == @unrounded
 }
 
 // What these provisions make of a proposal. If it's above the ceiling, the ceiling takes its place.

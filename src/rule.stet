@@ -4,7 +4,6 @@ import ./formula { Formula, Term }
 import ./fraction { Fraction }
 import ./growth { Growth }
 import ./provisions { Provisions }
-import ./rational
 import ./years { Span, Year }
 
 pub data Rule {
@@ -81,7 +80,7 @@ pub spec fn Rule.is_in_force(self, year: Year) -> Bool { @in_force.first <= year
 
 // An amount opens with its value as it's written, or else with its formula's, rounded by its rule.
 pub spec fn Rule.opens_with(self, sources: Figures, now: Figure) -> Bool {
-  if now.shortfall.value() != rational.whole(0) { return false }
+  if not now.has_lost_nothing() { return false }
   if @opening is some(given) {
     return now.published == given.published and now.unrounded == given.unrounded
   }
@@ -102,9 +101,7 @@ pub spec fn Rule.leads_to(
   now: Figure,
 ) -> Bool {
   if @set_figures.get(year) is some(decided) {
-    return now.published == decided
-      and now.unrounded == decided
-      and now.shortfall.value() == rational.whole(0)
+    return now.published == decided and now.unrounded == decided and now.has_lost_nothing()
   }
 
   match @method {
@@ -119,7 +116,7 @@ pub spec fn Rule.leads_to(
         last.unrounded.value(),
         formula.total(sources),
       )
-      formula.has_sources(sources) and settled.describes(now)
+      formula.has_sources(sources) and now.values() == settled
     }
   }
 }

@@ -33,3 +33,12 @@ test "an earlier release's unfrozen figure is its published figure plus its shor
 test "a catch-up doesn't cut an unrounded figure to an unfrozen one that's between steps" {
   expect caught_up("round down 10\nprotected", "4") == "100 on 104, indexed"
 }
+
+test "an earlier release's unfrozen base of 102 is taken to have been published by its rule" {
+  (step, expected) = each(("5", "200"), ("1", "204"))
+  lines = "round down {step}\nprotected\nceiling 100 in 2026\ncatch up in 2027"
+  scheme = rules_file.read("start 2024\namount a\nvalue 100\ngrow from unrounded by cpi\n{lines}")
+  state = read(unrounded_shortfall.utf8_lossy(), scheme)
+  states = run(scheme, indices.read("year,cpi\n2026,1\n2027,100"), state, 2027)
+  expect states[2].figures["a"].unrounded == number(expected)
+}

@@ -169,3 +169,38 @@ test "the never rounded figure has the same ceiling, and its own protection" {
   states = states_of("value 105 unrounded 105.3; {each(rising)}; ceiling 105; {lines}", [10])
   expect "{states[0].drift.never_rounded["a"].published}" == never_rounded
 }
+
+test "a catch-up doesn't give back what a ceiling would have held back" {
+  lines = "value 100; {each(growing)}; ceiling 105 in 2025; catch up in 2026"
+  expect history(lines, [10, 20]) == "105 ceiling, 126 indexed"
+  expect history("{lines}; freeze 2025", [10, 20]) == "100 frozen, 126 catch-up"
+}
+
+test "a catch-up stops at the ceiling, though protection holds the unfrozen figure above it" {
+  lines =
+    "value 100; {each(growing)}; protected; freeze 2025; ceiling 110 in 2026; catch up in 2027"
+  (share, change, in_2026) = each(
+    ("100%", 0, "110 ceiling"),
+    ("50%", 0, "110 catch-up"),
+    ("25%", 0, "105 catch-up"),
+    ("100%", 10, "110 indexed"),
+  )
+  expect history("{lines}; catch up {share} in 2026", [20, change, 0])
+    == "100 frozen, {in_2026}, 120 catch-up"
+}
+
+test "a catch-up doesn't cut a base that protection holds above the ceiling" {
+  lines = "value 100 unrounded 100.3; grow from unrounded by cpi; round nearest 1; protected"
+  expect history("{lines}; freeze 2025; ceiling 100 in 2026; catch up in 2026", [20, -5])
+    == "100 on 100.3 frozen, 100 on 100.3 protected"
+}
+
+test "an unfrozen base meets its ceiling as it would have, by what it would have published" {
+  // With no freeze, 2025's base of 104 is published as 100, or as 105 under the minimum rise.
+  (minimum, in_2027) = each(("", "200"), ("minimum rise 1 in 2025", "205 on 208"))
+  lines =
+    "value 100; grow from unrounded by cpi; round down 5; protected; ceiling 100 in 2026; {minimum}"
+  freeze = each("", "freeze 2025-2026; catch up in 2027")
+  why = if freeze == "" or minimum == "" { "indexed" } else { "catch-up" }
+  expect history("{lines}; {freeze}", [4, 10, 100]).ends_with(", {in_2027} {why}")
+}
