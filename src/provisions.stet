@@ -34,7 +34,8 @@ pub fn Provisions.settle(
   claim @allow(year, last, result.published)
   claim result.values() == @settled(year, last.value(), base.value(), proposed.value())
 
-  unrounded = @lift(year, base, @cap(year, proposed))
+  capped = @cap(year, proposed)
+  unrounded = @lift(year, base, capped)
   published = @publish(year, last, unrounded)
   promise: Reason = if @has_minimum_rise(year) { :minimum_rise } else { :protected }
   if @ceiling(year) is some(limit) {
@@ -50,7 +51,7 @@ pub fn Provisions.settle(
     }
   }
 
-  is_as_proposed = unrounded == proposed and published == @round(proposed)
+  is_as_proposed = unrounded == capped and published == @round(capped)
   Figure { published, unrounded, reason: if is_as_proposed { reason } else { promise } }
 }
 

@@ -204,3 +204,9 @@ test "an unfrozen base meets its ceiling as it would have, by what it would have
   why = if freeze == "" or minimum == "" { "indexed" } else { "catch-up" }
   expect history("{lines}; {freeze}", [4, 10, 100]).ends_with(", {in_2027} {why}")
 }
+
+test "above a ceiling, the promise is named even if the index or formula gives just as much" {
+  expect history("derive 100; protected; ceiling 90", [0]) == "100 protected"
+  expect history("value 100; {each(growing)}; minimum rise 2%; ceiling 90", [2])
+    == "102 minimum rise"
+}
