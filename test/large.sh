@@ -39,3 +39,9 @@ awk '{ print }
 for why in ended set new; do
   [ "$(grep -c " $why\$" after_budget)" = 500 ]
 done
+
+# Ceilings written after 2050 hold every link, and are beaten by every rate's minimum rise.
+awk '{ print } /^amount/ { print "ceiling 100000000\nceiling 100 in 2051-2100" }' rules > capped
+"$PROGRAM" capped indices --from 2050.json > after_ceilings
+[ "$(grep -cE '^link.* 100\.00 .* ceiling$' after_ceilings)" = 25000 ]
+[ "$(grep -c '^rate.* minimum rise$' after_ceilings)" = 25000 ]

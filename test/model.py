@@ -72,7 +72,7 @@ class Amount:
             for year in YEARS
             if not self.terms and year not in self.freezes and rng.random() < 0.3
         }
-        self.first, self.last, self.sets = START, NO_END, {}
+        self.first, self.last, self.sets, self.ceilings = START, NO_END, {}, []
         if has_budgets:
             self.add_budgets(rng, [earlier[source] for _, _, source in self.terms])
 
@@ -97,10 +97,13 @@ class Amount:
         return self.first < year <= self.last and year not in self.freezes and year not in self.catch_ups
 
     def lines(self, through):
-        """Leaves out an end or a set figure that takes effect after the year `through`."""
+        """Leaves out an end, a set figure or a ceiling that takes effect after the year `through`."""
         yield f"begins {self.first}" if self.first > START else ""
         yield f"ends {self.last}" if self.last < through else ""
         yield from (f"set {figure} in {year}" for year, figure in self.sets.items() if year <= through)
+        for limit, span in self.ceilings:
+            if span[0] <= through:
+                yield f"ceiling {limit}" + ("" if span is YEARS else f" in {span_text(span)}")
         if self.terms:
             parts = [f"{factor} * {basis} {name}" for factor, basis, name in self.terms] + self.constants
             yield "derive " + " + ".join(parts).replace("+ -", "- ")
@@ -122,6 +125,9 @@ class Amount:
         return [
             last + number(rise) * (last if "%" in rise else 1) for rise, span in self.minimums if year in span
         ]
+
+    def ceiling(self, year):
+        return min([Fraction(limit) for limit, span in self.ceilings if year in span], default=math.inf)
 
     def lift(self, proposed, base, year):
         return max([proposed] + self.minimums_from(base, year) + ([base] if self.is_protected else []))
@@ -150,26 +156,51 @@ def model(amounts, changes, rounds):
 
         last = figure(name, year - 1, never_frozen)
         if year in amount.freezes and not never_frozen:
-            return dict(last, is_caught_up=False)
+            return {basis: last[basis] for basis in BASES}
 
         def publish(exact, is_caught_up=False):
             held = max(to_step(exact), last["rounded"]) if amount.is_protected else to_step(exact)
             owed = [to_step(least, "up") for least in amount.minimums_from(last["rounded"], year) if least > held]
             return dict(rounded=max([held] + owed), unrounded=exact, is_caught_up=is_caught_up)
 
-        if amount.terms:
-            return publish(amount.lift(derived, last["unrounded"], year))
+        ceiling = amount.ceiling(year)
+        base = last["unrounded" if amount.terms else amount.basis]
 
-        base, factor = last[amount.basis], 1 + Fraction(changes[year][amount.index]) / 100
-        exact = amount.lift(base * factor, base, year)
-        ordinary = publish(exact)
+        def settle(proposed, is_caught_up=False):
+            usual = publish(amount.lift(min(proposed, ceiling), base, year), is_caught_up)
+            if max(proposed, usual["rounded"]) <= ceiling:
+                return usual
+            if amount.lift(0, last["rounded"], year) <= ceiling:
+                return dict(rounded=ceiling, unrounded=ceiling, why=["ceiling"])
+            promised = publish(0)["rounded"]
+            held = usual["unrounded"] if usual["rounded"] == promised else promised
+            return dict(rounded=promised, unrounded=held, why=["protected", "minimum"])
+
+        if amount.terms:
+            return settle(derived)
+
+        ordinary = settle(base * (1 + Fraction(changes[year][amount.index]) / 100))
+        exact = ordinary["unrounded"]
         if year in amount.catch_ups and not never_frozen:
             unfrozen = figure(name, year, never_frozen=True)[amount.basis]
-            if ordinary[amount.basis] < unfrozen:
-                return publish(exact + (unfrozen - exact) * amount.catch_ups[year] / 100, is_caught_up=True)
+            if ordinary[amount.basis] < unfrozen and exact < ceiling:
+                return settle(exact + (unfrozen - exact) * amount.catch_ups[year] / 100, is_caught_up=True)
         return ordinary
 
     return figure
+
+
+def add_some_ceilings(rng, amounts, changes):
+    """Puts ceilings within a few steps of a published figure, where they meet the other provisions."""
+    for name, amount in amounts.items():
+        for span in [YEARS, some_span(rng, 1), some_span(rng, 4), some_span(rng, 4)]:
+            near = rng.choice(YEARS) if span is YEARS else span[0] - rng.choice([0, 1])
+            may_start = span is YEARS or amount.first < span[0] <= amount.last
+            if may_start and amount.is_in_force(near) and rng.random() < 0.5:
+                step = Fraction(amount.step)
+                steps = model(amounts, changes, rounds=True)(name, near)["rounded"] // step
+                cents = int(max(steps + rng.choice([-3, -1, 0, 0, 0, 1]), 0) * step * 100)
+                amount.ceilings.append((f"{cents // 100}.{cents % 100:02}", span))
 
 
 def set_some_figures(rng, amounts, changes):
@@ -180,7 +211,8 @@ def set_some_figures(rng, amounts, changes):
             if amount.may_be_set(year) and rng.random() < 0.15:
                 least = amount.lift(0, real(name, year - 1)["rounded"], year)
                 thousandths = math.ceil(least * 1000) + rng.choice([0, 3, 120000])
-                amount.sets[year] = f"{thousandths // 1000}.{thousandths % 1000:03}"
+                if Fraction(thousandths, 1000) <= amount.ceiling(year):
+                    amount.sets[year] = f"{thousandths // 1000}.{thousandths % 1000:03}"
 
 
 def uprate(*options):
@@ -192,12 +224,14 @@ def table(text):
     return {name: cells for name, *cells in map(str.split, text.splitlines()[2:])}
 
 
-def check(seed, has_budgets):
+def check(seed, has_budgets, has_ceilings):
     rng = random.Random(seed)
     amounts = {}
     for at in range(12):
         amounts[f"a{at}"] = Amount(rng, amounts, has_budgets)
     changes = {year: {index: f"{rng.randint(-40, 90) / 10}" for index in ["cpi", "pay"]} for year in YEARS}
+    if has_ceilings:
+        add_some_ceilings(rng, amounts, changes)
     if has_budgets:
         set_some_figures(rng, amounts, changes)
     names = rng.sample(list(amounts), len(amounts))
@@ -259,8 +293,13 @@ def check(seed, has_budgets):
             else:
                 before = real(name, year - 1)["rounded"]
                 assert list(map(number, schedule[name][:3])) == [before, now, now - before], where
+                if now > amounts[name].ceiling(year) and year not in amounts[name].freezes:
+                    promised = amounts[name].lift(0, before, year)
+                    assert amounts[name].ceiling(year) < promised > now - Fraction(amounts[name].step), where
             assert (schedule[name][3] == "set") == (year in amounts[name].sets), where
             assert (schedule[name][3] == "frozen") == (year in amounts[name].freezes), where
+            why = schedule[name][3]
+            assert why in expected["why"] if "why" in expected else why != "ceiling", where
             ruled_out = "indexed" if expected.get("is_caught_up") else "catch-up"
             assert schedule[name][3] != ruled_out, where
             row = [shown(exact, 4) for exact in [expected["unrounded"], never, now - never]]
@@ -289,5 +328,5 @@ def check(seed, has_budgets):
     assert json.loads(Path("all.json").read_text()) == state, seed
 
 
-for seed in range(120):
-    check(seed, has_budgets=seed >= 60)
+for seed in range(200):
+    check(seed, has_budgets=60 <= seed < 160, has_ceilings=seed >= 120)
