@@ -146,20 +146,24 @@ pub proof fn lands_on_an_unfrozen_twin(
   gives_nothing_without_a_freeze(rule, never_frozen, year, twin_last, factor, twin_now)
   prove unfrozen == rule.indexed(provisions, year, twin_last.values(), factor).published
   rational.plus_undoes_minus(unfrozen, now.published.value())
-  provisions.publishes_on_step_unless_held(
-    year,
-    twin_last.published.value(),
-    twin_now.unrounded.value(),
-  )
+  twin_base = twin_last.published.value()
+  provisions.settles_on_step_unless_held(year, twin_base, twin_base, twin_base.times(factor))
   if not provisions.holds_still(year) {
     indexed = rule.indexed(provisions, year, last.values(), factor).unrounded
+    target = provisions.capped(year, unfrozen)
     gives_the_shortfall_at_most(rule, provisions, year, last, factor, now)
-    provisions.publishes_on_step_unless_held(year, base, indexed)
+    provisions.settles_as_usual_or_is_held(year, base, base, base.times(factor))
+    provisions.settles_on_step_unless_held(year, base, base, base.times(factor))
+    provisions.publishes_the_ceiling_at_least(year, base)
     provisions.publishing_keeps_order(year, base, now.unrounded.value(), indexed)
     if ordinary.is_below(unfrozen) {
-      provisions.publishes_a_higher_step_as_it_is(year, base, indexed, unfrozen)
-      provisions.publishing_keeps_order(year, base, indexed, unfrozen)
-      provisions.publishing_keeps_order(year, base, unfrozen, now.unrounded.value())
+      provisions.publishing_keeps_order(year, base, indexed, target)
+      provisions.publishing_keeps_order(year, base, target, now.unrounded.value())
+      if ordinary.is_below(target) {
+        provisions.publishes_a_higher_step_as_it_is(year, base, indexed, target)
+      } else if indexed.is_below(target) {
+        provisions.publishes_no_more_for_a_lower_step(year, base, indexed, target)
+      }
     }
   }
 }

@@ -41,6 +41,13 @@ pub fn Growth.next(
       and now.unrounded.is_below(provisions.cap(year, unfrozen)) {
     restored = unfrozen.minus(now.unrounded).times(share)
     proof rational.share_of_gap_is_between(now.unrounded.value(), unfrozen.value(), share.value())
+    proof provisions.only_caps_a_higher_proposal(
+      year,
+      last.published.value(),
+      base.value(),
+      base.value().times(factor.value()),
+      now.unrounded.value().plus(restored.value()),
+    )
     now = provisions.settle(year, last.published, base, now.unrounded.plus(restored), :caught_up)
   }
 

@@ -2,7 +2,7 @@
 // `Rule.next` is proved to meet `leads_to`, so this holds of it.
 import ./catch_up_bounds
 import ./figure { Figure, Figures }
-import ./provisions { Provisions, Rise, highest_minimum }
+import ./provisions { Provisions, Rise, highest_minimum, lowest_ceiling }
 import ./rational { Rational }
 import ./rounding
 import ./rule { Factors, Rule }
@@ -21,7 +21,13 @@ pub proof fn published_figure_stays_near(
 
   spec published = now.published.value()
   spec unrounded = now.unrounded.value()
-  claim if rule.provisions.rounding is some(to) {
+
+  // Under a ceiling, protection may hold both figures at last year's, even between steps.
+  spec is_held_with_no_lead = lowest_ceiling(rule.provisions.ceilings, year) is not none
+    and rule.provisions.is_protected
+    and published == last.published.value()
+    and published == unrounded
+  claim if rule.provisions.rounding is some(to) and not is_held_with_no_lead {
     is_near(
       rule.provisions,
       to.step.value(),
@@ -56,8 +62,22 @@ pub proof fn published_figure_stays_near(
     )
   }
 
-  prove keeps_promises(rule.provisions, year, base(rule, last), unrounded)
-  if rule.provisions.rounding is some(to) {
+  proposed = proposal(rule, last, factors, sources) else return
+  rule.provisions.settles_as_usual_or_is_held(
+    year,
+    last.published.value(),
+    base(rule, last),
+    proposed,
+  )
+  is_as_usual = keeps_promises(rule.provisions, year, base(rule, last), unrounded)
+    and published == rule.provisions.published(year, last.published.value(), unrounded)
+  if not is_as_usual {
+    ceiling = lowest_ceiling(rule.provisions.ceilings, year) else published
+    prove published == unrounded
+      and published == rule.provisions.published(year, last.published.value(), ceiling)
+    rule.provisions.publishes_on_step_unless_held(year, last.published.value(), ceiling)
+    rational.zero_changes_nothing(published)
+  } else if rule.provisions.rounding is some(to) {
     promises_bound_the_lead(
       rule.provisions,
       to,
@@ -110,8 +130,16 @@ spec fn carried(rise: Rise, lead: Rational) -> Rational {
   }
 }
 
-spec fn base(rule: Rule, last: Figure) -> Rational {
+pub spec fn base(rule: Rule, last: Figure) -> Rational {
   if rule.method is :grown(growth) { growth.base(last.values()) } else { last.unrounded.value() }
+}
+
+// What the year's index or formula gives.
+pub spec fn proposal(rule: Rule, last: Figure, factors: Factors, sources: Figures) -> Rational? {
+  match rule.method {
+    :grown(growth) => base(rule, last).times((try factors.get(growth.index)).value())
+    :derived(formula) => formula.total(sources)
+  }
 }
 
 spec fn keeps_promises(

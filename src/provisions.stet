@@ -13,6 +13,11 @@ pub data Provisions {
   freezes: List<Span> = [],
   ceilings: List<Ceiling> = [],
 }
+  where ceilings.all(ceiling => if rounding is some(to) {
+    to.has_step_at(ceiling.limit)
+  } else {
+    true
+  })
 
 pub fn Provisions.is_frozen(self, year: Year) -> Bool {
   claim result == @holds_still(year)
@@ -251,7 +256,7 @@ pub spec fn Provisions.rounded(self, exact: Rational) -> Rational {
   }
 }
 
-spec fn Provisions.rounded_up(self, exact: Rational) -> Rational {
+pub spec fn Provisions.rounded_up(self, exact: Rational) -> Rational {
   if @rounding is some(rule) { rounding.rounded(exact, :up, rule.step.value()) } else { exact }
 }
 
@@ -309,6 +314,21 @@ pub proof fn Provisions.publishes_on_step_unless_held(
   }
 }
 
+pub proof fn Provisions.settles_on_step_unless_held(
+  self,
+  year: Year,
+  last: Rational,
+  base: Rational,
+  proposed: Rational,
+) {
+  spec published = @settled(year, last, base, proposed).published
+  claim @rounded(published) == published or (@is_protected and published == last)
+  claim if @is_protected { published.is_at_least(last) }
+
+  @publishes_on_step_unless_held(year, last, @lifted(year, base, @capped(year, proposed)))
+  @publishes_on_step_unless_held(year, last, lowest_ceiling(@ceilings, year) else proposed)
+}
+
 pub proof fn Provisions.publishes_a_higher_step_as_it_is(
   self,
   year: Year,
@@ -318,6 +338,22 @@ pub proof fn Provisions.publishes_a_higher_step_as_it_is(
 ) {
   require @rounded(higher) == higher, @published(year, last, unrounded).is_below(higher)
   claim @published(year, last, higher) == higher
+}
+
+pub proof fn Provisions.publishes_no_more_for_a_lower_step(
+  self,
+  year: Year,
+  last: Rational,
+  unrounded: Rational,
+  lower: Rational,
+) {
+  require @rounded(lower) == lower, @published(year, last, unrounded).is_at_least(lower)
+  claim @published(year, last, unrounded).is_at_least(@published(year, last, lower))
+
+  @publishing_keeps_order(year, last, unrounded, lower)
+  if @rounding is some(to) and lower.is_at_least(unrounded) {
+    rounding.keeps_order(lower, unrounded, to.direction, to.step.value())
+  }
 }
 
 pub proof fn Provisions.publishing_keeps_order(
@@ -340,4 +376,58 @@ pub proof fn Provisions.publishing_keeps_order(
       rounding.leaves_a_step_alone(@rounded(high), :up, step)
     }
   }
+}
+
+// A ceiling is on a step, so only a promise publishes more.
+pub proof fn Provisions.publishes_the_ceiling_at_least(self, year: Year, last: Rational) {
+  claim if lowest_ceiling(@ceilings, year) is some(ceiling) {
+    @rounded(ceiling) == ceiling and @published(year, last, ceiling).is_at_least(ceiling)
+  }
+
+  if @rounding is some(to) and lowest_ceiling(@ceilings, year) is some(limit) {
+    rounding.leaves_a_step_alone(limit, to.direction, to.step.value())
+  }
+}
+
+// A figure is lifted and published in the usual way, unless that would take it past its ceiling.
+pub proof fn Provisions.settles_as_usual_or_is_held(
+  self,
+  year: Year,
+  last: Rational,
+  base: Rational,
+  proposed: Rational,
+) {
+  spec now = @settled(year, last, base, proposed)
+  spec is_held = lowest_ceiling(@ceilings, year) is some(ceiling)
+    and ceiling.is_below(@lifted(year, base, proposed))
+    and now.published == @published(year, last, ceiling)
+    and now.published.is_at_least(ceiling)
+    and now.unrounded == now.published
+  claim is_held or now == @values(year, last, @lifted(year, base, @capped(year, proposed)))
+
+  @publishes_the_ceiling_at_least(year, last)
+  if lowest_ceiling(@ceilings, year) is some(limit) {
+    @publishing_keeps_order(year, last, limit, @lifted(year, base, @capped(year, proposed)))
+  }
+}
+
+// If a figure is below its ceiling, then a higher proposal needs no lifting.
+pub proof fn Provisions.only_caps_a_higher_proposal(
+  self,
+  year: Year,
+  last: Rational,
+  base: Rational,
+  proposed: Rational,
+  higher: Rational,
+) {
+  spec unrounded = @settled(year, last, base, proposed).unrounded
+
+  require higher.is_at_least(unrounded)
+  require if lowest_ceiling(@ceilings, year) is some(ceiling) { unrounded.is_below(ceiling) }
+
+  claim @settled(year, last, base, higher) == @values(year, last, @capped(year, higher))
+
+  @settles_as_usual_or_is_held(year, last, base, proposed)
+  @publishes_the_ceiling_at_least(year, last)
+  prove @lifted(year, base, @capped(year, higher)) == @capped(year, higher)
 }

@@ -35,6 +35,14 @@ pub fn Rounding.apply(self, exact: Fraction) -> Fraction {
   on_step
 }
 
+pub fn Rounding.has_step_at(self, number: Fraction) -> Bool {
+  claim result == is_on_step(number.value(), @step.value())
+
+  scaled = number.numerator.mul(@step.denominator)
+  scaled.div_rem_floor(@step.numerator.mul(number.denominator)) is some(steps)
+    and steps.remainder.is_zero()
+}
+
 pub spec fn rounded(exact: Rational, direction: Direction, step: Rational) -> Rational {
   opaque
 

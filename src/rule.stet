@@ -16,6 +16,7 @@ pub data Rule {
 }
   where (method is :derived(_) or opening is not none)
     and set_figures.all((year, _) => not provisions.is_frozen(year))
+    and set_figures.all((year, decided) => provisions.cap(year, decided) == decided)
 
 pub type Method = grown(Growth) | derived(Formula)
 

@@ -24,6 +24,7 @@ type Amount {
   method: Method? = none,
   opening: Opening? = none,
   provisions: Provisions = Provisions {},
+  ceilings: List<Ceiling> = [],
   catch_ups: Map<Year, Share> = Map(),
   payments_a_year: Fraction? = none,
   set_figures: Map<Year, Fraction> = Map(),
@@ -136,7 +137,7 @@ fn Amount.read(edit self, keyword: Str, edit line: Line) {
     "protected" => @provisions.is_protected = true
     "minimum" => @provisions.minimum_rises.push(read_minimum_rise(edit line))
     "freeze" => @provisions.freezes.push(line.span())
-    "ceiling" => @provisions.ceilings.push(read_ceiling(edit line))
+    "ceiling" => @ceilings.push(read_ceiling(edit line))
     "catch" => @read_catch_up(edit line)
     "paid" => {
       if @payments_a_year is not none { fail line.mistake("this amount is already paid") }
@@ -279,13 +280,14 @@ fn Amount.finish(self, name: Str) -> Rule {
     }
   }
 
-  provisions = Provisions { ..@provisions, rounding: @provisions.rounding else to_the_cent }
-  for ceiling in provisions.ceilings {
-    if provisions.round(ceiling.limit) != ceiling.limit {
+  to = @provisions.rounding else to_the_cent
+  for ceiling in @ceilings {
+    if not to.has_step_at(ceiling.limit) {
       fail @mistake("{name}'s ceiling of {ceiling.limit} isn't a multiple of its rounding step")
     }
   }
 
+  provisions = Provisions { ..@provisions, rounding: to, ceilings: @ceilings }
   for year, decided in @set_figures {
     if provisions.ceiling(year) is some(limit) and limit.is_below(decided) {
       fail @mistake("{name} can't be set to {decided} in {year}, when its ceiling is {limit}")
