@@ -9,7 +9,7 @@
 2. Running several years at once gives exactly the same figures as running them one at a time.
 3. A derived amount always uses the rounded or unrounded source that its rule names, from the same year.
 4. After its first year, a frozen amount doesn't move, and any other that's in force gets its minimum rise in full, even if its figure is set.
-5. Nothing is rounded unless a rule says so, and then only to a neighboring step. What's rounded is the unrounded figure or, if that would fall short, last year's published figure plus its minimum rise. So in a year that isn't frozen, after the amount's first:
+5. Nothing is rounded unless a rule says so, and then only to a neighboring step. What's rounded is the unrounded figure or, if that would fall short, last year's published figure plus its minimum rise. A figure that protection holds above a ceiling isn't rounded up. So in a year that isn't frozen, after the amount's first:
    - A published figure is never a whole step below its unrounded one.
    - One that grows from its rounded figure is never a whole step above it either.
    - Any other is a whole step above only through protection, which keeps last year's lead at most, or a minimum rise, which keeps that lead, raised by its percentage, and adds less than a step.

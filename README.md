@@ -49,12 +49,13 @@ A CSV file with a row for each year, and a column for each index. A cell is the 
 | `protected` | It never falls. |
 | `minimum rise 2.5%`, `minimum rise 3.00 in 2025-2027` | It rises by at least this much, even after rounding. Of several, the highest wins. |
 | `freeze 2025`, `freeze 2025-2027` | Neither its published figure nor its base moves. Afterward, a derived amount goes back to its formula, and one that grows has lost those rises until it catches up. |
+| `ceiling 150`, `ceiling 150 in 2026`, `ceiling 150 in 2026-2028` | No index, formula or catch-up takes it above this, in those years or else in every year after its first. Of several, the lowest counts. See "Ceilings". |
 | `catch up in 2028`, `catch up 50% in 2028` | After that year's rise, it makes up all or part of what its freezes held back. See "Catching up". |
 | `paid 52 times`, `paid 52 times to 15000` | How often it's paid in a year, and to how many people. This puts a cost on its drift. |
 | `begins 2026`, `ends 2027` | Its first year, and its last. It's *in force* from the one through the other. See "A year's budget". |
 | `set 120 in 2026` | That year's figure is exactly this, in place of its rise or formula. It may be set in several years. |
 
-A `set`, `freeze`, `catch up` or `minimum rise ... in` line is refused if it starts in or before the amount's first year, or after its last. A span may run past its last. `--from` makes no difference to this, and years beyond the indices are allowed. So to catch up an older freeze, the scheme has to start before it.
+A `set`, `freeze`, `catch up`, `minimum rise ... in` or `ceiling ... in` line is refused if it starts in or before the amount's first year, or after its last. A span may run past its last. `--from` makes no difference to this, and years beyond the indices are allowed. So to catch up an older freeze, the scheme has to start before it.
 
 ## A year's budget
 
@@ -104,11 +105,31 @@ Whatever years are run, the rules are refused if:
 
 With `--from`, the rules and the saved figures have to agree on whether each amount in the rules was in force in the saved year.
 
+## Ceilings
+
+    amount rent
+      value 100
+      grow from unrounded by cpi
+      round nearest 1
+      ceiling 105
+
+With cpi at 3.4, 4, -2 and 5, that publishes 103, 105, 103 and 105.
+
+If the year's index or formula gives more than the ceiling, before rounding, the amount gets the ceiling as both its unrounded and its published figure, and "why" says `ceiling`. That cuts an amount that was already higher. Landing exactly on the ceiling, or being rounded up to it, keeps the usual "why". Amounts that derive from it use the lower figure that same year.
+
+What's held back is lost. The next year's change starts from the lower figure, and a derived amount returns to its formula when that fits. The never rounded and unfrozen figures have the same ceilings, so it's neither counted as drift nor caught up. A ceiling may be written after the figures were saved.
+
+**A freeze, protection and a minimum rise each beat a ceiling,** and "why" then names them. A frozen amount doesn't move. Otherwise, if publishing the ceiling would break protection or a minimum rise, the amount gets just last year's published figure, or the first step that gives the rise. So with `minimum rise 2%` and `ceiling 105`, 105 is followed by 108. To stop that, end the minimum rise.
+
+Protection and minimum rises lift the hidden base as usual in a year when the amount doesn't get its ceiling. But if that base would be published above both the ceiling and what was promised, the higher of those two becomes both figures.
+
+Whatever years are run, the rules are refused if a ceiling isn't a multiple of the amount's rounding step, or a set figure is above that year's ceiling.
+
 ## Catching up
 
-An amount's *unfrozen figure* is where it would be that year had it never been frozen, with every year's protection and minimum rises. If it grows from its hidden base, that's the base that it would have. If it grows from its rounded figure, it's what it would publish, with every year's rounding too.
+An amount's *unfrozen figure* is where it would be that year had it never been frozen, with every year's protection, minimum rises and ceilings. If it grows from its hidden base, that's the base that it would have. If it grows from its rounded figure, it's what it would publish, with every year's rounding too.
 
-In a catch-up year, the amount first gets its ordinary rise. If the figure that it grows from is then below its unfrozen figure, its unrounded figure moves the catch-up's share of the way there, and is published by the usual rules. So an unrounded 102, an unfrozen 115 and `catch up 50%` give an unrounded 108.50. Otherwise the catch-up does nothing, and isn't named under "why". It never cuts either figure.
+In a catch-up year, the amount first gets its ordinary rise. If the figure that it grows from is then below its unfrozen figure, its unrounded figure moves the catch-up's share of the way there, and is published by the usual rules. So an unrounded 102, an unfrozen 115 and `catch up 50%` give an unrounded 108.50. Otherwise the catch-up does nothing, and isn't named under "why". It never cuts either figure. It stops at the year's ceiling, even if protection or a minimum rise has put the unfrozen figure higher.
 
 ## How far a published figure can be from its base
 
@@ -142,11 +163,13 @@ The proofs start from the rules and index changes as they've been read, and stop
 - A protected amount's published figure never falls, even if it's set.
 - A frozen amount doesn't move. Any other's published figure gets each of its minimum rises in full, even if it's set.
 - An amount that's set has exactly that as its published and unrounded figure, and nothing left to catch up. The check on set figures refuses just those that would break protection or a minimum rise.
-- Unless it's frozen or set, a derived amount's unrounded figure is exactly the highest of its formula's value, last year's unrounded figure if it's protected, and that figure after each minimum rise. The formula uses the same year's rounded or unrounded sources, as the rule names them.
-- An amount that grows is worked out the same way from the base that its rule names and that year's change in its index, and then, if it's behind, moves exactly its catch-up's share of the way to its unfrozen figure.
+- Unless it's frozen or set, a derived amount's unrounded figure is exactly the highest of its formula's value (or its ceiling, if that's lower), last year's unrounded figure if it's protected, and that figure after each minimum rise, except where "Ceilings" says that both figures are the same. The formula uses the same year's rounded or unrounded sources, as the rule names them.
+- An amount that grows is worked out the same way from the base that its rule names and that year's change in its index, and then, if it's behind, moves exactly its catch-up's share of the way to its unfrozen figure, or as far as its ceiling.
+- Unless it's frozen, an amount is published above its ceiling only at last year's figure, if it's protected, or at the first step that gives a minimum rise that the ceiling wouldn't. Its unrounded figure is above it only at that same figure, or at what protection or a minimum rise makes of its base.
+- If it isn't frozen or set, its index or formula gives more than its ceiling, and publishing the ceiling would keep its protection and minimum rises, both its figures are exactly the ceiling.
 - The published figure is exactly what "How far a published figure can be from its base" says, and keeps to the three limits there.
 
-**Proved of catch-ups:** one never cuts the unrounded figure, and gives nothing to an amount that has never been frozen. If an amount grows from its unrounded base, a catch-up never takes that base past where it would be with no freezes. If it grows from its rounded figure, a catch-up never cuts what's published or takes it past what would be published with no freezes, and a full one gives exactly that, unless the amount is already ahead. These are proved a year at a time from an amount's first year or its latest set figure, for a rule that isn't edited between runs. Catching up from figures that an earlier release saved is only tested.
+**Proved of catch-ups:** one never cuts the unrounded figure, and gives nothing to an amount that has never been frozen. If an amount grows from its unrounded base, a catch-up never takes that base past where it would be with no freezes. If it grows from its rounded figure, a catch-up never cuts what's published or takes it past what would be published with no freezes, and a full one gives exactly that, or its ceiling if that's lower, unless the amount is already ahead. These are proved a year at a time from an amount's first year or its latest set figure, for a rule that isn't edited between runs. Catching up from figures that an earlier release saved is only tested.
 
 **Proved of saving:** the text that's saved reads back as exactly the state that was saved, and the same rules don't refuse it. Rules that disagree with it on whether an amount was in force do. Stopping in any year and carrying on from that text gives every year the same figures, shortfalls and costs as one long run, if all three runs finish. The command saves the last year that it worked out, and carries on from the state that it read. That the file survives a crash is only tested.
 
@@ -155,6 +178,6 @@ The proofs start from the rules and index changes as they've been read, and stop
 - Each year adds an amount's drift times its payments to its cost to date, and leaves that alone if the amount isn't in force. Working out the "never rounded" figures, which drift is measured from, is only tested. So is that costs start at zero, and adding them up for `ended amounts` and `all payments`.
 - Given pairs of thresholds and their figures, exactly those that both have a figure and are out of order are picked out. Finding the pairs from the `order` lines, and reporting them for the right year, is only tested.
 
-**Checked on every run:** no published figure is below zero, and a run that would have one is refused. A run would also stop, and print nothing, if an amount were worked out before its sources.
+**Checked on every run:** no published figure is below zero, and a run that would have one is refused. Every ceiling is on a step, and no set figure is above one. A run would also stop, and print nothing, if an amount were worked out before its sources.
 
-**Only tested:** reading the rules and the indices, putting amounts in dependency order, stopping in the year that `--to` names, the "why" column, and printing. So is that a run never crashes or hangs, that a `begins`, `ends` or `set` changes no earlier year, and that a run is refused at once just when it would be a year at a time. test/model.py compares every printed figure with a separate model's on random schemes, both at once and a year at a time. test/large.sh runs 1,000 amounts for 100 years, which takes about four seconds a run.
+**Only tested:** reading the rules and the indices, putting amounts in dependency order, stopping in the year that `--to` names, the "why" column, and printing. So is that a run never crashes or hangs, that a `begins`, `ends`, `set` or `ceiling` changes no earlier year, and that a run is refused at once just when it would be a year at a time. test/model.py compares every printed figure with a separate model's on random schemes, both at once and a year at a time. test/large.sh runs 1,000 amounts for 100 years, which takes about four seconds a run.
