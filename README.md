@@ -141,7 +141,7 @@ In a year when it isn't new, frozen or set, the published figure is the unrounde
 
 **So under a minimum rise, the lead has no fixed limit.** Take `value 100`, `grow from unrounded by cpi`, `round nearest 5` and `minimum rise 1%`, with cpi at 2. Each year's 1% takes a whole step, so after ten years 150 is published on a base of 121.90. The drift table shows the difference. A step that's small beside the minimum rise slows this down.
 
-An opening `value` is as far from its base as it's written, a freeze leaves both where they were, and a set figure is its own base.
+An opening `value` is as far from its base as it's written, a freeze leaves both where they were, and a set figure is its own base. So is a figure that protection holds above a ceiling, if rounding its base would have raised it further.
 
 ## The drift table
 
