@@ -159,23 +159,38 @@ The proofs start from the rules and index changes as they've been read, and stop
 **Proved of every year of a run:**
 
 - An amount has a figure in just the years when it's in force, and its sources are in force in all of those.
-- In its first year, it opens with its `value`, or else with its formula's value, rounded by its rule. The rest of this list is about its later years in force.
-- A protected amount's published figure never falls, even if it's set.
-- A frozen amount doesn't move. Any other's published figure gets each of its minimum rises in full, even if it's set.
-- An amount that's set has exactly that as its published and unrounded figure, and nothing left to catch up. The check on set figures refuses just those that would break protection or a minimum rise.
-- Unless it's frozen or set, a derived amount's unrounded figure is exactly the highest of its formula's value (or its ceiling, if that's lower), last year's unrounded figure if it's protected, and that figure after each minimum rise, except where "Ceilings" says that both figures are the same. The formula uses the same year's rounded or unrounded sources, as the rule names them.
-- An amount that grows is worked out the same way from the base that its rule names and that year's change in its index, and then, if it's behind, moves exactly its catch-up's share of the way to its unfrozen figure, or as far as its ceiling.
-- Unless it's frozen, an amount is published above its ceiling only at last year's figure, if it's protected, or at the first step that gives a minimum rise that the ceiling wouldn't. Its unrounded figure is above it only at that same figure, or at what protection or a minimum rise makes of its base.
-- If it isn't frozen or set, its index or formula gives more than its ceiling, and publishing the ceiling would keep its protection and minimum rises, both its figures are exactly the ceiling.
-- The published figure is exactly what "How far a published figure can be from its base" says, and keeps to the three limits there.
+- In its first year, it opens with its `value`, or else with its formula's value, rounded by its rule. That may be above its ceiling.
 
-**Proved of catch-ups:** one never cuts the unrounded figure, and gives nothing to an amount that has never been frozen. If an amount grows from its unrounded base, a catch-up never takes that base past where it would be with no freezes. If it grows from its rounded figure, a catch-up never cuts what's published or takes it past what would be published with no freezes, and a full one gives exactly that, or its ceiling if that's lower, unless the amount is already ahead. These are proved a year at a time from an amount's first year or its latest set figure, for a rule that isn't edited between runs. Catching up from figures that an earlier release saved is only tested.
+**Proved of an amount's later years:**
 
-**Proved of saving:** the text that's saved reads back as exactly the state that was saved, and the same rules don't refuse it. Rules that disagree with it on whether an amount was in force do. Stopping in any year and carrying on from that text gives every year the same figures, shortfalls and costs as one long run, if all three runs finish. The command saves the last year that it worked out, and carries on from the state that it read. That the file survives a crash is only tested.
+- If it's protected, its published figure never falls, even if it's set. A ceiling or a set figure can still cut its hidden base, and so cut an amount that derives from that.
+- If it's frozen, it doesn't move. Otherwise its published figure gets each of its minimum rises in full, even if it's set.
+- If it's set, it has exactly that as its published and unrounded figure, and nothing left to catch up. It's refused as set too low only if it would break protection or a minimum rise.
+
+**Proved of those years when it's neither frozen nor set:**
+
+- A derived amount starts from its formula's value, using the same year's rounded or unrounded sources, as the rule names them. One that grows starts from the base that its rule names, changed by that year's index.
+- With no ceiling, its unrounded figure is exactly that, or what protection or a minimum rise makes of last year's base, whichever is highest. With a ceiling, it's exactly what "Ceilings" says.
+- If it's behind in a catch-up year, it then moves exactly the catch-up's share of the way to its unfrozen figure, but stops at its ceiling.
+- If its index or formula gives more than its ceiling, both its figures are exactly the ceiling, unless publishing that would break protection or a minimum rise.
+- It's published above its ceiling only at last year's figure, if it's protected, or at the first step that gives a minimum rise that the ceiling wouldn't.
+- Only protection or a minimum rise puts its unrounded figure above its ceiling. They can do so even when the published figure is within it.
+- Its published figure is exactly what "How far a published figure can be from its base" says, and keeps to the three limits there.
+
+**Proved of catch-ups:**
+
+- A catch-up never cuts the unrounded figure, and gives nothing to an amount that has never been frozen.
+- If an amount grows from its unrounded base, a catch-up never takes that base past where it would be with no freezes.
+- If it grows from its rounded figure, a catch-up never cuts what's published or takes it past what would be published with no freezes. A full one gives exactly that, or its ceiling if that's lower, unless the amount is already ahead.
+
+These are proved a year at a time from an amount's first year or its latest set figure, for a rule that isn't edited between runs. Catching up from figures that an earlier release saved is only tested.
+
+**Proved of saving:** the text that's saved reads back as exactly the state that was saved, and the same rules don't refuse it. It's refused by rules that disagree with it on whether an amount was in force. Stopping in any year and carrying on from that text gives every year the same figures, shortfalls and costs as one long run, if all three runs finish and use the same rules, indices and release. A file that an earlier release saved can give a different catch-up. The command saves the last year that it worked out, and carries on from the state that it read. That the file survives a crash is only tested.
 
 **Partly proved:**
 
 - Each year adds an amount's drift times its payments to its cost to date, and leaves that alone if the amount isn't in force. Working out the "never rounded" figures, which drift is measured from, is only tested. So is that costs start at zero, and adding them up for `ended amounts` and `all payments`.
+- What a ceiling holds back is neither caught up nor counted as drift. It's proved that the unfrozen figure has the same ceilings, and only tested that the never rounded one does. But protection or a minimum rise can keep either above a ceiling that the amount itself gets, and that difference is then caught up or counted as drift.
 - Given pairs of thresholds and their figures, exactly those that both have a figure and are out of order are picked out. Finding the pairs from the `order` lines, and reporting them for the right year, is only tested.
 
 **Checked on every run:** no published figure is below zero, and a run that would have one is refused. Every ceiling is on a step, and no set figure is above one. A run would also stop, and print nothing, if an amount were worked out before its sources.
