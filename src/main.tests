@@ -1166,3 +1166,84 @@ test "a ceiling changes nothing before its first year, whether it's written earl
     expect run_command("capped indices") == CommandResult { stdout }
   })
 }
+
+const decided_rules = """
+  start 2024
+  amount pension
+    value 100
+    grow from rounded by cpi
+    protected
+  amount limit
+    value 100
+    grow from rounded by cpi
+    freeze 2026
+  amount carer
+    value 100
+    grow from rounded by cpi
+    set 110 in 2025
+    minimum rise 3%
+  """
+
+fn with_decided_years(scene: fn()) {
+  with_tool(() => {
+    write_file("rules", decided_rules)
+    write_file("indices", "year,cpi\n2025,2\n2026,2\n2027,2\n")
+    expect run_command("rules indices --to 2026 --save 2026").exit_code == 0
+    scene()
+  })
+}
+
+test "a decision that the saved figures were worked out without is refused" with scenarios {
+  with_decided_years(() => {
+    write_file("rules", decided_rules.replace("protected", "protected\nset 120 in 2026"))
+    expect run_command("rules indices --from 2026") == refusal(
+      1,
+      "2026: it was saved without pension's 'set' line for 2026, so run again from before 2026",
+    )
+
+    write_file("rules", decided_rules.replace("freeze 2026", "freeze 2025-2026"))
+    expect run_command("rules indices --from 2026") == refusal(
+      1,
+      "2026: it was saved without limit's 'freeze' line for 2025, so run again from before 2025",
+    )
+  })
+}
+
+test "after saving, old lines may be removed, and spans may be lengthened or ended" with scenarios {
+  with_decided_years(() => {
+    edited = decided_rules
+      .replace("protected", "protected\nceiling 105")
+      .replace("freeze 2026", "freeze 2026-2027")
+      .replace("set 110 in 2025", "")
+      .replace("minimum rise 3%", "minimum rise 3% in 2025-2026")
+    write_file("rules", edited)
+    stdout = """
+      Schedule for 2027
+      amount     2026    2027  change  why
+      pension  104.04  105.00   +0.96  ceiling
+      limit    102.00  102.00    0.00  frozen
+      carer    113.30  115.57   +2.27  indexed
+
+      Rounding drift in 2027
+      amount        unrounded  never rounded    drift  cost this year  cost to date
+      pension        105.0000       105.0000   0.0000
+      limit          102.0000       102.0000   0.0000
+      carer          115.5660       115.5660  +0.0040
+      all payments                                               0.00          0.00
+
+      Crossed thresholds in 2027
+      not checked, since the rules have no 'order' line
+
+
+      """
+    expect run_command("rules indices --from 2026") == CommandResult { stdout }
+  })
+}
+
+test "revising the index of a saved year changes nothing" with scenarios {
+  with_decided_years(() => {
+    unrevised = run_command("rules indices --from 2026")
+    write_file("indices", "year,cpi\n2025,9\n2026,-9\n2027,2\n")
+    expect run_command("rules indices --from 2026") == CommandResult { stdout: unrevised.stdout }
+  })
+}
