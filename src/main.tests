@@ -1247,3 +1247,58 @@ test "revising the index of a saved year changes nothing" with scenarios {
     expect run_command("rules indices --from 2026") == CommandResult { stdout: unrevised.stdout }
   })
 }
+
+table Decided   | line: Str         | has_span: Bool {
+  set_low       | "set 101"         | false
+  set_high      | "set 104"         | false
+  freeze        | "freeze"          | true
+  catch_up      | "catch up"        | false
+  half_catch_up | "catch up 50%"    | false
+  minimum_share | "minimum rise 3%" | true
+  minimum_cash  | "minimum rise 3"  | true
+  low_ceiling   | "ceiling 104"     | true
+  high_ceiling  | "ceiling 108"     | true
+}
+
+type DecidedYear = Int where 2025 <= it <= 2028
+data DatedLine { decided: Decided, first: DecidedYear, last: DecidedYear }
+
+fn DatedLine.covers(self, year: Int) -> Bool {
+  year == @first or (@decided.has_span and @first < year <= @last)
+}
+
+fn rules_with(lines: [DatedLine]) -> Text {
+  written = lines.map(line => {
+    span = if line.decided.has_span { "-{max(line.first, line.last)}" } else { "" }
+    "{line.decided.line} {if line.decided == :freeze { "" } else { "in" }} {line.first}{span}"
+  })
+
+  "start 2024\namount a\nvalue 100\ngrow from unrounded by cpi\n{written.join("\n")}"
+}
+
+test "a line that's added after saving is refused, or else gives what one long run would" (
+  lines: [DatedLine; 3],
+  saved_year: DecidedYear,
+) with scenarios {
+  with_tool(() => {
+    write_file("indices", "year,cpi\n2025,2\n2026,4\n2027,2\n2028,4\n2029,2\n")
+    write_file("rules", rules_with(lines[1..]))
+    write_file("edited", rules_with(lines))
+    early = run_command("rules indices --to {saved_year} --save saved")
+    at_once = run_command("edited indices")
+    if early.exit_code != 0 or at_once.exit_code != 0 { return }  // Its lines clash.
+
+    late = run_command("edited indices --from saved")
+    added = lines[0]
+    for year in 2025..=saved_year {
+      was_said = lines[1..].any(line => line.decided == added.decided and line.covers(year))
+      if added.covers(year) and not was_said {
+        expect late.exit_code == 1 and late.stdout == ""
+        expect late.stderr.ends_with(" run again from before {year}\n")
+        return
+      }
+    }
+
+    expect CommandResult { ..late, stdout: early.stdout + late.stdout } == at_once
+  })
+}
