@@ -1,8 +1,7 @@
 # Notes
 
 ## Open questions
-- Should a ceiling beat protection, a minimum rise or a freeze? The ticket cuts "an amount that was already higher", but names none of them, and rules 1 and 4 must always hold. So for now they win, by no more than they need, and "why" names them. A minimum rise with no end takes an amount further above its ceiling every year.
-- May a full catch-up pass a ceiling, when protection or a minimum rise has put the unfrozen figure above it? For now it stops at the ceiling, as the ticket says that a catch-up must, and rule 9 gives way. A later catch-up can give the rest.
+- Are "the rules that saved the figures" just those of the run that wrote the file? For now they are. So a line that's removed before one save can't be put back after it. And a `minimum rise 3%` that was added under `--from` can later be ended with `in 2025-2026`, even if 2025 was run without it.
 
 ## Rules that must always hold
 1. An amount protected against cuts never falls.
@@ -21,6 +20,7 @@
 11. Unless an amount is deleted, the total cost to date is exactly last year's plus this year's cost.
 12. No index, formula or catch-up takes an amount above its ceiling.
 13. A ceiling changes no figure or cost of a year before the first that it covers.
+14. With `--from`, a line that names the saved year or an earlier one is refused, unless the rules that saved the figures said the same for those years. That's for amounts in force in the saved year, and as far as an earlier release's file can tell.
 
 ## Other rules that a user would notice
 - A freeze beats a minimum rise.
@@ -38,7 +38,8 @@
 - An amount that's deleted from the rules takes its cost to date out of the total for all payments, with no warning.
 - A run that's refused prints no report and saves nothing.
 - `--save` can't name an input, including the `--from` file, so repeating a command never uprates twice. It replaces any other file.
-- With `--from`, a `value` line is ignored unless its amount begins after the saved year, and an edited rule applies only to the years that follow. So a `set` for the saved year or an earlier one isn't applied, or judged against protection and minimum rises. It's still refused if it's above a ceiling for its year.
+- With `--from`, a `value` line is ignored unless its amount begins after the saved year, and an edited rule applies only to the years that follow. So a `set` that the saved figures already had isn't judged again against protection and minimum rises. It's still refused if it's above a ceiling for its year.
+- With `--from`, a new line for a saved year is refused even if it would have changed no figure.
 - With `--from`, the saved year's unfrozen figure is the figure that the amount grows from plus its saved shortfall. That goes for files from earlier releases too, whose shortfalls left out the frozen years' rounding.
 - After such a file or an edited rule, protection can hold an unfrozen figure between steps. A full catch-up may then be rounded to below it, and does nothing if the unrounded figure is already as high.
 - A file from before ceilings doesn't say what an unfrozen hidden base would have been published as. That's taken to be the unfrozen base, rounded by its rule, or the published figure if there's no shortfall.

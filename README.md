@@ -103,7 +103,15 @@ Whatever years are run, the rules are refused if:
 - it's set in a year when it's frozen or catches up
 - it's in force in any year when one of its sources isn't
 
+## Editing the rules after saving
+
 With `--from`, the rules and the saved figures have to agree on whether each amount in the rules was in force in the saved year.
+
+For those that were, a `set`, `freeze`, `catch up`, `minimum rise ... in` or `ceiling ... in` that covers the saved year or an earlier one is refused, unless the rules that saved the figures said the same for those years. The message names the amount and the earliest such year. Run again from before that year.
+
+You may remove old lines, change a span's later years, and end `minimum rise 3%` by adding `in 2025-2026`. Any other edit applies only to the years after the saved one. **Revising the index of the saved year or an earlier one changes nothing,** and gives no warning. To apply it, run again from before its year.
+
+**A file from an earlier release doesn't record its rules.** A line is then refused only if the saved year's figure and "why" rule it out: a `set` or `freeze` that they don't show, a `catch up` when the amount was set or frozen, or a `ceiling` that it's above with no freeze or promise. Any other line for the saved year or an earlier one is ignored without warning.
 
 ## Ceilings
 
@@ -185,7 +193,7 @@ The proofs start from the rules and index changes as they've been read, and stop
 
 These are proved a year at a time from an amount's first year or its latest set figure, for a rule that isn't edited between runs. Catching up from figures that an earlier release saved is only tested.
 
-**Proved of saving:** the text that's saved reads back as exactly the state that was saved, and the same rules don't refuse it. It's refused by rules that disagree with it on whether an amount was in force. Stopping in any year and carrying on from that text gives every year the same figures, shortfalls and costs as one long run, if all three runs finish and use the same rules, indices and release. A file that an earlier release saved can give a different catch-up. The command saves the last year that it worked out, and carries on from the state that it read. That the file survives a crash is only tested.
+**Proved of saving:** the text that's saved reads back as exactly the figures and costs that were saved, and the same rules don't refuse it. It's refused by rules that disagree with it on whether an amount was in force. It records just what the rules said of each year so far, and is otherwise refused exactly when a line that names its years says something else of one of them. Which amount and year the message names is only tested, and so is what an earlier release's file rules out. Stopping in any year and carrying on from that text gives every year the same figures, shortfalls and costs as one long run, if all three runs finish and use the same rules, indices and release. A file that an earlier release saved can give a different catch-up. The command saves the last year that it worked out, and carries on from the state that it read. That the file survives a crash is only tested.
 
 **Partly proved:**
 

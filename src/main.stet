@@ -58,7 +58,13 @@ fn last_year_to_run(options: Options, changes: Indices, first: State) -> Year {
 // result.
 fn uprate(options: Options) {
   claim before save(_, state, _) {
-    last run_years returned states and states.size > 0 and identical(state, states[states.size - 1])
+    last run_years returned states
+      and states.size > 0
+      and identical(state, State { ..states[states.size - 1], decisions: state.decisions })
+  }
+
+  claim before save(_, state, _) {
+    last saved.with_decisions returned kept and identical(state, kept)
   }
 
   claim before print(_, shown) {
@@ -80,7 +86,10 @@ fn uprate(options: Options) {
     }
   }
 
-  if options.save is some(file) { save(file, states[states.size - 1], options.inputs()) }
+  if options.save is some(file) {
+    save(file, saved.with_decisions(states[states.size - 1], scheme), options.inputs())
+  }
+
   print(scheme, states)
 }
 

@@ -418,7 +418,8 @@ test "an ended amount's cost stays in the total if its name is used again" with 
   })
 }
 
-test "a set figure that's too low stops just the runs that reach its year" with scenarios {
+test "a set figure that's too low stops just the runs that reach its year, or start from it"
+    with scenarios {
   with_tool(() => {
     _ = run_command("rules indices --to 2026 --save 2026")
     write_file("budget", small_rules.replace("protected", "protected\nset 101.99 in 2026"))
@@ -426,7 +427,10 @@ test "a set figure that's too low stops just the runs that reach its year" with 
     refused = refusal(1, "adult is set too low in 2026: its protection or minimum rise needs 102")
     expect run_command("budget indices") == refused
     expect run_command("budget indices --from 2025") == refused
-    expect run_command("budget indices --from 2026") == run_command("rules indices --from 2026")
+    expect run_command("budget indices --from 2026") == refusal(
+      1,
+      "2026: it was saved without adult's 'set' line for 2026, so run again from before 2026",
+    )
   })
 }
 

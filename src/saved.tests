@@ -42,3 +42,79 @@ test "an earlier release's unfrozen base of 102 is taken to have been published 
   states = run(scheme, indices.read("year,cpi\n2026,1\n2027,100"), state, 2027)
   expect states[2].figures["a"].unrounded == number(expected)
 }
+
+fn scheme_of(lines: Str) -> Scheme {
+  rules_file.read(
+    "start 2024\namount a\nvalue 100\ngrow from rounded by cpi\n{lines.replace("; ", "\n")}"
+  )
+}
+
+fn in_2027(scheme: Scheme) -> State {
+  run(scheme, indices.read("year,cpi\n2025,0\n2026,0\n2027,0"), uprating.start(scheme), 2027)[3]
+}
+
+// The amount, line and year that these lines are refused for, or "opens".
+fn verdict(state: State, lines: Str) -> Text {
+  _ = read(write(state), scheme_of(lines)) catch Mismatch(mismatch) {
+    :ignored(name, first) = mismatch else fail mismatch
+    return "{name} {decisions.keyword(first.action)} {first.year}"
+  }
+
+  "opens"
+}
+
+fn after_edit(before: Str, after: Str) -> Text {
+  scheme = scheme_of(before)
+  verdict(with_decisions(in_2027(scheme), scheme), after)
+}
+
+test "a decision is judged by what it says of each year, however it's written" {
+  expect after_edit("freeze 2025; freeze 2026-2030", "freeze 2025-2027") == "opens"
+  expect after_edit("freeze 2025; freeze 2027", "freeze 2025-2027") == "a freeze 2026"
+  expect after_edit("set 120 in 2026", "set 120.00 in 2026") == "opens"
+  expect after_edit("set 120 in 2026", "set 120.01 in 2026") == "a set 2026"
+  expect after_edit("catch up in 2027", "catch up 100% in 2027") == "opens"
+  expect after_edit("catch up in 2027", "catch up 99% in 2027") == "a catch up 2027"
+  expect after_edit("ceiling 105; ceiling 110", "ceiling 110 in 2025-2027") == "opens"
+  expect after_edit("ceiling 105", "ceiling 110 in 2027-2028") == "a ceiling 2027"
+  expect after_edit("minimum rise 3%", "minimum rise 3 in 2026") == "a minimum rise 2026"
+}
+
+test "a line that names no years, or only later ones, may be added" {
+  expect after_edit("", "minimum rise 3%; ceiling 500; set 200 in 2028; freeze 2029") == "opens"
+}
+
+test "the earliest year that was missed is named, whichever amount has it" {
+  other = "amount b; derive 1"
+  expect after_edit(other, "set 1 in 2027; {other}; set 1 in 2026; freeze 2025") == "b freeze 2025"
+}
+
+test "an amount is checked only if it's in force in the saved year" {
+  expect after_edit("ends 2026", "ends 2026; freeze 2026") == "opens"
+  expect after_edit("ends 2027", "ends 2027; freeze 2026") == "a freeze 2026"
+}
+
+test "a line that named no years said nothing of an amount's first year" {
+  expect after_edit("begins 2026; ceiling 105", "ceiling 105 in 2027") == "opens"
+  expect after_edit("begins 2026; ceiling 105", "ceiling 105 in 2026-2027") == "a ceiling 2026"
+}
+
+test "an earlier release's file refuses just the lines that its own year's figure rules out" {
+  (before, after, expected) = each(
+    ("", "set 100 in 2027", "a set 2027"),
+    ("set 101 in 2027", "set 100 in 2027", "a set 2027"),
+    ("", "freeze 2025-2028", "a freeze 2027"),
+    ("freeze 2027", "catch up in 2027", "a catch up 2027"),
+    ("", "ceiling 99 in 2027", "a ceiling 2027"),
+    ("", "set 1 in 2025; freeze 2026", "opens"),
+    ("", "catch up in 2027; minimum rise 5 in 2027; ceiling 100 in 2027", "opens"),
+  )
+  expect verdict(in_2027(scheme_of(before)), after) == expected
+}
+
+test "an earlier release's file opens under the rules that saved it" {
+  decided = each("", "freeze 2026-2028", "freeze 2025; catch up in 2027")
+  promise = each("", "protected", "minimum rise 1 in 2025-2027")
+  lines = each("{decided}; {promise}; ceiling 99 in 2026-2027", "{promise}; set 110 in 2027")
+  expect verdict(in_2027(scheme_of(lines)), lines) == "opens"
+}
