@@ -118,3 +118,16 @@ test "an earlier release's file opens under the rules that saved it" {
   lines = each("{decided}; {promise}; ceiling 99 in 2026-2027", "{promise}; set 110 in 2027")
   expect verdict(in_2027(scheme_of(lines)), lines) == "opens"
 }
+
+// A frozen 100, which would have been 102 on 102.40. An earlier release saved it.
+const unfrozen_base: [u8] = embed "golden/unfrozen_base.json"
+
+test "an earlier release's unfrozen base and published figure are both used after an edit" {
+  (basis, expected) = each(("rounded", "104"), ("unrounded", "104.6528"))
+  scheme = rules_file.read(
+    "start 2024\namount a\nvalue 100\ngrow from {basis} by cpi\nround nearest 1\ncatch up in 2026"
+  )
+  state = read(unfrozen_base.utf8_lossy(), scheme)
+  now = run(scheme, indices.read("year,cpi\n2026,2.2"), state, 2026)[1].figures["a"]
+  expect now.unrounded == number(expected)
+}

@@ -1,0 +1,26 @@
+{
+  "year": 2025,
+  "figures": {
+    "a": {
+      "published": "100",
+      "unrounded": "100",
+      "shortfall": "2.4",
+      "unfrozen_published": "102",
+      "reason": "frozen"
+    }
+  },
+  "drift": {
+    "never_rounded": {
+      "a": {
+        "published": "100",
+        "unrounded": "100",
+        "shortfall": "2.4",
+        "unfrozen_published": "102.4",
+        "reason": "frozen"
+      }
+    },
+    "cost_to_date": {
+      "a": "0"
+    }
+  }
+}
