@@ -1,3 +1,4 @@
+import ./figure { Basis }
 import ./rule { MissingIndex }
 import ./rules_file
 
@@ -209,4 +210,72 @@ test "above a ceiling, the promise is named even if the index or formula gives j
   expect history("derive 100; protected; ceiling 90", [0]) == "100 protected"
   expect history("value 100; {each(growing)}; minimum rise 2%; ceiling 90", [2])
     == "102 minimum rise"
+}
+
+table Source | line: Str {
+  rounded    | "grow from rounded by cpi"
+  unrounded  | "grow from unrounded by cpi"
+  formula    | "derive 112.3"
+}
+
+table Step    | line: Str {
+  nearest_one | "round nearest 1"
+  up_five     | "round up 5"
+  down_five   | "round down 5"
+}
+
+type Percent = Decimal(1) where -6 <= it <= 9
+
+// One year's change in cpi, and the rule that an amount has in just that year.
+data Edition {
+  change: Percent,
+  source: Source,
+  step: Step,
+  is_protected: Bool,
+  has_minimum: Bool,
+  has_ceiling: Bool,
+}
+
+fn Edition.scheme(self, extra_line: Str = "") -> Scheme {
+  var lines: List<Text> = [
+    "start 2024",
+    "amount a",
+    "value 100",
+    @source.line,
+    @step.line,
+    extra_line,
+  ]
+  if @is_protected { lines.push("protected") }
+  if @has_minimum { lines.push("minimum rise 1%") }
+  if @has_ceiling { lines.push("ceiling 110") }
+  rules_file.read(lines.join("\n"))
+}
+
+fn Edition.next(self, last: State, extra_line: Str = "") -> State {
+  advance(@scheme(extra_line), indices.read("year,cpi\n{last.year + 1},{@change}"), last)
+}
+
+test "however a rule is edited, a catch-up aims for a never frozen twin that had the same edits" (
+  editions: [(Edition, Bool); 5],
+) {
+  var state = start(editions[0].0.scheme()), twin = state
+  for (edition, is_frozen) in editions {
+    (last, year) = (state, state.year + 1)
+    twin = edition.next(twin)
+    state = edition.next(last, if is_frozen { "freeze {year}" } else { "" })
+    basis = Basis.from_name(edition.source.name) else continue
+
+    ordinary = edition.next(last).figures["a"]
+    caught_up = edition.next(last, "catch up in {year}").figures["a"]
+    unfrozen = twin.figures["a"]
+    aim = if edition.has_ceiling {
+      unfrozen.on(basis).min(fraction.whole(110))
+    } else {
+      unfrozen.on(basis)
+    }
+
+    is_behind = ordinary.on(basis).is_below(unfrozen.on(basis)) and ordinary.unrounded.is_below(aim)
+    expect caught_up.unrounded == if is_behind { aim } else { ordinary.unrounded }
+    expect not ordinary.published.max(unfrozen.published).is_below(caught_up.published)
+  }
 }
