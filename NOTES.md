@@ -2,6 +2,7 @@
 
 ## Open questions
 - Are "the rules that saved the figures" just those of the run that wrote the file? For now they are. So a line that's removed before one save can't be put back after it. And a `minimum rise 3%` that was added under `--from` can later be ended with `in 2025-2026`, even if 2025 was run without it.
+- Should a change of base take back what an earlier catch-up put in the other figure? A full catch-up from a rounded figure makes the unfrozen published figure both figures, such as 144 on 144 where no freeze gives 144 on 143.58. If the amount is later edited to grow from its hidden base, it grows from the 144. For now it keeps that, since rule 8 gives it its index's change on that base.
 
 ## Rules that must always hold
 1. An amount protected against cuts never falls.
@@ -14,7 +15,7 @@
    - Any other is a whole step above only through protection, which keeps last year's lead at most, or a minimum rise, which keeps that lead, raised by its percentage, and adds less than a step.
 6. Thresholds that have crossed are always reported while both are in force.
 7. No amount is published below zero.
-8. After its first year, an amount that grows gets its index's change on the base that its rule names, unless its figure is set or a ceiling holds it back. A catch-up never cuts it, or takes that base past where it would be had it never been frozen.
+8. After its first year, an amount that grows gets its index's change on the base that its rule names, unless its figure is set or a ceiling holds it back. A catch-up never cuts it, or takes that base or its published figure past where it would be had it never been frozen, with the same edits made in the same years.
 9. Under unchanged rules, a full catch-up leaves an amount that grows from its rounded figure exactly where it would be had it never been frozen, unless it's already ahead. If that's above its ceiling, the catch-up stops at the ceiling.
 10. Beginning an amount, ending one or setting a figure never changes any figure or cost of a year before it takes effect.
 11. Unless an amount is deleted, the total cost to date is exactly last year's plus this year's cost.
@@ -40,7 +41,8 @@
 - `--save` can't name an input, including the `--from` file, so repeating a command never uprates twice. It replaces any other file.
 - With `--from`, a `value` line is ignored unless its amount begins after the saved year, and an edited rule applies only to the years that follow. So a `set` that the saved figures already had isn't judged again against protection and minimum rises. It's still refused if it's above a ceiling for its year.
 - With `--from`, a new line for a saved year is refused even if it would have changed no figure.
-- With `--from`, the saved year's unfrozen figure is the figure that the amount grows from plus its saved shortfall. That goes for files from earlier releases too, whose shortfalls left out the frozen years' rounding.
+- In a file from an earlier release that has no `unfrozen_published` for an amount, its unfrozen figure is the figure that it grows from plus its saved shortfall. In the oldest, that shortfall left out the frozen years' rounding.
+- A derived amount has an unfrozen figure too, which counts if it's edited to grow. That uses its sources' real figures, frozen or not.
 - After such a file or an edited rule, protection can hold an unfrozen figure between steps. A full catch-up may then be rounded to below it, and does nothing if the unrounded figure is already as high.
 - A file from before ceilings doesn't say what an unfrozen hidden base would have been published as. That's taken to be the unfrozen base, rounded by its rule, or the published figure if there's no shortfall.
 - The year that a run starts from gets no report. Its figures are the first column of the next year's schedule, and thresholds that were out of order in it are "still" so.

@@ -113,6 +113,8 @@ You may remove old lines, change a span's later years, and end `minimum rise 3%`
 
 **A file from an earlier release doesn't record its rules.** A line is then refused only if the saved year's figure and "why" rule it out: a `set` or `freeze` that they don't show, a `catch up` when the amount was set or frozen, or a `ceiling` that it's above with no freeze or promise. Any other line for the saved year or an earlier one is ignored without warning.
 
+Such a file may also hold too little for a change in what an amount grows from. It holds enough if it gives the amount an `unfrozen_published`. Otherwise its shortfall is added to whichever figure the amount now grows from, so a catch-up can pay too much or too little. Running again from the start year lifts both limits.
+
 ## Ceilings
 
     amount rent
@@ -135,7 +137,7 @@ Whatever years are run, the rules are refused if a ceiling isn't a multiple of t
 
 ## Catching up
 
-An amount's *unfrozen figure* is where it would be that year had it never been frozen, with every year's protection, minimum rises and ceilings. If it grows from its hidden base, that's the base that it would have. If it grows from its rounded figure, it's what it would publish, with every year's rounding too.
+An amount's *unfrozen figure* is where it would be that year had it never been frozen, with every year's protection, minimum rises and ceilings. If it grows from its hidden base, that's the base that it would have. If it grows from its rounded figure, it's what it would publish, with every year's rounding too. If its rule was edited after saving, it's where the amount would be with the same edit made in the same year, even if that changed what it grows or derives from.
 
 In a catch-up year, the amount first gets its ordinary rise. If the figure that it grows from is then below its unfrozen figure, its unrounded figure moves the catch-up's share of the way there, and is published by the usual rules. So an unrounded 102, an unfrozen 115 and `catch up 50%` give an unrounded 108.50. Otherwise the catch-up does nothing, and isn't named under "why". It never cuts either figure. It stops at the year's ceiling, even if protection or a minimum rise has put the unfrozen figure higher.
 

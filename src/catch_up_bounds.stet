@@ -1,8 +1,10 @@
 // What a catch-up can never do. `Growth.next` is proved to meet `leads_to`, so this holds of it.
-import ./figure { Figure }
+import ./figure { Figure, Figures }
 import ./growth { Growth }
 import ./provisions { Provisions }
 import ./rational { Rational }
+import ./rule { Factors, Rule }
+import ./unfrozen
 import ./years { Year }
 
 // A catch-up never cuts, and gives no more than the shortfall. A full one gives all of it that fits
@@ -19,16 +21,17 @@ pub proof fn gives_the_shortfall_at_most(
 
   spec ordinary = rule.indexed(provisions, year, last.values(), factor)
   spec indexed = ordinary.unrounded
-  spec unfrozen = rule.base(rule.indexed(provisions, year, rule.unfrozen(provisions, last), factor))
-  spec highest = indexed.max(provisions.capped(year, unfrozen))
+  spec before = unfrozen.values_of(last, rule.basis, provisions)
+  spec aim = rule.base(rule.indexed(provisions, year, before, factor))
+  spec highest = indexed.max(provisions.capped(year, aim))
   claim now.unrounded.value().is_at_least(indexed)
   claim highest.is_at_least(now.unrounded.value())
   claim if rule.catch_ups.get(year) is some(share) and share.value() == rational.whole(1) {
-    now.unrounded.value() == if rule.base(ordinary).is_below(unfrozen) { highest } else { indexed }
+    now.unrounded.value() == if rule.base(ordinary).is_below(aim) { highest } else { indexed }
   }
 
-  if rule.catch_ups.get(year) is some(share) and indexed.is_below(unfrozen) {
-    rational.share_of_gap_is_between(indexed, unfrozen, share.value())
+  if rule.catch_ups.get(year) is some(share) and indexed.is_below(aim) {
+    rational.share_of_gap_is_between(indexed, aim, share.value())
   }
 }
 
@@ -45,14 +48,30 @@ pub proof fn gives_nothing_without_a_freeze(
   require last.has_lost_nothing()
   claim now.values() == rule.indexed(provisions, year, last.values(), factor)
   claim now.has_lost_nothing()
-
-  rational.zero_changes_nothing(rule.base(last.values()))
-  rational.zero_changes_nothing(rule.base(now.values()))
 }
 
-// Whether `figure` falls short of a twin that was never frozen by just what it says it does.
-spec fn tracks(rule: Growth, provisions: Provisions, figure: Figure, twin: Figure) -> Bool {
-  rule.unfrozen(provisions, figure) == twin.values() and twin.has_lost_nothing()
+// Whether `figure` says that with no freezes it would stand just where its twin does.
+spec fn tracks(figure: Figure, twin: Figure) -> Bool {
+  figure.records(twin.values()) and twin.has_lost_nothing()
+}
+
+// This asks nothing of last year's rule, so it holds however a rule is edited between years.
+pub proof fn tracks_an_unfrozen_twin(
+  rule: Rule,
+  year: Year,
+  factors: Factors,
+  sources: Figures,
+  last: Figure,
+  now: Figure,
+  twin_last: Figure,
+  twin_now: Figure,
+) {
+  spec never_frozen = Rule { ..rule, provisions: Provisions { ..rule.provisions, freezes: [] } }
+
+  require tracks(last, twin_last), rule.leads_to(year, last, factors, sources, now)
+  require never_frozen.leads_to(year, twin_last, factors, sources, twin_now)
+
+  claim tracks(now, twin_now)
 }
 
 // The shortfall is the program's own record, so this checks it against the same rule without its
@@ -67,12 +86,12 @@ pub proof fn never_passes_an_unfrozen_twin(
   twin_last: Figure,
   twin_now: Figure,
 ) {
-  require rule.basis == :unrounded, tracks(rule, provisions, last, twin_last)
+  require rule.basis == :unrounded, tracks(last, twin_last)
   require rule.leads_to(provisions, year, last, factor, now)
   require rule.leads_to(Provisions { ..provisions, freezes: [] }, year, twin_last, factor, twin_now)
 
   spec indexed = rule.indexed(provisions, year, last.values(), factor).unrounded
-  claim tracks(rule, provisions, now, twin_now)
+  claim tracks(now, twin_now)
   claim provisions.holds_still(year)
     or indexed.max(twin_now.unrounded.value()).is_at_least(now.unrounded.value())
 
@@ -84,7 +103,6 @@ pub proof fn never_passes_an_unfrozen_twin(
     factor,
     twin_now,
   )
-  rational.plus_undoes_minus(twin_now.unrounded.value(), now.unrounded.value())
   if not provisions.holds_still(year) {
     gives_the_shortfall_at_most(rule, provisions, year, last, factor, now)
   }
@@ -94,21 +112,15 @@ pub proof fn never_passes_an_unfrozen_twin(
 // twin between steps, where no catch-up could land, but then the amount is at least as high.
 spec fn tracks_published(provisions: Provisions, figure: Figure, twin: Figure) -> Bool {
   published = figure.published.value()
-  unfrozen = twin.published.value()
-  is_held_off_step = provisions.is_protected and provisions.rounded(unfrozen) != unfrozen
-  published.plus(figure.shortfall.value()) == unfrozen
-    and twin.has_lost_nothing()
-    and (not is_held_off_step or published.is_at_least(unfrozen))
+  aim = twin.published.value()
+  is_held_off_step = provisions.is_protected and provisions.rounded(aim) != aim
+  tracks(figure, twin) and (not is_held_off_step or published.is_at_least(aim))
 }
 
 // An amount and its twin open with the same figure.
-pub proof fn twins_open_together(rule: Growth, provisions: Provisions, opening: Figure) {
+pub proof fn twins_open_together(provisions: Provisions, opening: Figure) {
   require opening.has_lost_nothing()
-  claim if rule.basis == :unrounded { tracks(rule, provisions, opening, opening) }
-  claim tracks_published(provisions, opening, opening)
-
-  rational.zero_changes_nothing(opening.published.value())
-  rational.zero_changes_nothing(opening.unrounded.value())
+  claim tracks(opening, opening) and tracks_published(provisions, opening, opening)
 }
 
 // From a rounded figure, no catch-up publishes more than the twin does or the ceiling allows, and a
@@ -141,22 +153,21 @@ pub proof fn lands_on_an_unfrozen_twin(
     now.published.value() == highest
   }
 
-  unfrozen = twin_now.published.value()
+  aim = twin_now.published.value()
   never_frozen = Provisions { ..provisions, freezes: [] }
   gives_nothing_without_a_freeze(rule, never_frozen, year, twin_last, factor, twin_now)
-  prove unfrozen == rule.indexed(provisions, year, twin_last.values(), factor).published
-  rational.plus_undoes_minus(unfrozen, now.published.value())
+  prove aim == rule.indexed(provisions, year, twin_last.values(), factor).published
   twin_base = twin_last.published.value()
   provisions.settles_on_step_unless_held(year, twin_base, twin_base, twin_base.times(factor))
   if not provisions.holds_still(year) {
     indexed = rule.indexed(provisions, year, last.values(), factor).unrounded
-    target = provisions.capped(year, unfrozen)
+    target = provisions.capped(year, aim)
     gives_the_shortfall_at_most(rule, provisions, year, last, factor, now)
     provisions.settles_as_usual_or_is_held(year, base, base, base.times(factor))
     provisions.settles_on_step_unless_held(year, base, base, base.times(factor))
     provisions.publishes_the_ceiling_at_least(year, base)
     provisions.publishing_keeps_order(year, base, now.unrounded.value(), indexed)
-    if ordinary.is_below(unfrozen) {
+    if ordinary.is_below(aim) {
       provisions.publishing_keeps_order(year, base, indexed, target)
       provisions.publishing_keeps_order(year, base, target, now.unrounded.value())
       if ordinary.is_below(target) {

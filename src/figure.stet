@@ -21,9 +21,10 @@ pub table Reason | label: Str {
 pub data Figure {
   published: Fraction,
   unrounded: Fraction,
-  // how far freezes have held back the value that it grows from
+  // Had it never been frozen, its unrounded figure would be this much higher, and it would publish
+  // that. They're zero and none if it would stand just where it does. The module unfrozen reads
+  // them.
   shortfall: Fraction = fraction.zero,
-  // if it grows from its hidden base, what it would publish had it never been frozen
   unfrozen_published: Fraction? = none,
   reason: Reason,
 }
@@ -45,8 +46,16 @@ pub spec fn Figure.values(self) -> Values {
   Values { published: @published.value(), unrounded: @unrounded.value() }
 }
 
-// Whether it stands just where it would have with no freezes.
-pub spec fn Figure.has_lost_nothing(self) -> Bool {
-  @shortfall.value() == rational.whole(0)
-    and (@unfrozen_published else @published).value() == @published.value()
+// Whether it says that these would be its values had it never been frozen.
+pub spec fn Figure.records(self, unfrozen: Values) -> Bool {
+  match @unfrozen_published {
+    some(published) => unfrozen == Values {
+      published: published.value(),
+      unrounded: @unrounded.value().plus(@shortfall.value()),
+    }
+    none => @shortfall.top() == 0 and unfrozen == @values()
+  }
 }
+
+// Whether it stands just where it would have with no freezes.
+pub spec fn Figure.has_lost_nothing(self) -> Bool { @records(@values()) }

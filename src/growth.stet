@@ -3,6 +3,7 @@ import ./figure { Basis, Figure, Values }
 import ./fraction { Fraction }
 import ./provisions { Provisions }
 import ./rational { Rational }
+import ./unfrozen
 import ./years { Year }
 
 pub data Growth {
@@ -24,23 +25,21 @@ pub fn Growth.next(
   claim provisions.are_kept(year, last, result)
   claim @leads_to(provisions, year, last, factor.value(), result)
 
-  base = last.on(@basis)
-  never_frozen = @never_frozen(provisions, year, last, factor)
-  unfrozen = never_frozen.on(@basis)
-  unfrozen_published = if @basis == :unrounded { never_frozen.published } else { none }
+  never_frozen = @ordinary(provisions, year, unfrozen.of(last, @basis, provisions), factor)
   if provisions.is_frozen(year) {
-    return Figure { ..last, shortfall: unfrozen.minus(base), unfrozen_published, reason: :frozen }
+    return unfrozen.record(Figure { ..last, reason: :frozen }, never_frozen)
   }
 
-  var now = provisions.settle(year, last.published, base, base.times(factor), :indexed)
+  (base, aim) = (last.on(@basis), never_frozen.on(@basis))
+  var now = @ordinary(provisions, year, last, factor)
 
   // An unfrozen figure that's between steps can be above the published one and below the unrounded.
   // Protection or a minimum rise can put it above the ceiling.
   if @catch_ups.get(year) is some(share)
-      and now.on(@basis).is_below(unfrozen)
-      and now.unrounded.is_below(provisions.cap(year, unfrozen)) {
-    restored = unfrozen.minus(now.unrounded).times(share)
-    proof rational.share_of_gap_is_between(now.unrounded.value(), unfrozen.value(), share.value())
+      and now.on(@basis).is_below(aim)
+      and now.unrounded.is_below(provisions.cap(year, aim)) {
+    restored = aim.minus(now.unrounded).times(share)
+    proof rational.share_of_gap_is_between(now.unrounded.value(), aim.value(), share.value())
     proof provisions.only_caps_a_higher_proposal(
       year,
       last.published.value(),
@@ -51,34 +50,21 @@ pub fn Growth.next(
     now = provisions.settle(year, last.published, base, now.unrounded.plus(restored), :caught_up)
   }
 
-  Figure { ..now, shortfall: unfrozen.minus(now.on(@basis)), unfrozen_published }
+  unfrozen.record(now, never_frozen)
 }
 
-// Where the amount would be had it never been frozen. That's uprated along with the amount, so a
-// late catch-up is worth as much as a prompt one.
-fn Growth.never_frozen(
+fn Growth.ordinary(
   self,
   provisions: Provisions,
   year: Year,
   last: Figure,
   factor: Fraction,
 ) -> Figure {
-  claim result.values() == @indexed(provisions, year, @unfrozen(provisions, last), factor.value())
+  claim provisions.allow(year, last.published, result.published)
+  claim result.values() == @indexed(provisions, year, last.values(), factor.value())
 
-  base = last.on(@basis).plus(last.shortfall)
-
-  // What it would have published decides whether a ceiling may cut its base.
-  published = if @basis == :rounded {
-    base
-  } else if last.unfrozen_published is some(known) {
-    known
-  } else if last.shortfall.sign() == 0 {
-    last.published
-  } else {
-    provisions.round(base)  // An earlier release saved it.
-  }
-
-  provisions.settle(year, published, base, base.times(factor), :indexed)
+  base = last.on(@basis)
+  provisions.settle(year, last.published, base, base.times(factor), :indexed)
 }
 
 // The rest says what growth means, apart from the code above.
@@ -92,25 +78,17 @@ pub spec fn Growth.leads_to(
   now: Figure,
 ) -> Bool {
   indexed = @indexed(provisions, year, last.values(), factor)
-  never_frozen = @indexed(provisions, year, @unfrozen(provisions, last), factor)
-  unfrozen = @base(never_frozen)
-  is_recorded = match now.unfrozen_published {
-    some(published) => @basis == :unrounded and published.value() == never_frozen.published
-    none => @basis == :rounded
-  }
-
-  if not is_recorded or now.shortfall.value() != unfrozen.minus(@base(now.values())) {
-    return false
-  }
-
+  never_frozen = @indexed(provisions, year, unfrozen.values_of(last, @basis, provisions), factor)
+  if not now.records(never_frozen) { return false }
   if provisions.holds_still(year) {
     return now.published == last.published and now.unrounded == last.unrounded
   }
 
-  is_behind = @base(indexed).is_below(unfrozen)
-    and indexed.unrounded.is_below(provisions.capped(year, unfrozen))
+  aim = @base(never_frozen)
+  is_behind =
+    @base(indexed).is_below(aim) and indexed.unrounded.is_below(provisions.capped(year, aim))
   if @catch_ups.get(year) is some(share) and is_behind {
-    caught_up = indexed.unrounded.plus(unfrozen.minus(indexed.unrounded).times(share.value()))
+    caught_up = indexed.unrounded.plus(aim.minus(indexed.unrounded).times(share.value()))
     now.values()
       == provisions.values(year, last.published.value(), provisions.capped(year, caught_up))
   } else {
@@ -131,17 +109,4 @@ pub spec fn Growth.indexed(
   factor: Rational,
 ) -> Values {
   provisions.settled(year, last.published, @base(last), @base(last).times(factor))
-}
-
-// What a figure records of where it would be with no freezes, as far as next year's depends on it.
-pub spec fn Growth.unfrozen(self, provisions: Provisions, figure: Figure) -> Values {
-  base = @base(figure.values()).plus(figure.shortfall.value())
-  published = match figure.unfrozen_published {
-    _ if @basis == :rounded => base
-    some(known) => known.value()
-    none if figure.shortfall.top() == 0 => figure.published.value()
-    none => provisions.rounded(base)
-  }
-
-  Values { published, unrounded: base }
 }

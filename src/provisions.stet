@@ -38,6 +38,7 @@ pub fn Provisions.settle(
 ) -> Figure {
   claim @allow(year, last, result.published)
   claim result.values() == @settled(year, last.value(), base.value(), proposed.value())
+  claim result.has_lost_nothing()
 
   capped = @cap(year, proposed)
   unrounded = @lift(year, base, capped)

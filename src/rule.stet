@@ -4,6 +4,8 @@ import ./formula { Formula, Term }
 import ./fraction { Fraction }
 import ./growth { Growth }
 import ./provisions { Provisions }
+import ./rational { Rational }
+import ./unfrozen
 import ./years { Span, Year }
 
 pub data Rule {
@@ -71,10 +73,30 @@ pub fn Rule.next(self, year: Year, last: Figure, factors: Factors, sources: Figu
       factor = factors.get(growth.index) else fail MissingIndex { index: growth.index, year }
       growth.next(@provisions, year, last, factor)
     }
-    :derived(_) if @provisions.is_frozen(year) => Figure { ..last, reason: :frozen }
-    :derived(formula) =>
-      @provisions.settle(year, last.published, last.unrounded, formula.value(sources), :derived)
+    :derived(formula) => @derive(year, last, formula.value(sources))
   }
+}
+
+// A derived amount can't catch up, but it may later be edited to grow.
+fn Rule.derive(self, year: Year, last: Figure, proposed: Fraction) -> Figure {
+  claim @provisions.are_kept(year, last, result)
+  claim @derives(year, last, proposed.value(), result)
+
+  is_frozen = @provisions.is_frozen(year)
+  now = if is_frozen {
+    Figure { ..last, reason: :frozen }
+  } else {
+    @provisions.settle(year, last.published, last.unrounded, proposed, :derived)
+  }
+
+  // Most have never been frozen, and needn't be worked out twice.
+  if not is_frozen and last.unfrozen_published is none and last.shortfall.sign() == 0 { return now }
+
+  before = unfrozen.of(last, :unrounded, @provisions)
+  unfrozen.record(
+    now,
+    @provisions.settle(year, before.published, before.unrounded, proposed, :derived),
+  )
 }
 
 pub spec fn Rule.is_in_force(self, year: Year) -> Bool { @in_force.first <= year <= @in_force.last }
@@ -108,16 +130,21 @@ pub spec fn Rule.leads_to(
   match @method {
     :grown(growth) => factors.get(growth.index) is some(factor)
       and growth.leads_to(@provisions, year, last, factor.value(), now)
-    :derived(_) if @provisions.holds_still(year) =>
-      now.published == last.published and now.unrounded == last.unrounded
-    :derived(formula) => {
-      settled = @provisions.settled(
-        year,
-        last.published.value(),
-        last.unrounded.value(),
-        formula.total(sources),
-      )
-      formula.has_sources(sources) and now.values() == settled
-    }
+    :derived(formula) =>
+      formula.has_sources(sources) and @derives(year, last, formula.total(sources), now)
+  }
+}
+
+spec fn Rule.derives(self, year: Year, last: Figure, proposed: Rational, now: Figure) -> Bool {
+  before = unfrozen.values_of(last, :unrounded, @provisions)
+  if not now.records(@provisions.settled(year, before.published, before.unrounded, proposed)) {
+    return false
+  }
+
+  if @provisions.holds_still(year) {
+    now.published == last.published and now.unrounded == last.unrounded
+  } else {
+    now.values()
+      == @provisions.settled(year, last.published.value(), last.unrounded.value(), proposed)
   }
 }
