@@ -27,6 +27,7 @@ pub proof fn only_a_promise_passes_a_ceiling(
   spec published = now.published.value()
   spec unrounded = now.unrounded.value()
   claim if ceiling.is_below(published) { is_owed(provisions, year, before, published, ceiling) }
+  claim ceiling.max(published).is_at_least(unrounded)
   claim if ceiling.is_below(unrounded) {
     unrounded == published or is_promised(provisions, year, base(rule, last), unrounded)
   }
@@ -136,4 +137,27 @@ pub proof fn gets_the_ceiling_unless_promised_more(
 
   rule.provisions.publishes_the_ceiling_at_least(year, last.published.value())
   prove rule.provisions.published(year, last.published.value(), ceiling.value()) == ceiling.value()
+}
+
+// Whatever an amount's provisions, a lower index or formula gives no more in either figure.
+pub proof fn lower_proposal_gives_no_more(
+  provisions: Provisions,
+  year: Year,
+  last: Rational,
+  last_base: Rational,
+  higher: Rational,
+  lower: Rational,
+) {
+  require higher.is_at_least(lower)
+
+  spec high = provisions.settled(year, last, last_base, higher)
+  spec low = provisions.settled(year, last, last_base, lower)
+  claim high.published.is_at_least(low.published) and high.unrounded.is_at_least(low.unrounded)
+
+  provisions.publishing_keeps_order(
+    year,
+    last,
+    provisions.lifted(year, last_base, provisions.capped(year, higher)),
+    provisions.lifted(year, last_base, provisions.capped(year, lower)),
+  )
 }

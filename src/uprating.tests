@@ -279,3 +279,31 @@ test "however a rule is edited, a catch-up aims for a never frozen twin that had
     expect not ordinary.published.max(unfrozen.published).is_below(caught_up.published)
   }
 }
+
+// Both figures in 2025, and again in 2026.
+fn two_years(lines: Str, change: Int, ceiling: Int) -> List<Fraction> {
+  states_of("{lines}; ceiling {ceiling} in 2025", [change, 2])
+    .flat_map(state => Basis.all.map(basis => state.figures["a"].on(basis)))
+}
+
+fn is_no_more(low: [Fraction], high: [Fraction]) -> Bool {
+  for at, figure in low {
+    if high[at].is_below(figure) { return false }
+  }
+
+  true
+}
+
+test "a lower index or a lower ceiling never gives more, that year or the next" {
+  opening =
+    each("105 unrounded 105.3", "105 unrounded 104.6", "103 unrounded 102", "95 unrounded 108")
+  promise = each("", "protected", "minimum rise 3", "protected; minimum rise 1% in 2025")
+  lines = "value {opening}; {each(Source.all).line}; {each(Step.all).line}; {promise}"
+  for change in [-1, 1, 3] {
+    for ceiling in [100, 105, 110] {
+      low = two_years(lines, change, ceiling)
+      expect is_no_more(low, two_years(lines, change + 2, ceiling))
+      expect is_no_more(low, two_years(lines, change, ceiling + 5))
+    }
+  }
+}
