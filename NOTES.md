@@ -22,13 +22,14 @@
 12. No index, formula or catch-up takes an amount above its ceiling.
 13. A ceiling changes no figure or cost of a year before the first that it covers.
 14. With `--from`, a line that names the saved year or an earlier one is refused, unless the rules that saved the figures said the same for those years. That's for amounts in force in the saved year, and as far as an earlier release's file can tell.
+15. Unless it's frozen or new, an amount's unrounded figure is never above both its ceiling and its published figure.
 
 ## Other rules that a user would notice
 - A freeze beats a minimum rise.
 - An amount may fall when its minimum rise ends, unless it's protected. Rounding up to meet a minimum doesn't raise the hidden base, so README.md's 150 on a base of 121.90 would be followed by 125. A derived amount goes back to its formula.
 - A catch-up pays no arrears for the frozen years.
 - A cut that protection blocks isn't taken out of later rises. The hidden base is held too, and the next rise starts from there.
-- Whether protection or a minimum rise beats a ceiling is judged on last year's published figure. So a ceiling of 105 takes a protected 105 on a base of 105.30 to 105 on 105, while a ceiling of 100 is blocked and leaves both alone.
+- Whether protection or a minimum rise beats a ceiling is judged on last year's published figure. A ceiling never raises a hidden base, so a protected 118 on 117 stays so under `ceiling 100`, even with `round up 5`.
 - The never rounded and unfrozen figures are judged on what they would have published. So a protected never rounded 105.30 stays there under a ceiling of 105, and the 0.30 is still drift.
 - Only thresholds that the rules put in order, directly or through others, can cross.
 - A year in which no ordered pair is in force has `none` under its crossed thresholds.

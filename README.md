@@ -127,11 +127,11 @@ With cpi at 3.4, 4, -2 and 5, that publishes 103, 105, 103 and 105.
 
 If the year's index or formula gives more than the ceiling, before rounding, the amount gets the ceiling as both its unrounded and its published figure, and "why" says `ceiling`. That cuts an amount that was already higher. Landing exactly on the ceiling, or being rounded up to it, keeps the usual "why". Amounts that derive from it use the lower figure that same year.
 
-What's held back is lost. The next year's change starts from the lower figure, and a derived amount returns to its formula when that fits. The never rounded and unfrozen figures have the same ceilings, so it's neither counted as drift nor caught up. A ceiling may be written after the figures were saved.
+What's held back is lost. The next year's change starts from the lower figure, and a derived amount returns to its formula when that fits. The never rounded and unfrozen figures have the same ceilings, so it's usually neither counted as drift nor caught up. **But protection or a minimum rise can keep either of those above a ceiling** that the amount itself gets, and that difference is then counted as drift, or can be caught up later. A ceiling for later years may be written after the figures were saved.
 
 **A freeze, protection and a minimum rise each beat a ceiling,** and "why" then names them. A frozen amount doesn't move. Otherwise, if publishing the ceiling would break protection or a minimum rise, the amount gets just last year's published figure, or the first step that gives the rise. So with `minimum rise 2%` and `ceiling 105`, 105 is followed by 108. To stop that, end the minimum rise.
 
-Protection and minimum rises lift the hidden base as usual in a year when the amount doesn't get its ceiling. But if that base would be published above both the ceiling and what was promised, the higher of those two becomes both figures.
+Under a ceiling, protection and minimum rises lift the unrounded figure as usual, but stop at the higher of the ceiling and that year's published figure. So under a ceiling of 105 or less, a protected 105 on a base of 105.30 becomes 105 on 105, whatever its index does. The unfrozen figure follows the same rule. If the lifted base would be published above both the ceiling and what was promised, the higher of those two is published.
 
 Whatever years are run, the rules are refused if a ceiling isn't a multiple of the amount's rounding step, or a set figure is above that year's ceiling.
 
@@ -151,7 +151,7 @@ In a year when it isn't new, frozen or set, the published figure is the unrounde
 
 **So under a minimum rise, the lead has no fixed limit.** Take `value 100`, `grow from unrounded by cpi`, `round nearest 5` and `minimum rise 1%`, with cpi at 2. Each year's 1% takes a whole step, so after ten years 150 is published on a base of 121.90. The drift table shows the difference. A step that's small beside the minimum rise slows this down.
 
-An opening `value` is as far from its base as it's written, a freeze leaves both where they were, and a set figure is its own base. So is a figure that protection holds above a ceiling, if rounding its base would have raised it further.
+An opening `value` is as far from its base as it's written, a freeze leaves both where they were, and a set figure is its own base. A figure that protection holds above a ceiling isn't rounded up.
 
 ## The drift table
 
@@ -184,7 +184,8 @@ The proofs start from the rules and index changes as they've been read, and stop
 - If it's behind in a catch-up year, it then moves exactly the catch-up's share of the way to its unfrozen figure, but stops at its ceiling.
 - If its index or formula gives more than its ceiling, both its figures are exactly the ceiling, unless publishing that would break protection or a minimum rise.
 - It's published above its ceiling only at last year's figure, if it's protected, or at the first step that gives a minimum rise that the ceiling wouldn't.
-- Only protection or a minimum rise puts its unrounded figure above its ceiling. They can do so even when the published figure is within it.
+- Only protection or a minimum rise puts its unrounded figure above its ceiling. Even then, it's never above its published figure too.
+- Given last year's figures, a lower index or formula gives no more in either figure, before any catch-up. That it gives no more the year after, and that a lower ceiling doesn't, is only tested.
 - Its published figure is exactly what "How far a published figure can be from its base" says, and keeps to the three limits there.
 
 **Proved of catch-ups:**
@@ -200,7 +201,7 @@ These are proved a year at a time from an amount's first year or its latest set 
 **Partly proved:**
 
 - Each year adds an amount's drift times its payments to its cost to date, and leaves that alone if the amount isn't in force. Working out the "never rounded" figures, which drift is measured from, is only tested. So is that costs start at zero, and adding them up for `ended amounts` and `all payments`.
-- What a ceiling holds back is neither caught up nor counted as drift. It's proved that the unfrozen figure has the same ceilings, and only tested that the never rounded one does. But protection or a minimum rise can keep either above a ceiling that the amount itself gets, and that difference is then caught up or counted as drift.
+- What a ceiling holds back is neither caught up nor counted as drift, but for the promises that "Ceilings" names. It's proved that the unfrozen figure has the same ceilings, and only tested that the never rounded one does.
 - Given pairs of thresholds and their figures, exactly those that both have a figure and are out of order are picked out. Finding the pairs from the `order` lines, and reporting them for the right year, is only tested.
 
 **Checked on every run:** no published figure is below zero, and a run that would have one is refused. Every ceiling is on a step, and no set figure is above one. A run would also stop, and print nothing, if an amount were worked out before its sources.

@@ -137,6 +137,36 @@ pub proof fn gets_the_ceiling_unless_promised_more(
 
   rule.provisions.publishes_the_ceiling_at_least(year, last.published.value())
   prove rule.provisions.published(year, last.published.value(), ceiling.value()) == ceiling.value()
+  proposed = proposal(rule, last, factors, sources) else return
+  settles_on_the_ceiling(
+    rule.provisions,
+    year,
+    last.published.value(),
+    base(rule, last),
+    proposed,
+    ceiling.value(),
+  )
+}
+
+proof fn settles_on_the_ceiling(
+  provisions: Provisions,
+  year: Year,
+  last: Rational,
+  last_base: Rational,
+  proposed: Rational,
+  ceiling: Rational,
+) {
+  require lowest_ceiling(provisions.ceilings, year) == ceiling, ceiling.is_below(proposed)
+  require provisions.published(year, last, ceiling) == ceiling
+  claim provisions.settled(year, last, last_base, proposed)
+    == Values { published: ceiling, unrounded: ceiling }
+
+  provisions.publishing_keeps_order(
+    year,
+    last,
+    provisions.lifted(year, last_base, ceiling),
+    ceiling,
+  )
 }
 
 // Whatever an amount's provisions, a lower index or formula gives no more in either figure.

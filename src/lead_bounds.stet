@@ -63,19 +63,15 @@ pub proof fn published_figure_stays_near(
   }
 
   proposed = proposal(rule, last, factors, sources) else return
-  rule.provisions.settles_as_usual_or_is_held(
-    year,
-    last.published.value(),
-    base(rule, last),
-    proposed,
-  )
-  is_as_usual = keeps_promises(rule.provisions, year, base(rule, last), unrounded)
-    and published == rule.provisions.published(year, last.published.value(), unrounded)
+  (provisions, before) = (rule.provisions, last.published.value())
+  is_as_usual = keeps_promises(provisions, year, base(rule, last), unrounded)
+    and published == provisions.published(year, before, unrounded)
   if not is_as_usual {
-    ceiling = lowest_ceiling(rule.provisions.ceilings, year) else published
-    prove published == unrounded
-      and published == rule.provisions.published(year, last.published.value(), ceiling)
-    rule.provisions.publishes_on_step_unless_held(year, last.published.value(), ceiling)
+    prove now.values() == provisions.settled(year, before, base(rule, last), proposed) by {
+      provisions.settles_as_usual_or_is_held(year, before, base(rule, last), proposed)
+    }
+
+    a_ceiling_adds_no_lead(provisions, year, before, base(rule, last), proposed)
     rational.zero_changes_nothing(published)
   } else if rule.provisions.rounding is some(to) {
     promises_bound_the_lead(
@@ -150,6 +146,39 @@ spec fn keeps_promises(
 ) -> Bool {
   (not provisions.is_protected or unrounded.is_at_least(base))
     and unrounded.is_at_least(highest_minimum(provisions.minimum_rises, year, base) else unrounded)
+}
+
+// A figure that a ceiling holds has no lead, or else is last year's, with no more lead than it had.
+proof fn a_ceiling_adds_no_lead(
+  provisions: Provisions,
+  year: Year,
+  last: Rational,
+  base: Rational,
+  proposed: Rational,
+) {
+  spec now = provisions.settled(year, last, base, proposed)
+
+  require not keeps_promises(provisions, year, base, now.unrounded)
+    or now.published != provisions.published(year, last, now.unrounded)
+
+  spec is_last = provisions.is_protected and now.published == last
+  claim lowest_ceiling(provisions.ceilings, year) is not none
+  claim now.published == now.unrounded or (is_last and base.is_below(last))
+  claim if provisions.rounding is some(to) and not (is_last and now.published == now.unrounded) {
+    is_near(provisions, to.step.value(), year, last, base, now.published, now.unrounded)
+  }
+
+  provisions.settles_as_usual_or_is_held(year, last, base, proposed)
+  provisions.publishes_on_step_unless_held(
+    year,
+    last,
+    lowest_ceiling(provisions.ceilings, year) else last,
+  )
+  rational.zero_changes_nothing(now.published)
+  if now.published != now.unrounded {
+    rational.minus_keeps_order(now.unrounded, base, last)
+    rational.minus_keeps_order(last, now.unrounded, last)
+  }
 }
 
 proof fn promises_bound_the_lead(

@@ -44,21 +44,20 @@ pub fn Provisions.settle(
   unrounded = @lift(year, base, capped)
   published = @publish(year, last, unrounded)
   promise: Reason = if @has_minimum_rise(year) { :minimum_rise } else { :protected }
-  if @ceiling(year) is some(limit) {
-    // Protection and minimum rises beat a ceiling, but only as far as the published figure needs.
-    most = @publish(year, last, limit)
-    is_beaten = limit.is_below(most)
-    if most.is_below(published) or (limit.is_below(proposed) and not is_beaten) {
-      return Figure {
-        published: most,
-        unrounded: most,
-        reason: if is_beaten { promise } else { :ceiling },
-      }
-    }
-  }
-
   is_as_proposed = unrounded == capped and published == @round(capped)
-  Figure { published, unrounded, reason: if is_as_proposed { reason } else { promise } }
+  usual_reason = if is_as_proposed { reason } else { promise }
+  limit = @ceiling(year) else return Figure { published, unrounded, reason: usual_reason }
+
+  // Protection and minimum rises beat a ceiling, but only as far as the published figure needs.
+  most = @publish(year, last, limit)
+  is_beaten = limit.is_below(most)
+  is_held = most.is_below(published) or (limit.is_below(proposed) and not is_beaten)
+  allowed = published.min(most)
+  Figure {
+    published: allowed,
+    unrounded: unrounded.min(limit.max(allowed)),
+    reason: if not is_held { usual_reason } else if is_beaten { promise } else { :ceiling },
+  }
 }
 
 pub data Ceiling { limit: Fraction, span: Span = years.always }
@@ -173,8 +172,8 @@ pub spec fn Provisions.holds_still(self, year: Year) -> Bool {
 }
 
 // What these provisions make of a proposal. If it's above the ceiling, the ceiling takes its place.
-// Promises then lift the unrounded figure as usual, except where the ceiling itself would keep
-// them, or where that would publish more than they need.
+// Promises then lift it as usual, but no more is published than the ceiling would be, and the
+// unrounded figure stops at the higher of that and the ceiling.
 pub spec fn Provisions.settled(
   self,
   year: Year,
@@ -186,13 +185,8 @@ pub spec fn Provisions.settled(
 
   usual = @values(year, last, @lifted(year, base, @capped(year, proposed)))
   ceiling = lowest_ceiling(@ceilings, year) else return usual
-  most = @published(year, last, ceiling)
-  gets_ceiling = ceiling.is_below(proposed) and ceiling.is_at_least(most)
-  if gets_ceiling or most.is_below(usual.published) {
-    Values { published: most, unrounded: most }
-  } else {
-    usual
-  }
+  published = usual.published.min(@published(year, last, ceiling))
+  Values { published, unrounded: usual.unrounded.min(ceiling.max(published)) }
 }
 
 // An unrounded figure, along with what it's published as.
@@ -399,16 +393,28 @@ pub proof fn Provisions.settles_as_usual_or_is_held(
   proposed: Rational,
 ) {
   spec now = @settled(year, last, base, proposed)
+  spec lifted = @lifted(year, base, @capped(year, proposed))
   spec is_held = lowest_ceiling(@ceilings, year) is some(ceiling)
-    and ceiling.is_below(@lifted(year, base, proposed))
+    and ceiling.is_below(lifted)
     and now.published == @published(year, last, ceiling)
     and now.published.is_at_least(ceiling)
-    and now.unrounded == now.published
-  claim is_held or now == @values(year, last, @lifted(year, base, @capped(year, proposed)))
+    and (now.unrounded == now.published
+      or (@is_protected
+        and now.published == last
+        and now.unrounded == lifted
+        and lifted.is_below(last)))
+  claim is_held or now == @values(year, last, lifted)
 
   @publishes_the_ceiling_at_least(year, last)
   if lowest_ceiling(@ceilings, year) is some(limit) {
-    @publishing_keeps_order(year, last, limit, @lifted(year, base, @capped(year, proposed)))
+    most = @published(year, last, limit)
+    @publishing_keeps_order(year, last, limit, lifted)
+    @publishing_keeps_order(year, last, lifted, limit)
+    @publishes_on_step_unless_held(year, last, limit)
+    if @rounded(most) == most and limit.is_below(lifted) and lifted.is_below(most) {
+      @publishes_no_more_for_a_lower_step(year, last, limit, most)
+      @publishing_keeps_order(year, last, most, lifted)
+    }
   }
 }
 

@@ -144,12 +144,12 @@ test "protection, a minimum rise and a freeze each beat a ceiling" {
     == "105 ceiling, 108 on 107.1 minimum rise, 105 ceiling"
 }
 
-test "a ceiling cuts the hidden base, unless it would break a promise about the published figure" {
+test "a ceiling cuts the hidden base, but not below what a promise publishes" {
   lines = "value 105 unrounded 105.3; {each(with_hidden_base)}; round nearest 1"
   expect history("{lines}; protected; ceiling 105", [10]) == "105 ceiling"
-  expect history("{lines}; protected; ceiling 104", [10]) == "105 on 105.3 protected"
+  expect history("{lines}; protected; ceiling 104", [10]) == "105 protected"
   expect history("{lines}; minimum rise 2; ceiling 107", [10]) == "107 ceiling"
-  expect history("{lines}; minimum rise 2; ceiling 106", [10]) == "107 on 107.3 minimum rise"
+  expect history("{lines}; minimum rise 2; ceiling 106", [10]) == "107 minimum rise"
 }
 
 test "an amount passes its ceiling by no more than was promised, whatever its index does" {
@@ -157,6 +157,11 @@ test "an amount passes its ceiling by no more than was promised, whatever its in
   change = each(-50, 10)
   expect history("value 118; {lines}", [change]) == "118 protected"
   expect history("value 110 unrounded 130; {lines}", [change]) == "110 protected"
+}
+
+test "a ceiling doesn't raise a hidden base to the figure that protection holds above it" {
+  lines = "value 118 unrounded 117; {each(with_hidden_base)}; round up 5; protected; ceiling 100"
+  expect history(lines, [each(-50, 10)]) == "118 on 117 protected"
 }
 
 test "a protected base can't take an amount past its ceiling, and is ignored from a rounded figure" {
@@ -191,9 +196,10 @@ test "a catch-up stops at the ceiling, though protection holds the unfrozen figu
 }
 
 test "a catch-up doesn't cut a base that protection holds above the ceiling" {
-  lines = "value 100 unrounded 100.3; grow from unrounded by cpi; round nearest 1; protected"
+  (value, in_2026) = each(("100", "100"), ("101", "101 on 100.3"))
+  lines = "value {value} unrounded 100.3; grow from unrounded by cpi; round nearest 1; protected"
   expect history("{lines}; freeze 2025; ceiling 100 in 2026; catch up in 2026", [20, -5])
-    == "100 on 100.3 frozen, 100 on 100.3 protected"
+    == "{value} on 100.3 frozen, {in_2026} protected"
 }
 
 test "an unfrozen base meets its ceiling as it would have, by what it would have published" {

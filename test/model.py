@@ -167,14 +167,13 @@ def model(amounts, changes, rounds):
         base = last["unrounded" if amount.terms else amount.basis]
 
         def settle(proposed, is_caught_up=False):
-            usual = publish(amount.lift(min(proposed, ceiling), base, year), is_caught_up)
-            if max(proposed, usual["rounded"]) <= ceiling:
-                return usual
-            if amount.lift(0, last["rounded"], year) <= ceiling:
-                return dict(rounded=ceiling, unrounded=ceiling, why=["ceiling"])
-            promised = publish(0)["rounded"]
-            held = usual["unrounded"] if usual["rounded"] == promised else promised
-            return dict(rounded=promised, unrounded=held, why=["protected", "minimum"])
+            lifted = amount.lift(min(proposed, ceiling), base, year)
+            now = publish(lifted, is_caught_up)
+            if max(proposed, now["rounded"]) > ceiling:
+                if amount.lift(0, last["rounded"], year) <= ceiling:
+                    return dict(rounded=ceiling, unrounded=ceiling, why=["ceiling"])
+                now = dict(rounded=publish(0)["rounded"], why=["protected", "minimum"])
+            return now | dict(unrounded=min(lifted, max(ceiling, now["rounded"])))
 
         if amount.terms:
             return settle(derived)
