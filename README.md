@@ -191,10 +191,11 @@ The proofs start from the rules and index changes as they've been read, and stop
 **Proved of catch-ups:**
 
 - A catch-up never cuts the unrounded figure, and gives nothing to an amount that has never been frozen.
-- If an amount grows from its unrounded base, a catch-up never takes that base past where it would be with no freezes.
-- If it grows from its rounded figure, a catch-up never cuts what's published or takes it past what would be published with no freezes. A full one gives exactly that, or its ceiling if that's lower, unless the amount is already ahead.
+- The unfrozen figure is exactly where the amount would be with none of its freezes, however its rule is edited between runs, given the same edits.
+- A catch-up never takes the published figure, or the one that the amount grows from, past where it would be with no freezes. That too holds however the rule is edited.
+- If it grows from its rounded figure, and its rule isn't edited, a catch-up never cuts what's published. A full one gives exactly what would be published with no freezes, or its ceiling if that's lower, unless the amount is already ahead.
 
-These are proved a year at a time from an amount's first year or its latest set figure, for a rule that isn't edited between runs. Catching up from figures that an earlier release saved is only tested.
+These are proved a year at a time from an amount's first year or its latest set figure. Catching up from figures that an earlier release saved is only tested.
 
 **Proved of saving:** the text that's saved reads back as exactly the figures and costs that were saved, and the same rules don't refuse it. It's refused by rules that disagree with it on whether an amount was in force. It records just what the rules said of each year so far, and is otherwise refused exactly when a line that names its years says something else of one of them. Which amount and year the message names is only tested, and so is what an earlier release's file rules out. Stopping in any year and carrying on from that text gives every year the same figures, shortfalls and costs as one long run, if all three runs finish and use the same rules, indices and release. A file that an earlier release saved can give a different catch-up. The command saves the last year that it worked out, and carries on from the state that it read. That the file survives a crash is only tested.
 

@@ -1,8 +1,9 @@
 // What a catch-up can never do. `Growth.next` is proved to meet `leads_to`, so this holds of it.
-import ./figure { Figure, Figures }
+import ./figure { Figure, Figures, Values }
 import ./growth { Growth }
 import ./provisions { Provisions }
 import ./rational { Rational }
+import ./rounding
 import ./rule { Factors, Rule }
 import ./unfrozen
 import ./years { Year }
@@ -74,8 +75,8 @@ pub proof fn tracks_an_unfrozen_twin(
   claim tracks(now, twin_now)
 }
 
-// The shortfall is the program's own record, so this checks it against the same rule without its
-// freezes.
+// Whatever the rule was before, a catch-up takes neither the figure that the amount grows from nor
+// the published one past the twin's.
 pub proof fn never_passes_an_unfrozen_twin(
   rule: Growth,
   provisions: Provisions,
@@ -86,25 +87,75 @@ pub proof fn never_passes_an_unfrozen_twin(
   twin_last: Figure,
   twin_now: Figure,
 ) {
-  require rule.basis == :unrounded, tracks(last, twin_last)
+  require tracks(last, twin_last), not provisions.holds_still(year)
   require rule.leads_to(provisions, year, last, factor, now)
   require rule.leads_to(Provisions { ..provisions, freezes: [] }, year, twin_last, factor, twin_now)
 
-  spec indexed = rule.indexed(provisions, year, last.values(), factor).unrounded
-  claim tracks(now, twin_now)
-  claim provisions.holds_still(year)
-    or indexed.max(twin_now.unrounded.value()).is_at_least(now.unrounded.value())
+  spec ordinary = rule.indexed(provisions, year, last.values(), factor)
+  spec twin = twin_now.values()
+  claim rule.base(ordinary).max(rule.base(twin)).is_at_least(rule.base(now.values()))
+  claim ordinary.published.max(twin.published).is_at_least(now.published.value())
 
-  gives_nothing_without_a_freeze(
-    rule,
-    Provisions { ..provisions, freezes: [] },
-    year,
-    twin_last,
-    factor,
-    twin_now,
-  )
-  if not provisions.holds_still(year) {
-    gives_the_shortfall_at_most(rule, provisions, year, last, factor, now)
+  never_frozen = Provisions { ..provisions, freezes: [] }
+  gives_nothing_without_a_freeze(rule, never_frozen, year, twin_last, factor, twin_now)
+  prove twin == rule.indexed(provisions, year, twin_last.values(), factor)
+  gives_the_shortfall_at_most(rule, provisions, year, last, factor, now)
+  if now.values() != ordinary {
+    (before, base, aim) =
+      (last.published.value(), rule.base(last.values()), provisions.capped(year, rule.base(twin)))
+    prove ordinary.unrounded.is_below(aim)
+      and now.published.value() == provisions.published(year, before, now.unrounded.value())
+    provisions.settles_as_usual_or_is_held(year, before, base, base.times(factor))
+    prove ordinary.published == provisions.published(year, before, ordinary.unrounded)
+    provisions.publishing_keeps_order(year, before, aim, now.unrounded.value())
+    prove ordinary.published.max(provisions.rounded(aim))
+        .is_at_least(provisions.published(year, before, aim)) by {
+      only_rounding_publishes_more(provisions, year, before, ordinary.unrounded, aim)
+    }
+
+    aim_rounds_to_no_more(rule, provisions, year, twin_last.values(), factor)
+  }
+}
+
+proof fn only_rounding_publishes_more(
+  provisions: Provisions,
+  year: Year,
+  last: Rational,
+  low: Rational,
+  high: Rational,
+) {
+  require high.is_at_least(low)
+  claim provisions.published(year, last, low)
+    .max(provisions.rounded(high))
+    .is_at_least(provisions.published(year, last, high))
+
+  if provisions.rounding is some(to) {
+    rounding.keeps_order(high, low, to.direction, to.step.value())
+  }
+}
+
+// What a catch-up aims for is never rounded to more than the twin publishes.
+proof fn aim_rounds_to_no_more(
+  rule: Growth,
+  provisions: Provisions,
+  year: Year,
+  last: Values,
+  factor: Rational,
+) {
+  spec twin = rule.indexed(provisions, year, last, factor)
+  spec aim = provisions.capped(year, rule.base(twin))
+  claim twin.published.is_at_least(provisions.rounded(aim))
+
+  base = rule.base(last)
+  provisions.settles_as_usual_or_is_held(year, last.published, base, base.times(factor))
+  provisions.settles_on_step_unless_held(year, last.published, base, base.times(factor))
+  provisions.publishes_the_ceiling_at_least(year, last.published)
+  if provisions.rounding is some(to) {
+    step = to.step.value()
+    rounding.keeps_order(rule.base(twin), aim, to.direction, step)
+    if twin.unrounded.is_at_least(aim) {
+      rounding.keeps_order(twin.unrounded, aim, to.direction, step)
+    }
   }
 }
 
