@@ -36,3 +36,12 @@ expect read("year,cpi\n2025,-100") fails Mistake {
 
 expect read("year,cpi\n2025,1,5") fails csv.ParseError { kind: :wrong_cell_count, .. }
 expect read("year,cpi, cpi\n2025,1,5") fails csv.ParseError { kind: :duplicate_column, .. }
+
+expect read("year,cpi,\n2025,2,\n2026,1,7\n") fails Mistake {
+  line: 3,
+  message: "column 3 has no name, so its cells have to be blank",
+}
+
+test "a wholly blank column needs no name" {
+  expect read("year,,cpi, \n2025, ,2,\n").factors(2025)["cpi"] == number("1.02")
+}
