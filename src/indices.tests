@@ -45,3 +45,17 @@ expect read("year,cpi,\n2025,2,\n2026,1,7\n") fails Mistake {
 test "a wholly blank column needs no name" {
   expect read("year,,cpi, \n2025, ,2,\n").factors(2025)["cpi"] == number("1.02")
 }
+
+test "every cell that isn't blank can be found by its column's name, or else its line is refused" {
+  names: List<Text> = [each("cpi", "", " "), each("pay", "", "\"\"", "\u{a0}")]
+  cells: List<Text> = [each("1", "", " "), each("7", "0", "n/a", "")]
+  text = "year,{names.join(",")}\n2025,,\n2026,{cells.join(",")}"
+  is_named = names.map(name => name.bytes.any(byte => byte.is_letter()))
+  filled = [0, 1].filter(at => not cells[at].is_blank())
+  if filled.first_where(at => not is_named[at]) is some(at) {
+    message = "column {at + 2} has no name, so its cells have to be blank"
+    expect read(text) fails Mistake { line: 3, message }
+  } else if not cells.has("n/a") {
+    expect read(text).factors(2026).keys() == filled.map(at => names[at])
+  }
+}
