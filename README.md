@@ -16,7 +16,7 @@ It exits with 0 after a report, even if thresholds have crossed. It exits with 1
 
 ## The indices
 
-A CSV file with a row for each year, and a column for each index. A cell is the change, in percent, that takes the year before to that year. It may be blank if no rule needs it.
+A CSV file with a row for each year, and a column for each index. A cell is the change, in percent, that takes the year before to that year. It may be blank if no rule needs it. In a column with no name it has to be, so a decimal comma can't spill into one.
 
     year,cpi,earnings
     2025,1.7,4.1

@@ -1,5 +1,6 @@
 // The yearly changes in each index, which staff supply as a CSV file of percentages.
 import csv
+import unicode
 import ./fraction { Fraction }
 import ./line { Mistake }
 import ./rule { Factors }
@@ -27,6 +28,7 @@ pub fn read(text: Str) -> Indices {
   while reader.next() {
     if reader.row.all(cell => cell.is_blank()) { continue }
     line = reader.line
+    refuse_nameless_cells(line, reader.names, reader.row)
     year = years.read(reader.row[0].trim())
       else fail Mistake { line, message: "expected a year from 1 to 9999" }
     if by_year.has(year) {
@@ -37,6 +39,18 @@ pub fn read(text: Str) -> Indices {
   }
 
   Indices { by_year }
+}
+
+// No rule could use such a cell, and it may be the end of a number that has a decimal comma.
+fn refuse_nameless_cells(line: Int, names: [Text], row: [Text]) {
+  for column, cell in row {
+    if not cell.is_blank() and unicode.trim(names[column]).is_empty() {
+      fail Mistake {
+        line,
+        message: "column {column + 1} has no name, so its cells have to be blank",
+      }
+    }
+  }
 }
 
 fn read_factors(line: Int, names: [Text], row: [Text]) -> Factors {
