@@ -28,6 +28,11 @@ expect_exit 0 "$PROGRAM" budget.rules indices.csv --from 2025.json --to 2026
 sed -n '/^    Schedule for 2026/,/^$/p' "$(dirname "$0")"/../README.md | sed 's/^    //' > shown
 sed '/^$/q' out | diff shown -
 
+# Saving over the report's own file would lose the report.
+expect_exit 2 "$PROGRAM" benefits.rules indices.csv --save out
+expect_text err '--save would replace out, which the report is being sent to'
+[ ! -s out ]
+
 expect_exit 2 "$PROGRAM" missing indices.csv
 expect_text err 'no such file or folder'
 
