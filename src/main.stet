@@ -34,6 +34,8 @@ table Cause    | exit_code: u8 {
 
 data Failure { cause: Cause, message: Text }
 
+fn report_path() -> Path { "/dev/stdout" }
+
 fn bad_input(message: Str) -> Failure { Failure { cause: :bad_input, message } }
 
 // Reads a file and parses it, and names the file in any failure.
@@ -66,6 +68,9 @@ fn uprate(options: Options) {
   claim before save(_, state, _) {
     last saved.with_decisions returned kept and identical(state, kept)
   }
+
+  // A save never takes the place of the report.
+  claim before io.save(path, _, _) { io.is_same_file(path, report_path()) returned false }
 
   claim before print(_, shown) {
     last run_years returned states and identical(shown, states[..])

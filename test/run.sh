@@ -28,10 +28,28 @@ expect_exit 0 "$PROGRAM" budget.rules indices.csv --from 2025.json --to 2026
 sed -n '/^    Schedule for 2026/,/^$/p' "$(dirname "$0")"/../README.md | sed 's/^    //' > shown
 sed '/^$/q' out | diff shown -
 
-# Saving over the report's own file would lose the report.
-expect_exit 2 "$PROGRAM" benefits.rules indices.csv --save out
-expect_text err '--save would replace out, which the report is being sent to'
-[ ! -s out ]
+# Saving over the report's own file would lose the report, whatever that file is called.
+mkdir folder
+ln out hard_link
+ln -s out symbolic_link
+for path in out ./out "$PWD/out" folder/../out hard_link symbolic_link /dev/stdout /dev/fd/1; do
+  expect_exit 2 "$PROGRAM" benefits.rules indices.csv --save "$path"
+  expect_text err "--save would replace $path, which the report is being sent to"
+  [ ! -s out ]
+  [ ! -s hard_link ]
+done
+
+# That's said first, though the shell has emptied an input.
+expect_exit 2 "$PROGRAM" benefits.rules indices.csv --from out --save out
+
+# Reports that were being added to are kept.
+cp report.txt reports
+expect_exit 2 sh -c '"$PROGRAM" benefits.rules indices.csv --save reports >> reports'
+cmp report.txt reports
+
+# Any other file is saved, wherever the report goes.
+"$PROGRAM" benefits.rules indices.csv --to 2025 --save piped.json | cat > /dev/null
+cmp 2025.json piped.json
 
 expect_exit 2 "$PROGRAM" missing indices.csv
 expect_text err 'no such file or folder'
