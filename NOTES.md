@@ -39,7 +39,7 @@
 - An ended amount's name may be used again, by giving it a later `begins` under `--from`. It opens afresh, with no protection from its old figure. Its old cost is under `ended amounts` until it begins, and in its own row from then on.
 - An amount that's deleted from the rules takes its cost to date out of the total for all payments, with no warning.
 - A run that's refused prints no report and saves nothing.
-- `--save` can't name an input, including the `--from` file, so repeating a command never uprates twice. It replaces any other file.
+- `--save` can't name an input, including the `--from` file, so repeating a command never uprates twice. Nor can it name whatever the report is being sent to, even a pipe or /dev/null. It replaces any other file.
 - With `--from`, a `value` line is ignored unless its amount begins after the saved year, and an edited rule applies only to the years that follow. So a `set` that the saved figures already had isn't judged again against protection and minimum rises. It's still refused if it's above a ceiling for its year.
 - With `--from`, a new line for a saved year is refused even if it would have changed no figure.
 - In a file from an earlier release that has no `unfrozen_published` for an amount, its unfrozen figure is the figure that it grows from plus its saved shortfall. In the oldest, that shortfall left out the frozen years' rounding.

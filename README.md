@@ -12,7 +12,7 @@ That prints [example/report.txt](example/report.txt). To go a year at a time, sa
     tmp/main example/benefits.rules example/indices.csv --to 2025 --save tmp/2025.json
     tmp/main example/benefits.rules example/indices.csv --from tmp/2025.json
 
-It exits with 0 after a report, even if thresholds have crossed. It exits with 1 for a mistake in the input, 2 for a wrong option or a file that can't be read, and 3 if it can't write.
+It exits with 0 after a report, even if thresholds have crossed. It exits with 1 for a mistake in the input, 2 for a wrong option or a file that can't be read, and 3 if it can't write. A `--save` that names an input, or the file that the report is being sent to, is a wrong option.
 
 ## The indices
 
@@ -197,7 +197,7 @@ The proofs start from the rules and index changes as they've been read, and stop
 
 These are proved a year at a time from an amount's first year or its latest set figure. Catching up from figures that an earlier release saved is only tested.
 
-**Proved of saving:** the text that's saved reads back as exactly the figures and costs that were saved, and the same rules don't refuse it. It's refused by rules that disagree with it on whether an amount was in force. It records just what the rules said of each year so far, and is otherwise refused exactly when a line that names its years says something else of one of them. Which amount and year the message names is only tested, and so is what an earlier release's file rules out. Stopping in any year and carrying on from that text gives every year the same figures, shortfalls and costs as one long run, if all three runs finish and use the same rules, indices and release. A file that an earlier release saved can give a different catch-up. The command saves the last year that it worked out, and carries on from the state that it read. That the file survives a crash is only tested.
+**Proved of saving:** the text that's saved reads back as exactly the figures and costs that were saved, and the same rules don't refuse it. It's refused by rules that disagree with it on whether an amount was in force. It records just what the rules said of each year so far, and is otherwise refused exactly when a line that names its years says something else of one of them. Which amount and year the message names is only tested, and so is what an earlier release's file rules out. Stopping in any year and carrying on from that text gives every year the same figures, shortfalls and costs as one long run, if all three runs finish and use the same rules, indices and release. A file that an earlier release saved can give a different catch-up. The command saves the last year that it worked out, and carries on from the state that it read. It saves only after the system has said that the file isn't the one that the report is being sent to. That the file survives a crash is only tested.
 
 **Partly proved:**
 

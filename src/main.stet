@@ -78,6 +78,7 @@ fn uprate(options: Options) {
 
   claim if succeeds and options.save is not none { save returned _ }
 
+  if options.save is some(file) { refuse_saving_over_report(file) }
   scheme = load(options.rules, rules_file.read)
   changes = load(options.indices, indices.read)
   states = run_years(options, scheme, changes) catch e {
@@ -96,6 +97,21 @@ fn uprate(options: Options) {
   }
 
   print(scheme, states)
+}
+
+fn refuse_saving_over_report(file: cli.File) {
+  claim if succeeds { io.is_same_file(file.path(), report_path()) returned false }
+
+  is_report = io.is_same_file(file.path(), report_path()) catch e {
+    fail Failure { cause: :cannot_write, message: "{e.unquoted()}" }
+  }
+
+  if is_report {
+    fail Failure {
+      cause: :cannot_start,
+      message: "--save would replace {file.path()}, which the report is being sent to",
+    }
+  }
 }
 
 fn run_years(options: Options, scheme: Scheme, changes: Indices) -> List<State> {
