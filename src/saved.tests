@@ -131,3 +131,14 @@ test "an earlier release's unfrozen base and published figure are both used afte
   now = run(scheme, indices.read("year,cpi\n2026,2.2"), state, 2026)[1].figures["a"]
   expect now.unrounded == number(expected)
 }
+
+// It has each kind of decision, and an unfrozen figure of 115 on 114.688.
+const with_each_decision: [u8] = embed "golden/decisions.json"
+
+test "a file's decisions are read as they were saved" {
+  text = with_each_decision.utf8_lossy()
+  lines = "set 110 in 2025; catch up 50% in 2026; freeze 2027; minimum rise 1% in 2025-2027"
+  scheme = scheme_of("{lines}; minimum rise 2 in 2026; ceiling 150 in 2025-2027")
+  expect write(with_decisions(read(text, scheme), scheme)) == text
+  expect read(text, scheme_of("ceiling 149 in 2025")) fails :ignored("a", _)
+}
