@@ -110,11 +110,7 @@ fn first_year_without(
 
   if line.span == years.always { return none }
   span = try years_run(line, rule, start, saved)
-  for year in span.first..span.last + 1 {
-    invariant every done: Year {
-      if span.first <= done < year { not evidence.is_against(line.action, done, saved) }
-    }
-
+  for year in span.first..=span.last {
     if evidence.rules_out(line.action, year, saved) { return year }
   }
 

@@ -72,7 +72,6 @@ pub proof fn published_figure_stays_near(
     }
 
     a_ceiling_adds_no_lead(provisions, year, before, base(rule, last), proposed)
-    rational.zero_changes_nothing(published)
   } else if rule.provisions.rounding is some(to) {
     promises_bound_the_lead(
       rule.provisions,
