@@ -92,7 +92,7 @@ Then `tmp/main example/budget.rules example/indices.csv --from tmp/2025.json --t
     upper_earnings_limit     128      128       0  frozen
 
 - **An amount that begins** opens with its `value` or formula, and is in no table before then. That year it gets no rise and needs no index, but its drift and cost count.
-- **An amount that has ended** is listed once more, and needs no index. Its cost to date stays in the total, in a row for all `ended amounts`. Leave it in the rules, since deleting it drops that cost.
+- **An amount that has ended** is listed once more, and needs no index. Its cost to date stays in the total, in a row for all `ended amounts`. Leave it in the rules, since deleting it drops that cost with no warning.
 - **A set figure** becomes the published, unrounded, never rounded and unfrozen figure, even between steps, so earlier freezes leave nothing to catch up. It needs no index, and what derives from it uses it that same year. Afterward the amount grows from it, or returns to its formula, with its usual protection and minimum rises. If it falls short of either of those, judged on last year's published figure, a run that reaches its year is refused.
 - **Two thresholds** are compared only while both are in force, though an order still passes through one that isn't.
 
@@ -110,6 +110,10 @@ With `--from`, the rules and the saved figures have to agree on whether each amo
 For those that were, a `set`, `freeze`, `catch up`, `minimum rise ... in` or `ceiling ... in` that covers the saved year or an earlier one is refused, unless the rules that saved the figures said the same for those years. The message names the amount and the earliest such year. Run again from before that year.
 
 You may remove old lines, change a span's later years, and end `minimum rise 3%` by adding `in 2025-2026`. Any other edit applies only to the years after the saved one. **Revising the index of the saved year or an earlier one changes nothing,** and gives no warning. To apply it, run again from before its year.
+
+**"The rules that saved the figures" are those of the run that wrote the file.** So a line that's removed before one save can't be put back after it.
+
+**A change of base takes back nothing that an earlier catch-up gave.** So a published 144 on an unrounded 144 may then grow to 148, where the never frozen 144 on 143.576 gives 147.
 
 **A file from an earlier release doesn't record its rules.** A line is then refused only if the saved year's figure and "why" rule it out: a `set` or `freeze` that they don't show, a `catch up` when the amount was set or frozen, or a `ceiling` that it's above with no freeze or promise. Any other line for the saved year or an earlier one is ignored without warning.
 
