@@ -1,5 +1,5 @@
 import ./figure { Figure }
-import ./helpers { number }
+import ./tests/helpers { number }
 
 fn value_of(terms: [Term], constant: Str = "0") -> Text {
   var figures = Figures()

@@ -1,4 +1,4 @@
-import ./helpers { number }
+import ./tests/helpers { number }
 
 test "a spreadsheet's export is read, with its years in any order" {
   indices = read("\u{feff}Year, cpi, earnings\r\n2026, -0.1,\r\n2025,1.7%,+4\r\n,,\r\n")

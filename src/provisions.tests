@@ -1,4 +1,4 @@
-import ./helpers { number }
+import ./tests/helpers { number }
 
 // These round down to a whole number, which is where a promise is likeliest to be lost.
 fn published(provisions: Provisions, last: Str, unrounded: Str, year: Year = 2025) -> Text {

@@ -1,23 +1,21 @@
-import ./helpers { number }
-import ./indices
 import ./rules_file
+import ./tests/helpers { number, scheme_of, states_of }
+
+const three_thresholds = """
+  amount low
+    value 10
+    grow from rounded by cpi
+  amount high
+    derive 20.4
+    round down 1
+  amount floor
+    derive 15
+  """
 
 // From 2025 on, low is 20, 20, 40, 40 and 10.
 fn crossings_by_year(orders: Str) -> List<Text> {
-  scheme = rules_file.read("""
-    start 2024
-    {orders}
-    amount low
-      value 10
-      grow from rounded by cpi
-    amount high
-      derive 20.4
-      round down 1
-    amount floor
-      derive 15
-    """)
-  changes = indices.read("year,cpi\n2025,100\n2026,0\n2027,100\n2028,0\n2029,-75")
-  states = uprating.run(scheme, changes, uprating.start(scheme), 2029)
+  lines = "derive 0; {orders}; {three_thresholds}"
+  (scheme, states) = (scheme_of(lines), states_of(lines, [100, 0, 100, 0, -75]))
   List.filled_by(5, at => crossings(scheme, states[at], states[at + 1]).lines()[1..].join("; "))
 }
 
@@ -50,7 +48,7 @@ test "a threshold that has passed one further along its chain is reported too" {
 expect crossings_by_year("")[2] == "not checked, since the rules have no 'order' line"
 
 test "a published figure is printed with all its digits" {
-  rule = rules_file.read("start 2024\namount a\nderive 1\nround up 10").rules["a"]
+  rule = scheme_of("derive 1; round up 10").rules["a"]
   expect ["120", "120.5", "120.125"].map(text => exactly(number(text), rule))
     == ["120", "120.50", "120.125"]
 }

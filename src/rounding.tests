@@ -1,4 +1,4 @@
-import ./helpers { number }
+import ./tests/helpers { number }
 
 fn rounded_text(exact: Str, direction: Direction, step: Str) -> Text {
   "{Rounding { direction, step: number(step) }.apply(number(exact))}"

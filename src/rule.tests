@@ -1,49 +1,22 @@
-import ./helpers { number }
-import ./rounding { Rounding }
-import ./years { Span }
+import ./tests/helpers { history, number, states_of, summary }
 
-// Follows half of a source from 2024 on, rounding up to a whole number.
-fn halves(source_values: [Str], provisions: Provisions) -> Text {
-  rule = Rule {
-    method: :derived(Formula {
-      terms: [Term { factor: number("0.5"), basis: :rounded, source: "adult" }],
-    }),
-    provisions: Provisions {
-      ..provisions,
-      rounding: Rounding { direction: :up, step: number("1") },
-    },
-  }
+// In the years from 2024, the source is 101, 90 and 110.
+const half = "derive rounded source / 2; round up 1"
+const source = "amount source; derive 101; set 90 in 2025; set 110 in 2026"
 
-  var figures = List<Figure>()
-  for at, value in source_values {
-    var sources = Figures()
-    sources["adult"] = Figure {
-      published: number(value),
-      unrounded: number(value),
-      reason: :indexed,
-    }
-
-    now = if figures.last() is some(last) {
-      rule.next(2024 + at, last, Factors(), sources)
-    } else {
-      rule.first(sources)
-    }
-
-    figures.push(now)
-  }
-
-  figures.map(now => "{now.published} {now.reason.label}").join(", ")
+test "a derived amount opens with its formula's value, rounded by its rule" {
+  expect summary(states_of("{half}; {each("", "protected")}; {source}", [])[0])
+    == "51 on 50.5 opening value"
 }
 
 test "a derived amount follows its source down, unless it's protected" {
-  expect halves(["101", "90", "110"], Provisions {}) == "51 opening value, 45 derived, 55 derived"
-  expect halves(["101", "90", "110"], Provisions { is_protected: true })
-    == "51 opening value, 51 protected, 55 derived"
+  expect history("{half}; {source}", [0, 0]) == "45 derived, 55 derived"
+  expect history("{half}; protected; {source}", [0, 0]) == "51 on 50.5 protected, 55 derived"
 }
 
 test "after a freeze, a derived amount goes straight back to its formula" {
-  provisions = Provisions { freezes: [Span { first: 2025, last: 2025 }] }
-  expect halves(["100", "110", "120"], provisions) == "50 opening value, 50 frozen, 60 derived"
+  lines = "{half}; freeze 2025; amount source; derive 100; set 110 in 2025; set 120 in 2026"
+  expect states_of(lines, [0, 0]).map(summary) == ["50 opening value", "50 frozen", "60 derived"]
 }
 
 test "a missing index isn't taken as no change" {

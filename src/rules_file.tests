@@ -1,4 +1,4 @@
-import ./helpers { number }
+import ./tests/helpers { number, scheme_of }
 import ./years { Span }
 
 test "every kind of line is read" {
@@ -48,7 +48,7 @@ test "a file from Windows is read, and an amount rounds to the cent by default" 
 
 // The lines begin at line 3, under an amount named a.
 fn mistake_in(lines: Str) -> Text {
-  _ = read("start 2024\namount a\n{lines}") catch mistake { return "{mistake}" }
+  _ = scheme_of(lines) catch mistake { return "{mistake}" }
   "none"
 }
 
@@ -115,16 +115,16 @@ test "an amount's lines have to make sense together" {
     == "line 2: a derives from itself: a -> b -> a"
 }
 
-const growing = "value 100\ngrow from rounded by cpi"
+const indexed = "value 100\ngrow from rounded by cpi"
 
 test "a rule for the start year or an earlier one is refused" {
-  expect mistake_in("{growing}\nfreeze 25-27")
+  expect mistake_in("{indexed}\nfreeze 25-27")
     == "line 5: the year 25 isn't after the start year, 2024"
-  expect mistake_in("{growing}\nfreeze 2023-2025\ncatch up in 2026")
+  expect mistake_in("{indexed}\nfreeze 2023-2025\ncatch up in 2026")
     == "line 5: the year 2023 isn't after the start year, 2024"
-  expect mistake_in("{growing}\nfreeze 2025\ncatch up in 26")
+  expect mistake_in("{indexed}\nfreeze 2025\ncatch up in 26")
     == "line 6: the year 26 isn't after the start year, 2024"
-  expect read("amount a\n{growing}\nminimum rise 20% in 2024\nstart 2024") fails Mistake {
+  expect read("amount a\n{indexed}\nminimum rise 20% in 2024\nstart 2024") fails Mistake {
     line: 4,
     message: "the year 2024 isn't after the start year, 2024",
   }
@@ -163,7 +163,7 @@ test "a line that names a year is accepted just when that's after the start, whe
 
 test "a freeze after an order line doesn't land on the last amount" {
   expect mistake_in(
-    "{growing}\namount b\nvalue 200\ngrow from rounded by cpi\norder a < b\nfreeze 2025"
+    "{indexed}\namount b\nvalue 200\ngrow from rounded by cpi\norder a < b\nfreeze 2025"
   ) == "line 9: expected start, amount or order, since an 'order' line ends the amount above it"
 }
 
@@ -205,7 +205,7 @@ test "an amount ends once, in its first year or later" {
 test "a line can't start after an amount's last year, though its span may run past it" {
   year = each(2025, 2026, 2027)
   dated = each(dated_lines).replace("YEAR", "{year}")
-  expect mistake_in("{growing}\n{dated}\nends 2026")
+  expect mistake_in("{indexed}\n{dated}\nends 2026")
     == if year == 2027 { "line 5: the year 2027 is after a's last year, 2026" } else { "none" }
 }
 
@@ -229,7 +229,7 @@ test "a line has to start after an amount's first year" {
   year = each(2025, 2026, 2027)
   dated = each(dated_lines).replace("YEAR", "{year}")
   refused = "line 5: the year {year} isn't after a's first year, 2026"
-  expect mistake_in("{growing}\n{dated}\nbegins 2026")
+  expect mistake_in("{indexed}\n{dated}\nbegins 2026")
     == if year == 2027 { "none" } else { refused }
 }
 
@@ -241,7 +241,7 @@ test "a derived amount can't begin before a source, even with a value of its own
 }
 
 test "a figure is set once a year at most, and not when it's frozen or catches up" {
-  lines = "{growing}\nset 120 in 2026"
+  lines = "{indexed}\nset 120 in 2026"
   expect mistake_in("{lines}\nset 1 in 2028\nfreeze 2025\ncatch up in 2027") == "none"
   expect mistake_in("{lines}\nset 120 in 2026") == "line 6: this amount is already set in 2026"
   expect mistake_in("{lines}\nfreeze {each("2026", "2025-2026", "2025-2027")}")

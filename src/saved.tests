@@ -1,14 +1,19 @@
-import ./helpers { number }
-import ./indices
-import ./rules_file
-import ./uprating
+import ./tests/helpers { Percent, number, scheme_of, states_from, states_of, summary }
+
+const from_rounded = "value 100; grow from rounded by cpi"
+
+// Returns the last state of a run that carries on from a file.
+fn carried_on(file: [u8], lines: Str, changes: [Percent]) -> State {
+  scheme = scheme_of(lines)
+  states_from(read(file.utf8_lossy(), scheme), scheme, changes)[changes.size]
+}
 
 // Files like this one are on users' disks, and the proofs don't say how a number is spelled.
 const earlier_file: [u8] = embed "golden/saved.json"
 
 test "a file that an earlier release saved is read, and written back as it was" {
   text = earlier_file.utf8_lossy()
-  state = read(text, rules_file.read("start 2024\namount a\nderive 1"))
+  state = read(text, scheme_of("derive 1"))
   expect state.figures["a"].shortfall == number("-1/200")
   expect write(state) == text
 }
@@ -16,46 +21,33 @@ test "a file that an earlier release saved is read, and written back as it was" 
 // An amount that an earlier release saved at 100, with a shortfall of 3 that it never rounded.
 const unrounded_shortfall: [u8] = embed "golden/unrounded_shortfall.json"
 
-fn caught_up(lines: Str, change: Str) -> Text {
-  scheme = rules_file.read(
-    "start 2024\namount a\nvalue 100\ngrow from rounded by cpi\nfreeze 2025\ncatch up in 2026\n{lines}"
-  )
-  state = read(unrounded_shortfall.utf8_lossy(), scheme)
-  now = run(scheme, indices.read("year,cpi\n2026,{change}"), state, 2026)[1].figures["a"]
-  "{now.published} on {now.unrounded}, {now.reason.label}"
-}
+const catching_up = "{from_rounded}; freeze 2025; catch up in 2026"
 
 test "an earlier release's unfrozen figure is its published figure plus its shortfall" {
-  expect caught_up("round up 5", "1") == "105 on 101, indexed"
-  expect caught_up("round up 5", "2") == "110 on 110, catch-up"
+  expect summary(carried_on(unrounded_shortfall, "{catching_up}; round up 5", [1]))
+    == "105 on 101 indexed"
+  expect summary(carried_on(unrounded_shortfall, "{catching_up}; round up 5", [2]))
+    == "110 catch-up"
 }
 
 test "a catch-up doesn't cut an unrounded figure to an unfrozen one that's between steps" {
-  expect caught_up("round down 10\nprotected", "4") == "100 on 104, indexed"
+  expect summary(carried_on(unrounded_shortfall, "{catching_up}; round down 10; protected", [4]))
+    == "100 on 104 indexed"
 }
 
 test "an earlier release's unfrozen base of 102 is taken to have been published by its rule" {
   (step, expected) = each(("5", "200"), ("1", "204"))
-  lines = "round down {step}\nprotected\nceiling 100 in 2026\ncatch up in 2027"
-  scheme = rules_file.read("start 2024\namount a\nvalue 100\ngrow from unrounded by cpi\n{lines}")
-  state = read(unrounded_shortfall.utf8_lossy(), scheme)
-  states = run(scheme, indices.read("year,cpi\n2026,1\n2027,100"), state, 2027)
-  expect states[2].figures["a"].unrounded == number(expected)
+  lines = "value 100; grow from unrounded by cpi; round down {step}; protected"
+  state =
+    carried_on(unrounded_shortfall, "{lines}; ceiling 100 in 2026; catch up in 2027", [1, 100])
+  expect state.figures["a"].unrounded == number(expected)
 }
 
-fn scheme_of(lines: Str) -> Scheme {
-  rules_file.read(
-    "start 2024\namount a\nvalue 100\ngrow from rounded by cpi\n{lines.replace("; ", "\n")}"
-  )
-}
-
-fn in_2027(scheme: Scheme) -> State {
-  run(scheme, indices.read("year,cpi\n2025,0\n2026,0\n2027,0"), uprating.start(scheme), 2027)[3]
-}
+fn in_2027(lines: Str) -> State { states_of("{from_rounded}; {lines}", [0, 0, 0])[3] }
 
 // The amount, line and year that these lines are refused for, or "opens".
 fn verdict(state: State, lines: Str) -> Text {
-  _ = read(write(state), scheme_of(lines)) catch Mismatch(mismatch) {
+  _ = read(write(state), scheme_of("{from_rounded}; {lines}")) catch Mismatch(mismatch) {
     :ignored(name, first) = mismatch else fail mismatch
     return "{name} {decisions.keyword(first.action)} {first.year}"
   }
@@ -64,8 +56,8 @@ fn verdict(state: State, lines: Str) -> Text {
 }
 
 fn after_edit(before: Str, after: Str) -> Text {
-  scheme = scheme_of(before)
-  verdict(with_decisions(in_2027(scheme), scheme), after)
+  scheme = scheme_of("{from_rounded}; {before}")
+  verdict(with_decisions(in_2027(before), scheme), after)
 }
 
 test "a decision is judged by what it says of each year, however it's written" {
@@ -109,14 +101,14 @@ test "an earlier release's file refuses just the lines that its own year's figur
     ("", "set 1 in 2025; freeze 2026", "opens"),
     ("", "catch up in 2027; minimum rise 5 in 2027; ceiling 100 in 2027", "opens"),
   )
-  expect verdict(in_2027(scheme_of(before)), after) == expected
+  expect verdict(in_2027(before), after) == expected
 }
 
 test "an earlier release's file opens under the rules that saved it" {
   decided = each("", "freeze 2026-2028", "freeze 2025; catch up in 2027")
   promise = each("", "protected", "minimum rise 1 in 2025-2027")
   lines = each("{decided}; {promise}; ceiling 99 in 2026-2027", "{promise}; set 110 in 2027")
-  expect verdict(in_2027(scheme_of(lines)), lines) == "opens"
+  expect verdict(in_2027(lines), lines) == "opens"
 }
 
 // A frozen 100, which would have been 102 on 102.40. An earlier release saved it.
@@ -124,12 +116,8 @@ const unfrozen_base: [u8] = embed "golden/unfrozen_base.json"
 
 test "an earlier release's unfrozen base and published figure are both used after an edit" {
   (basis, expected) = each(("rounded", "104"), ("unrounded", "104.6528"))
-  scheme = rules_file.read(
-    "start 2024\namount a\nvalue 100\ngrow from {basis} by cpi\nround nearest 1\ncatch up in 2026"
-  )
-  state = read(unfrozen_base.utf8_lossy(), scheme)
-  now = run(scheme, indices.read("year,cpi\n2026,2.2"), state, 2026)[1].figures["a"]
-  expect now.unrounded == number(expected)
+  lines = "value 100; grow from {basis} by cpi; round nearest 1; catch up in 2026"
+  expect carried_on(unfrozen_base, lines, [2.2]).figures["a"].unrounded == number(expected)
 }
 
 // It has each kind of decision, and an unfrozen figure of 115 on 114.688.
@@ -138,7 +126,7 @@ const with_each_decision: [u8] = embed "golden/decisions.json"
 test "a file's decisions are read as they were saved" {
   text = with_each_decision.utf8_lossy()
   lines = "set 110 in 2025; catch up 50% in 2026; freeze 2027; minimum rise 1% in 2025-2027"
-  scheme = scheme_of("{lines}; minimum rise 2 in 2026; ceiling 150 in 2025-2027")
+  scheme = scheme_of("{from_rounded}; {lines}; minimum rise 2 in 2026; ceiling 150 in 2025-2027")
   expect write(with_decisions(read(text, scheme), scheme)) == text
-  expect read(text, scheme_of("ceiling 149 in 2025")) fails :ignored("a", _)
+  expect read(text, scheme_of("{from_rounded}; ceiling 149 in 2025")) fails :ignored("a", _)
 }

@@ -1,7 +1,7 @@
 import ./formula { Formula, Term }
 import ./growth { Growth }
-import ./helpers { number }
 import ./rule { Opening }
+import ./tests/helpers { number }
 
 fn indexed() -> Rule {
   Rule {
@@ -16,15 +16,15 @@ fn twice(source: Str) -> Rule {
   }
 }
 
-fn scheme_of(rules: [(Text, Rule)]) -> Scheme { Scheme(2024, Map.of_pairs(rules)) }
+fn link(rules: [(Text, Rule)]) -> Scheme { Scheme(2024, Map.of_pairs(rules)) }
 
 test "an amount uses this year's sources, even if they're written after it" {
-  scheme = scheme_of([("c", twice("b")), ("b", twice("a")), ("a", indexed())])
+  scheme = link([("c", twice("b")), ("b", twice("a")), ("a", indexed())])
   factors: Factors = Map.of_pairs([("cpi", number("1.1"))])
   figures = scheme.next_figures(2025, scheme.first_figures(), factors)
   expect scheme.names.map(name => "{name} {figures[name].published}") == ["c 440", "b 220", "a 110"]
 }
 
-expect scheme_of([("a", twice("b"))]) fails BadLink.unknown_source("a", "b")
-expect scheme_of([("a", twice("a"))]) fails BadLink.circle(["a"])
-expect scheme_of([("a", twice("b")), ("b", twice("a"))]) fails BadLink.circle(["a", "b"])
+expect link([("a", twice("b"))]) fails BadLink.unknown_source("a", "b")
+expect link([("a", twice("a"))]) fails BadLink.circle(["a"])
+expect link([("a", twice("b")), ("b", twice("a"))]) fails BadLink.circle(["a", "b"])

@@ -1,35 +1,23 @@
 import ./figure { Basis }
 import ./rule { MissingIndex }
-import ./rules_file
-
-const rules = """
-  start 2024
-  amount pension
-    value 100
-    grow from unrounded by cpi
-    round nearest 1
-  amount top_up
-    derive 110 - rounded pension
-  """
-
-fn top_ups(changes: Str, through: Year) -> List<Text> {
-  scheme = rules_file.read(rules)
-  states = run(scheme, indices.read("year,cpi\n{changes}"), start(scheme), through)
-  states.map(state => "{state.year}: {state.figures["top_up"].published}")
+import ./tests/helpers {
+  Percent, decade, either_growth, history, scheme_of, states_from, states_of, summary,
 }
 
-expect top_ups("2025,0.4\n2026,0.4\n2027,5", 2026) == ["2024: 10", "2025: 10", "2026: 9"]
-expect top_ups("2025,1\n2027,1", 2027) fails MissingIndex { index: "cpi", year: 2026 }
-expect top_ups("2025,10", 2025) == ["2024: 10", "2025: 0"]
-expect top_ups("2025,10\n2026,1", 2026) fails BelowZero { name: "top_up", year: 2026 }
+const top_up =
+  "derive 110 - rounded b; amount b; value 100; grow from unrounded by cpi; round nearest 1"
 
-// The published figures from 2025 to 2034, with cpi at 2, and then the last unrounded one.
-fn decade(lines: Str) -> Text {
-  scheme = rules_file.read("start 2024\namount a\nvalue 100\n{lines.replace("; ", "\n")}")
-  rows = List.filled_by(10, at => "{2025 + at},2")
-  states = run(scheme, indices.read("year,cpi\n{rows.join("\n")}"), start(scheme), 2034)
-  published = states[1..].map(state => "{state.figures["a"].published}")
-  "{published.join(" ")} on {states[10].figures["a"].unrounded.to_fixed(2)}"
+test "a run stops in the year that it's asked to, and needs an index for each until then" {
+  scheme = scheme_of(top_up)
+  cpi = indices.read("year,cpi\n2025,0.4\n2026,0.4\n2027,5\n2029,1")
+  expect run(scheme, cpi, start(scheme), 2026).map(state => "{state.year}: {summary(state)}")
+    == ["2024: 10 opening value", "2025: 10 derived", "2026: 9 derived"]
+  expect run(scheme, cpi, start(scheme), 2029) fails MissingIndex { index: "cpi", year: 2028 }
+}
+
+test "an amount may fall to zero, but not below it" {
+  expect history(top_up, [10]) == "0 derived"
+  expect history(top_up, [10, 1]) fails BelowZero { name: "a", year: 2026 }
 }
 
 test "a minimum rise of less than a step takes a figure ever further above its base" {
@@ -88,31 +76,11 @@ test "a set figure is judged on last year's published figure alone" {
   expect decade("{lines}; minimum rise 1 in 2027; set 0 in 2026").starts_with("100 0 5 ")
 }
 
-// Each year's state from 2025 on, for an amount named a, given each year's change in cpi.
-fn states_of(lines: Str, changes: [Int]) -> List<State> {
-  scheme = rules_file.read("start 2024\namount a\n{lines.replace("; ", "\n")}")
-  rows = List.filled_by(changes.size, at => "{2025 + at},{changes[at]}")
-  cpi = indices.read("year,cpi\n{rows.join("\n")}")
-  run(scheme, cpi, start(scheme), 2024 + changes.size)[1..]
-}
-
-// Each year's published figure, its unrounded one if that differs, and why.
-fn history(lines: Str, changes: [Int]) -> Text {
-  entries = states_of(lines, changes).map(state => {
-    now = state.figures["a"]
-    base = if now.unrounded == now.published { "" } else { " on {now.unrounded}" }
-    "{now.published}{base} {now.reason.label}"
-  })
-
-  entries.join(", ")
-}
-
-const growing: List<Text> = ["grow from rounded by cpi", "grow from unrounded by cpi"]
-const rising: List<Text> = growing + ["derive 500"]
+const rising: List<Text> = either_growth + ["derive 500"]
 const with_hidden_base: List<Text> = ["grow from unrounded by cpi", "derive 500"]
 
 test "what a ceiling holds back is lost" {
-  expect history("value 100; {each(growing)}; ceiling 105 in 2025-2026", [10, 10, 20])
+  expect history("value 100; {each(either_growth)}; ceiling 105 in 2025-2026", [10, 10, 20])
     == "105 ceiling, 105 ceiling, 126 indexed"
   expect history("derive 120; ceiling 105 in 2026", [0, 0, 0])
     == "120 derived, 105 ceiling, 120 derived"
@@ -129,7 +97,7 @@ test "a ceiling leaves an amount's first year alone" {
 }
 
 test "a ceiling is named only when it's passed before rounding" {
-  lines = "value 100; {each(growing)}; ceiling 105"
+  lines = "value 100; {each(either_growth)}; ceiling 105"
   expect history(lines, [5]) == "105 indexed"
   expect history("{lines}; round up 5", [4]) == "105 on 104 indexed"
   expect history("{lines}; round down 5", [6]) == "105 ceiling"
@@ -154,7 +122,7 @@ test "a ceiling cuts the hidden base, but not below what a promise publishes" {
 
 test "an amount passes its ceiling by no more than was promised, whatever its index does" {
   lines = "{each(rising)}; round up 5; protected; ceiling 100"
-  change = each(-50, 10)
+  change: Percent = each(-50, 10)
   expect history("value 118; {lines}", [change]) == "118 protected"
   expect history("value 110 unrounded 130; {lines}", [change]) == "110 protected"
 }
@@ -173,25 +141,24 @@ test "a protected base can't take an amount past its ceiling, and is ignored fro
 test "the never rounded figure has the same ceiling, and its own protection" {
   (lines, never_rounded) = each(("", "105"), ("protected", "105.3"))
   states = states_of("value 105 unrounded 105.3; {each(rising)}; ceiling 105; {lines}", [10])
-  expect "{states[0].drift.never_rounded["a"].published}" == never_rounded
+  expect "{states[1].drift.never_rounded["a"].published}" == never_rounded
 }
 
 test "a catch-up doesn't give back what a ceiling would have held back" {
-  lines = "value 100; {each(growing)}; ceiling 105 in 2025; catch up in 2026"
+  lines = "value 100; {each(either_growth)}; ceiling 105 in 2025; catch up in 2026"
   expect history(lines, [10, 20]) == "105 ceiling, 126 indexed"
   expect history("{lines}; freeze 2025", [10, 20]) == "100 frozen, 126 catch-up"
 }
 
 test "a catch-up stops at the ceiling, though protection holds the unfrozen figure above it" {
-  lines =
-    "value 100; {each(growing)}; protected; freeze 2025; ceiling 110 in 2026; catch up in 2027"
+  lines = "value 100; {each(either_growth)}; protected; freeze 2025; ceiling 110 in 2026; catch up in 2027"
   (share, change, in_2026) = each(
     ("100%", 0, "110 ceiling"),
     ("50%", 0, "110 catch-up"),
     ("25%", 0, "105 catch-up"),
     ("100%", 10, "110 indexed"),
   )
-  expect history("{lines}; catch up {share} in 2026", [20, change, 0])
+  expect history("{lines}; catch up {share} in 2026", [20, Percent(change), 0])
     == "100 frozen, {in_2026}, 120 catch-up"
 }
 
@@ -214,7 +181,7 @@ test "an unfrozen base meets its ceiling as it would have, by what it would have
 
 test "above a ceiling, the promise is named even if the index or formula gives just as much" {
   expect history("derive 100; protected; ceiling 90", [0]) == "100 protected"
-  expect history("value 100; {each(growing)}; minimum rise 2%; ceiling 90", [2])
+  expect history("value 100; {each(either_growth)}; minimum rise 2%; ceiling 90", [2])
     == "102 minimum rise"
 }
 
@@ -230,11 +197,11 @@ table Step    | line: Str {
   down_five   | "round down 5"
 }
 
-type Percent = Decimal(1) where -6 <= it <= 9
+type SmallChange = Percent where -6 <= it <= 9
 
 // One year's change in cpi, and the rule that an amount has in just that year.
 data Edition {
-  change: Percent,
+  change: SmallChange,
   source: Source,
   step: Step,
   is_protected: Bool,
@@ -243,22 +210,15 @@ data Edition {
 }
 
 fn Edition.scheme(self, extra_line: Str = "") -> Scheme {
-  var lines: List<Text> = [
-    "start 2024",
-    "amount a",
-    "value 100",
-    @source.line,
-    @step.line,
-    extra_line,
-  ]
+  var lines: List<Text> = ["value 100", @source.line, @step.line, extra_line]
   if @is_protected { lines.push("protected") }
   if @has_minimum { lines.push("minimum rise 1%") }
   if @has_ceiling { lines.push("ceiling 110") }
-  rules_file.read(lines.join("\n"))
+  scheme_of(lines.join("; "))
 }
 
 fn Edition.next(self, last: State, extra_line: Str = "") -> State {
-  advance(@scheme(extra_line), indices.read("year,cpi\n{last.year + 1},{@change}"), last)
+  states_from(last, @scheme(extra_line), [@change])[1]
 }
 
 test "however a rule is edited, a catch-up aims for a never frozen twin that had the same edits" (
@@ -287,8 +247,8 @@ test "however a rule is edited, a catch-up aims for a never frozen twin that had
 }
 
 // Both figures in 2025, and again in 2026.
-fn two_years(lines: Str, change: Int, ceiling: Int) -> List<Fraction> {
-  states_of("{lines}; ceiling {ceiling} in 2025", [change, 2])
+fn two_years(lines: Str, change: Percent, ceiling: Int) -> List<Fraction> {
+  states_of("{lines}; ceiling {ceiling} in 2025", [change, 2])[1..]
     .flat_map(state => Basis.all.map(basis => state.figures["a"].on(basis)))
 }
 
@@ -305,7 +265,8 @@ test "a lower index or a lower ceiling never gives more, that year or the next" 
     each("105 unrounded 105.3", "105 unrounded 104.6", "103 unrounded 102", "95 unrounded 108")
   promise = each("", "protected", "minimum rise 3", "protected; minimum rise 1% in 2025")
   lines = "value {opening}; {each(Source.all).line}; {each(Step.all).line}; {promise}"
-  for change in [-1, 1, 3] {
+  changes: List<Percent> = [-1, 1, 3]
+  for change in changes {
     for ceiling in [100, 105, 110] {
       low = two_years(lines, change, ceiling)
       expect is_no_more(low, two_years(lines, change + 2, ceiling))
