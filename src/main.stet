@@ -165,7 +165,7 @@ fn print(scheme: Scheme, states: [State]) {
   }
 }
 
-fn main() -> u8 {
+pub fn main() -> u8 {
   options = cli.read<Options>("uprate") catch e { return cli.report(e) }
   uprate(options) catch failure {
     return io.report(failure.cause.exit_code, "uprate: {system.unquoted_line(failure.message)}")

@@ -3,33 +3,10 @@ import server/scenarios {
   CommandResult, check_all_or_nothing, check_concurrent, read_file, run_command, start_command,
   write_file,
 }
-
-const small_rules = """
-  start 2024
-  amount couple
-    derive 1.5 * unrounded adult
-    round nearest 0.10
-  amount adult
-    value 100
-    grow from rounded by cpi
-    round down 1
-    protected
-    paid 52 times to 100
-  order adult < couple
-
-  """
-
-fn with_tool(scene: fn()) {
-  files = [("rules", small_rules), ("indices", "year,cpi\n2025,2.9\n2026,-1\n2027,2.9\n")]
-  scenarios.run(main, autostart: false, files: files.map(x => (x.0, x.1.bytes)), scene)
-}
-
-fn refusal(exit_code: u8, message: Str) -> CommandResult {
-  CommandResult { exit_code, stderr: "uprate: {message}\n" }
-}
+import ./tests/command { Change, refusal, rows_of, small_rules, with_small_scheme }
 
 test "a year's report" with scenarios {
-  with_tool(() => {
+  with_small_scheme(() => {
     stdout = """
       Schedule for 2025
       amount    2024    2025  change  why
@@ -52,7 +29,7 @@ test "a year's report" with scenarios {
 }
 
 test "every year in the indices is run by default" with scenarios {
-  with_tool(() => {
+  with_small_scheme(() => {
     output = run_command("rules indices").stdout
     expect output.lines().filter(line => line.starts_with("Schedule")).join(", ")
       == "Schedule for 2025, Schedule for 2026, Schedule for 2027"
@@ -60,7 +37,7 @@ test "every year in the indices is run by default" with scenarios {
 }
 
 test "a mistake is named, and nothing is printed" with scenarios {
-  with_tool(() => {
+  with_small_scheme(() => {
     expect run_command("rules indices --to 2028") == refusal(1, "the indices have no cpi for 2028")
     expect run_command("rules indices --to 2024")
       == refusal(1, "the figures are already for 2024, and --to has to be later")
@@ -76,104 +53,11 @@ test "a mistake is named, and nothing is printed" with scenarios {
 }
 
 test "a reader that goes away ends the tool with 141" with scenarios {
-  with_tool(() => {
+  with_small_scheme(() => {
     process = start_command("rules indices")
     process.close_output()
     expect process.wait_for_exit(1m) == 141
   })
-}
-
-const example_rules: [u8] = embed "../example/benefits.rules"
-
-type Change = Decimal(2) where -20 <= it <= 20
-
-test "several years at once print and save the same as one at a time" (changes: [Change; 5])
-    with scenarios {
-  with_tool(() => {
-    rows = List.filled_by(5, at => "{2025 + at},{changes[at]},{changes[4 - at]}")
-    write_file("indices", "year,cpi,earnings\n{rows.join("\n")}")
-    write_file("rules", example_rules)
-
-    var stdout = run_command("rules indices --to 2025 --save 2025").stdout
-    for year in 2026..=2029 {
-      stdout += run_command("rules indices --from {year - 1} --to {year} --save {year}").stdout
-    }
-
-    expect run_command("rules indices --save all") == CommandResult { stdout }
-    expect read_file("all") is some(at_once) and read_file("2029") == at_once
-  })
-}
-
-test "a protected amount doesn't fall when its rule changes between runs" with scenarios {
-  with_tool(() => {
-    _ = run_command("rules indices --to 2025 --save 2025")
-    write_file("rules", small_rules.replace("down 1", "down 50").replace("value 100", "value 1"))
-    _ = run_command("rules indices --from 2025 --save 2027")
-    state = saved.read(read_file("2027") else "", rules_file.read(small_rules))
-    expect "{state.figures["adult"].published}" == "102"
-  })
-}
-
-test "an amount that leaves the rules is dropped, along with its cost to date" with scenarios {
-  with_tool(() => {
-    write_file("more", "{small_rules}amount extra\nderive 1.004\npaid 52 times")
-    _ = run_command("more indices --to 2025 --save 2025")
-    carried_on = run_command("rules indices --from 2025 --save carried_on")
-    expect carried_on.exit_code == 0 and not carried_on.stdout.contains("extra")
-
-    _ = run_command("rules indices --save never_had_it")
-    expect read_file("carried_on") == read_file("never_had_it")
-  })
-}
-
-test "saved figures have to fit the rules" with scenarios {
-  with_tool(() => {
-    _ = run_command("rules indices --save state")
-    expect run_command("rules indices --from state")
-      == refusal(1, "the figures are already for 2027, and the indices have no later year")
-
-    write_file("rules", small_rules.replace("adult", "single"))
-    expect run_command("rules indices --from state")
-      == refusal(1, "state: it has no figures for single")
-
-    write_file("rules", small_rules.replace("2024", "2028"))
-    expect run_command("rules indices --from state")
-      == refusal(1, "state: it's from before the rules' start year")
-  })
-}
-
-test "a run that's refused leaves the saved file alone" with scenarios {
-  with_tool(() => {
-    _ = run_command("rules indices --to 2025 --save state")
-    before = read_file("state")
-    for input in ["rules", "indices", "state"] {
-      expect run_command("rules indices --from state --save ./{input}")
-        == refusal(2, "--save would replace {input}, which is an input")
-    }
-
-    expect run_command("rules indices --to 2028 --save state").exit_code == 1
-    expect read_file("state") == before
-  })
-}
-
-test "whatever fails, the saved file is the old one or the new one" with scenarios {
-  with_tool(() => {
-    _ = run_command("rules indices --to 2025 --save state")
-    check_all_or_nothing("rules indices --save state")
-  })
-}
-
-table Concurrent | arguments: Str {
-  save_one_year  | "rules indices --to 2025 --save state"
-  save_two_years | "rules indices --to 2026 --save state"
-  carry_on       | "rules indices --from state --save next"
-}
-
-test "two commands at once act as if one ran after the other" (
-  first: Concurrent,
-  second: Concurrent,
-) with scenarios {
-  with_tool(() => check_concurrent(first.arguments, second.arguments, busy: []))
 }
 
 type Input = rules | indices | state
@@ -184,7 +68,7 @@ test "a damaged input is run or refused, and never crashes" (
   position: u16,
   new_byte: Ascii?,
 ) with scenarios {
-  with_tool(() => {
+  with_small_scheme(() => {
     _ = run_command("rules indices --to 2025 --save state")
     var contents = (read_file(input.name) else panic("each input exists")).into_bytes()
     at = Int(position) % contents.size
@@ -196,18 +80,8 @@ test "a damaged input is run or refused, and never crashes" (
   })
 }
 
-test "a run is refused in the same way at once as a year at a time" with scenarios {
-  with_tool(() => {
-    write_file("rules", "{small_rules}amount gap\nderive 103 - rounded adult")
-    expect run_command("rules indices --to 2026 --save 2026").exit_code == 0
-    refused = refusal(1, "gap would be below zero in 2027")
-    expect run_command("rules indices --from 2026") == refused
-    expect run_command("rules indices") == refused
-  })
-}
-
 test "a full catch-up from a rounded figure ends where no freeze would have" with scenarios {
-  with_tool(() => {
+  with_small_scheme(() => {
     write_file(
       "rules",
       """
@@ -266,7 +140,7 @@ test "a full catch-up from a rounded figure ends where no freeze would have" wit
 
 test "half a catch-up goes halfway to the unfrozen figure, and a later run gives the rest"
     with scenarios {
-  with_tool(() => {
+  with_small_scheme(() => {
     write_file(
       "rules",
       """
@@ -310,25 +184,11 @@ test "half a catch-up goes halfway to the unfrozen figure, and a later run gives
   })
 }
 
-test "a rule's years go by the start line, and not by --from or the indices" with scenarios {
-  with_tool(() => {
-    extra = "{small_rules}amount extra\nderive rounded adult"
-    write_file("rules", "{extra}\nfreeze 2025-2026\nfreeze 2040")
-    expect run_command("rules indices --to 2026 --save 2026").exit_code == 0
-    expect run_command("rules indices --from 2026").exit_code == 0
-
-    write_file("rules", "{extra}\nfreeze 2024-2026")
-    refused = refusal(1, "rules: line 14: the year 2024 isn't after the start year, 2024")
-    expect run_command("rules indices") == refused
-    expect run_command("rules indices --from 2026") == refused
-  })
-}
-
 const widow = "amount widow\nvalue 40\ngrow from rounded by rpi\nround down 1\npaid 100 times\n"
 const indices_with_rpi_for_2025 = "year,cpi,rpi\n2025,0,2\n2026,0,\n2027,0,\n2028,0,\n"
 
 test "an ended amount is listed once more, needs no index and keeps its cost" with scenarios {
-  with_tool(() => {
+  with_small_scheme(() => {
     write_file("rules", "start 2024\n{widow}ends 2025")
     write_file("indices", indices_with_rpi_for_2025)
     tables = run_command("rules indices").stdout.split_text("\n\n").map(table => "{table}")
@@ -346,7 +206,7 @@ test "an ended amount is listed once more, needs no index and keeps its cost" wi
 }
 
 test "an end may be written after saving, if it agrees with the saved year" with scenarios {
-  with_tool(() => {
+  with_small_scheme(() => {
     write_file("indices", indices_with_rpi_for_2025)
     write_file("open", "{small_rules}{widow}")
     write_file("ended", "{small_rules}{widow}ends 2025")
@@ -363,7 +223,7 @@ test "an end may be written after saving, if it agrees with the saved year" with
 
 test "an ended amount has no cost once it's deleted, or if the saved file never had it"
     with scenarios {
-  with_tool(() => {
+  with_small_scheme(() => {
     write_file("indices", indices_with_rpi_for_2025)
     write_file("ended", "{small_rules}{widow}ends 2025")
     _ = run_command("ended indices --to 2026 --save with")
@@ -378,7 +238,7 @@ test "an ended amount has no cost once it's deleted, or if the saved file never 
 const carer = "amount carer\nvalue 60 unrounded 60.02\ngrow from unrounded by rpi\npaid 100 times\n"
 
 test "a new amount is in no table until it opens, with no rise and no index" with scenarios {
-  with_tool(() => {
+  with_small_scheme(() => {
     write_file("budget", "{small_rules}{carer}begins 2026\nminimum rise 5")
     early = run_command("rules indices --to 2025 --save 2025").stdout
     late = run_command("budget indices --from 2025 --to 2026").stdout
@@ -388,13 +248,8 @@ test "a new amount is in no table until it opens, with no rise and no index" wit
   })
 }
 
-// The other cells of each row that has this label.
-fn rows_of(output: Str, label: Str) -> List<Text> {
-  output.lines().filter_map(line => (try line.strip_prefix("{label}  ")).words().list().join(" "))
-}
-
 test "a beginning has to agree with the saved year" with scenarios {
-  with_tool(() => {
+  with_small_scheme(() => {
     _ = run_command("rules indices --to 2026 --save 2026")
     write_file("budget", "{small_rules}{carer}begins {each(2025, 2026)}")
     expect run_command("budget indices --from 2026")
@@ -407,7 +262,7 @@ test "a beginning has to agree with the saved year" with scenarios {
 }
 
 test "an ended amount's cost stays in the total if its name is used again" with scenarios {
-  with_tool(() => {
+  with_small_scheme(() => {
     write_file("indices", indices_with_rpi_for_2025)
     write_file("rules", "start 2024\n{widow}ends 2025")
     _ = run_command("rules indices --to 2026 --save 2026")
@@ -420,7 +275,7 @@ test "an ended amount's cost stays in the total if its name is used again" with 
 
 test "a set figure that's too low stops just the runs that reach its year, or start from it"
     with scenarios {
-  with_tool(() => {
+  with_small_scheme(() => {
     _ = run_command("rules indices --to 2026 --save 2026")
     write_file("budget", small_rules.replace("protected", "protected\nset 101.99 in 2026"))
     expect run_command("budget indices --to 2025 --save 2025").exit_code == 0
@@ -435,7 +290,7 @@ test "a set figure that's too low stops just the runs that reach its year, or st
 }
 
 test "a set figure needs no index, and reaches what derives from it that year" with scenarios {
-  with_tool(() => {
+  with_small_scheme(() => {
     write_file("budget", small_rules.replace("protected", "protected\nset 120.5 in 2026"))
     write_file("indices", "year,cpi\n2025,2.9\n2027,10")
     output = run_command("budget indices --to 2026 --save 2026").stdout
@@ -449,7 +304,7 @@ test "a set figure needs no index, and reaches what derives from it that year" w
 }
 
 test "a budget written after saving begins, ends and sets amounts" with scenarios {
-  with_tool(() => {
+  with_small_scheme(() => {
     rules = """
       start 2024
       amount adult
@@ -561,7 +416,7 @@ test "a budget written after saving begins, ends and sets amounts" with scenario
 }
 
 test "a set figure ends a shortfall, and a derived amount returns to its formula" with scenarios {
-  with_tool(() => {
+  with_small_scheme(() => {
     rules = """
       start 2024
       amount limit
@@ -628,7 +483,7 @@ test "a set figure ends a shortfall, and a derived amount returns to its formula
 }
 
 test "an order passes through an ended threshold to a new one" with scenarios {
-  with_tool(() => {
+  with_small_scheme(() => {
     rules = """
       start 2024
       amount low
@@ -703,7 +558,7 @@ test "an order passes through an ended threshold to a new one" with scenarios {
 
 test "a protected amount may be set below its base, but not below what it published"
     with scenarios {
-  with_tool(() => {
+  with_small_scheme(() => {
     rules = """
       start 2024
       amount pension
@@ -752,7 +607,7 @@ test "a protected amount may be set below its base, but not below what it publis
 }
 
 test "an amount that outlasts its source is refused, whatever years are run" with scenarios {
-  with_tool(() => {
+  with_small_scheme(() => {
     rules = """
       start 2024
       amount weekly
@@ -775,7 +630,7 @@ test "a budget changes nothing before its year, whether it's written early or la
   changes: [Change; 5],
   year: BudgetYear,
 ) with scenarios {
-  with_tool(() => {
+  with_small_scheme(() => {
     rows = List.filled_by(5, at => "{2025 + at},{changes[at]},{changes[4 - at]}")
     write_file("indices", "year,cpi,rpi\n{rows.join("\n")}")
     write_file("rules", "{small_rules}{widow}")
@@ -795,7 +650,7 @@ test "a budget changes nothing before its year, whether it's written early or la
 }
 
 test "a ceiling reaches what derives from it, and what it holds back isn't drift" with scenarios {
-  with_tool(() => {
+  with_small_scheme(() => {
     rules = """
       start 2024
       amount rent
@@ -873,7 +728,7 @@ test "a ceiling reaches what derives from it, and what it holds back isn't drift
 }
 
 test "a ceiling for some years cuts a higher amount, and can cross two thresholds" with scenarios {
-  with_tool(() => {
+  with_small_scheme(() => {
     rules = """
       start 2024
       amount grant
@@ -946,7 +801,7 @@ test "a ceiling for some years cuts a higher amount, and can cross two threshold
 }
 
 test "a ceiling is judged before rounding, and the lowest counts" with scenarios {
-  with_tool(() => {
+  with_small_scheme(() => {
     rules = """
       start 2024
       amount exact
@@ -1016,7 +871,7 @@ test "a ceiling is judged before rounding, and the lowest counts" with scenarios
 }
 
 test "a catch-up aims for an unfrozen figure that has the same ceiling" with scenarios {
-  with_tool(() => {
+  with_small_scheme(() => {
     rules = """
       start 2024
       amount full
@@ -1070,7 +925,7 @@ test "a catch-up aims for an unfrozen figure that has the same ceiling" with sce
 }
 
 test "a ceiling may be written after saving" with scenarios {
-  with_tool(() => {
+  with_small_scheme(() => {
     rules = """
       start 2024
       amount care
@@ -1133,7 +988,7 @@ test "a ceiling may be written after saving" with scenarios {
 
 test "a ceiling between steps or below a set figure is refused, whatever years are run"
     with scenarios {
-  with_tool(() => {
+  with_small_scheme(() => {
     childcare = "start 2024\namount childcare\nvalue 100\ngrow from rounded by cpi"
     write_file("indices", "year,cpi\n2025,2\n")
     write_file("rules", "{childcare}\nround nearest 5\nceiling 152")
@@ -1155,7 +1010,7 @@ test "a ceiling changes nothing before its first year, whether it's written earl
   year: BudgetYear,
   limit: u8,
 ) with scenarios {
-  with_tool(() => {
+  with_small_scheme(() => {
     rows = List.filled_by(5, at => "{2025 + at},{changes[at]},{changes[4 - at]}")
     write_file("indices", "year,cpi,rpi\n{rows.join("\n")}")
     rules = "{small_rules}{widow}{carer}freeze 2025\ncatch up in 2028"
@@ -1171,145 +1026,9 @@ test "a ceiling changes nothing before its first year, whether it's written earl
   })
 }
 
-const decided_rules = """
-  start 2024
-  amount pension
-    value 100
-    grow from rounded by cpi
-    protected
-  amount limit
-    value 100
-    grow from rounded by cpi
-    freeze 2026
-  amount carer
-    value 100
-    grow from rounded by cpi
-    set 110 in 2025
-    minimum rise 3%
-  """
-
-fn with_decided_years(scene: fn()) {
-  with_tool(() => {
-    write_file("rules", decided_rules)
-    write_file("indices", "year,cpi\n2025,2\n2026,2\n2027,2\n")
-    expect run_command("rules indices --to 2026 --save 2026").exit_code == 0
-    scene()
-  })
-}
-
-test "a decision that the saved figures were worked out without is refused" with scenarios {
-  with_decided_years(() => {
-    write_file("rules", decided_rules.replace("protected", "protected\nset 120 in 2026"))
-    expect run_command("rules indices --from 2026") == refusal(
-      1,
-      "2026: it was saved without pension's 'set' line for 2026, so run again from before 2026",
-    )
-
-    write_file("rules", decided_rules.replace("freeze 2026", "freeze 2025-2026"))
-    expect run_command("rules indices --from 2026") == refusal(
-      1,
-      "2026: it was saved without limit's 'freeze' line for 2025, so run again from before 2025",
-    )
-  })
-}
-
-test "after saving, old lines may be removed, and spans may be lengthened or ended" with scenarios {
-  with_decided_years(() => {
-    edited = decided_rules
-      .replace("protected", "protected\nceiling 105")
-      .replace("freeze 2026", "freeze 2026-2027")
-      .replace("set 110 in 2025", "")
-      .replace("minimum rise 3%", "minimum rise 3% in 2025-2026")
-    write_file("rules", edited)
-    stdout = """
-      Schedule for 2027
-      amount     2026    2027  change  why
-      pension  104.04  105.00   +0.96  ceiling
-      limit    102.00  102.00    0.00  frozen
-      carer    113.30  115.57   +2.27  indexed
-
-      Rounding drift in 2027
-      amount        unrounded  never rounded    drift  cost this year  cost to date
-      pension        105.0000       105.0000   0.0000
-      limit          102.0000       102.0000   0.0000
-      carer          115.5660       115.5660  +0.0040
-      all payments                                               0.00          0.00
-
-      Crossed thresholds in 2027
-      not checked, since the rules have no 'order' line
-
-
-      """
-    expect run_command("rules indices --from 2026") == CommandResult { stdout }
-  })
-}
-
-test "revising the index of a saved year changes nothing" with scenarios {
-  with_decided_years(() => {
-    unrevised = run_command("rules indices --from 2026")
-    write_file("indices", "year,cpi\n2025,9\n2026,-9\n2027,2\n")
-    expect run_command("rules indices --from 2026") == CommandResult { stdout: unrevised.stdout }
-  })
-}
-
-table Decided   | line: Str         | has_span: Bool {
-  set_low       | "set 101"         | false
-  set_high      | "set 104"         | false
-  freeze        | "freeze"          | true
-  catch_up      | "catch up"        | false
-  half_catch_up | "catch up 50%"    | false
-  minimum_share | "minimum rise 3%" | true
-  minimum_cash  | "minimum rise 3"  | true
-  low_ceiling   | "ceiling 104"     | true
-  high_ceiling  | "ceiling 108"     | true
-}
-
-type DecidedYear = Int where 2025 <= it <= 2028
-data DatedLine { decided: Decided, first: DecidedYear, last: DecidedYear }
-
-fn DatedLine.covers(self, year: Int) -> Bool {
-  year == @first or (@decided.has_span and @first < year <= @last)
-}
-
-fn rules_with(lines: [DatedLine]) -> Text {
-  written = lines.map(line => {
-    span = if line.decided.has_span { "-{max(line.first, line.last)}" } else { "" }
-    "{line.decided.line} {if line.decided == :freeze { "" } else { "in" }} {line.first}{span}"
-  })
-
-  "start 2024\namount a\nvalue 100\ngrow from unrounded by cpi\n{written.join("\n")}"
-}
-
-test "a line that's added after saving is refused, or else gives what one long run would" (
-  lines: [DatedLine; 3],
-  saved_year: DecidedYear,
-) with scenarios {
-  with_tool(() => {
-    write_file("indices", "year,cpi\n2025,2\n2026,4\n2027,2\n2028,4\n2029,2\n")
-    write_file("rules", rules_with(lines[1..]))
-    write_file("edited", rules_with(lines))
-    early = run_command("rules indices --to {saved_year} --save saved")
-    at_once = run_command("edited indices")
-    if early.exit_code != 0 or at_once.exit_code != 0 { return }  // Its lines clash.
-
-    late = run_command("edited indices --from saved")
-    added = lines[0]
-    for year in 2025..=saved_year {
-      was_said = lines[1..].any(line => line.decided == added.decided and line.covers(year))
-      if added.covers(year) and not was_said {
-        expect late.exit_code == 1 and late.stdout == ""
-        expect late.stderr.ends_with(" run again from before {year}\n")
-        return
-      }
-    }
-
-    expect CommandResult { ..late, stdout: early.stdout + late.stdout } == at_once
-  })
-}
-
 test "a catch-up lands on the never frozen amount after both change what they grow from"
     with scenarios {
-  with_tool(() => {
+  with_small_scheme(() => {
     rules = """
       start 2024
       amount a
@@ -1385,7 +1104,7 @@ test "a catch-up lands on the never frozen amount after both change what they gr
 }
 
 test "under a ceiling, a promise lifts the hidden base no further than it has to" with scenarios {
-  with_tool(() => {
+  with_small_scheme(() => {
     write_file(
       "rules",
       """

@@ -1,0 +1,64 @@
+// Saving a year's figures, and carrying on from them under the same rules.
+import server/scenarios {
+  CommandResult, check_all_or_nothing, check_concurrent, read_file, run_command, write_file,
+}
+import ./command { Change, five_years_of, refusal, small_rules, with_files, with_small_scheme }
+
+const example_rules: [u8] = embed "../../example/benefits.rules"
+
+test "several years at once print and save the same as one at a time" (changes: [Change; 5])
+    with scenarios {
+  with_files(example_rules.utf8_lossy(), five_years_of(changes, "earnings"), () => {
+    var stdout = run_command("rules indices --to 2025 --save 2025").stdout
+    for year in 2026..=2029 {
+      stdout += run_command("rules indices --from {year - 1} --to {year} --save {year}").stdout
+    }
+
+    expect run_command("rules indices --save all") == CommandResult { stdout }
+    expect read_file("all") is some(at_once) and read_file("2029") == at_once
+  })
+}
+
+test "a run is refused in the same way at once as a year at a time" with scenarios {
+  with_small_scheme(() => {
+    write_file("rules", "{small_rules}amount gap\nderive 103 - rounded adult")
+    expect run_command("rules indices --to 2026 --save 2026").exit_code == 0
+    refused = refusal(1, "gap would be below zero in 2027")
+    expect run_command("rules indices --from 2026") == refused
+    expect run_command("rules indices") == refused
+  })
+}
+
+test "a run that's refused leaves the saved file alone" with scenarios {
+  with_small_scheme(() => {
+    _ = run_command("rules indices --to 2025 --save state")
+    before = read_file("state")
+    for input in ["rules", "indices", "state"] {
+      expect run_command("rules indices --from state --save ./{input}")
+        == refusal(2, "--save would replace {input}, which is an input")
+    }
+
+    expect run_command("rules indices --to 2028 --save state").exit_code == 1
+    expect read_file("state") == before
+  })
+}
+
+test "whatever fails, the saved file is the old one or the new one" with scenarios {
+  with_small_scheme(() => {
+    _ = run_command("rules indices --to 2025 --save state")
+    check_all_or_nothing("rules indices --save state")
+  })
+}
+
+table Concurrent | arguments: Str {
+  save_one_year  | "rules indices --to 2025 --save state"
+  save_two_years | "rules indices --to 2026 --save state"
+  carry_on       | "rules indices --from state --save next"
+}
+
+test "two commands at once act as if one ran after the other" (
+  first: Concurrent,
+  second: Concurrent,
+) with scenarios {
+  with_small_scheme(() => check_concurrent(first.arguments, second.arguments, busy: []))
+}
