@@ -3,7 +3,10 @@ import server/scenarios {
   CommandResult, check_all_or_nothing, check_concurrent, read_file, run_command, start_command,
   write_file,
 }
-import ./tests/command { Change, refusal, rows_of, small_rules, with_small_scheme }
+import ./tests/command {
+  Change, LaterYear, carer, expect_no_change_before, five_years_of, refusal, small_rules, widow,
+  with_files, with_small_scheme,
+}
 
 test "a year's report" with scenarios {
   with_small_scheme(() => {
@@ -181,471 +184,6 @@ test "half a catch-up goes halfway to the unfrozen figure, and a later run gives
       never_frozen   117.3000       108.2432  +11.7568
       limit          120.0000       108.2432  +11.7568
       """)
-  })
-}
-
-const widow = "amount widow\nvalue 40\ngrow from rounded by rpi\nround down 1\npaid 100 times\n"
-const indices_with_rpi_for_2025 = "year,cpi,rpi\n2025,0,2\n2026,0,\n2027,0,\n2028,0,\n"
-
-test "an ended amount is listed once more, needs no index and keeps its cost" with scenarios {
-  with_small_scheme(() => {
-    write_file("rules", "start 2024\n{widow}ends 2025")
-    write_file("indices", indices_with_rpi_for_2025)
-    tables = run_command("rules indices").stdout.split_text("\n\n").map(table => "{table}")
-    costs = """
-      amount         unrounded  never rounded  drift  cost this year  cost to date
-      ended amounts                                                         -80.00
-      all payments                                              0.00        -80.00
-      """
-    expect not tables[1].contains("ended")
-    expect tables[3].lines()[2..] == ["widow     40     -       -  ended"]
-    expect tables[4] == "Rounding drift in 2026\n{costs}"
-    expect tables[6] == "Schedule for 2027\namount  2026  2027  change  why"
-    expect tables[7] == "Rounding drift in 2027\n{costs}"
-  })
-}
-
-test "an end may be written after saving, if it agrees with the saved year" with scenarios {
-  with_small_scheme(() => {
-    write_file("indices", indices_with_rpi_for_2025)
-    write_file("open", "{small_rules}{widow}")
-    write_file("ended", "{small_rules}{widow}ends 2025")
-    write_file("too_early", "{small_rules}{widow}ends 2024")
-    early = run_command("open indices --to 2025 --save 2025").stdout
-    late = run_command("ended indices --from 2025 --to 2026 --save 2026").stdout
-    expect run_command("ended indices --to 2026") == CommandResult { stdout: early + late }
-    expect run_command("too_early indices --from 2025")
-      == refusal(1, "2025: it has figures for widow, which isn't in force in 2025")
-    expect run_command("open indices --from 2026")
-      == refusal(1, "2026: it has no figures for widow")
-  })
-}
-
-test "an ended amount has no cost once it's deleted, or if the saved file never had it"
-    with scenarios {
-  with_small_scheme(() => {
-    write_file("indices", indices_with_rpi_for_2025)
-    write_file("ended", "{small_rules}{widow}ends 2025")
-    _ = run_command("ended indices --to 2026 --save with")
-    _ = run_command("rules indices --to 2026 --save without")
-    stdout = run_command("rules indices --from without").stdout
-    expect run_command("rules indices --from with") == CommandResult { stdout }
-    expect rows_of(run_command("ended indices --from without").stdout, "ended amounts")
-      == ["0.00", "0.00"]
-  })
-}
-
-const carer = "amount carer\nvalue 60 unrounded 60.02\ngrow from unrounded by rpi\npaid 100 times\n"
-
-test "a new amount is in no table until it opens, with no rise and no index" with scenarios {
-  with_small_scheme(() => {
-    write_file("budget", "{small_rules}{carer}begins 2026\nminimum rise 5")
-    early = run_command("rules indices --to 2025 --save 2025").stdout
-    late = run_command("budget indices --from 2025 --to 2026").stdout
-    expect run_command("budget indices --to 2026") == CommandResult { stdout: early + late }
-    expect rows_of(late, "carer") == ["- 60.00 - new", "60.0200 60.0200 -0.0200 -2.00 -2.00"]
-    expect run_command("budget indices") == refusal(1, "the indices have no rpi for 2027")
-  })
-}
-
-test "a beginning has to agree with the saved year" with scenarios {
-  with_small_scheme(() => {
-    _ = run_command("rules indices --to 2026 --save 2026")
-    write_file("budget", "{small_rules}{carer}begins {each(2025, 2026)}")
-    expect run_command("budget indices --from 2026")
-      == refusal(1, "2026: it has no figures for carer")
-
-    write_file("budget", small_rules.replace("amount couple", "amount couple\nbegins 2027"))
-    expect run_command("budget indices --from 2026")
-      == refusal(1, "2026: it has figures for couple, which isn't in force in 2026")
-  })
-}
-
-test "an ended amount's cost stays in the total if its name is used again" with scenarios {
-  with_small_scheme(() => {
-    write_file("indices", indices_with_rpi_for_2025)
-    write_file("rules", "start 2024\n{widow}ends 2025")
-    _ = run_command("rules indices --to 2026 --save 2026")
-    write_file("rules", "start 2024\n{carer.replace("carer", "widow")}begins 2028")
-    output = run_command("rules indices --from 2026").stdout
-    expect rows_of(output, "all payments") == ["0.00 -80.00", "-2.00 -82.00"]
-    expect rows_of(output, "ended amounts") == ["-80.00"]
-  })
-}
-
-test "a set figure that's too low stops just the runs that reach its year, or start from it"
-    with scenarios {
-  with_small_scheme(() => {
-    _ = run_command("rules indices --to 2026 --save 2026")
-    write_file("budget", small_rules.replace("protected", "protected\nset 101.99 in 2026"))
-    expect run_command("budget indices --to 2025 --save 2025").exit_code == 0
-    refused = refusal(1, "adult is set too low in 2026: its protection or minimum rise needs 102")
-    expect run_command("budget indices") == refused
-    expect run_command("budget indices --from 2025") == refused
-    expect run_command("budget indices --from 2026") == refusal(
-      1,
-      "2026: it was saved without adult's 'set' line for 2026, so run again from before 2026",
-    )
-  })
-}
-
-test "a set figure needs no index, and reaches what derives from it that year" with scenarios {
-  with_small_scheme(() => {
-    write_file("budget", small_rules.replace("protected", "protected\nset 120.5 in 2026"))
-    write_file("indices", "year,cpi\n2025,2.9\n2027,10")
-    output = run_command("budget indices --to 2026 --save 2026").stdout
-    expect rows_of(output, "adult")[2..]
-      == ["102 120.50 +18.50 set", "120.5000 120.5000 0.0000 0.00 -4,680.00"]
-    expect rows_of(output, "couple")[2..]
-      == ["154.40 180.80 +26.40 derived", "180.7500 180.7500 +0.0500"]
-    expect rows_of(run_command("budget indices --from 2026").stdout, "adult")
-      == ["120.50 132 +11.50 indexed", "132.5500 132.5500 -0.5500 -2,860.00 -7,540.00"]
-  })
-}
-
-test "a budget written after saving begins, ends and sets amounts" with scenarios {
-  with_small_scheme(() => {
-    rules = """
-      start 2024
-      amount adult
-        value 90.5
-        grow from unrounded by cpi
-        round nearest 0.05
-        protected
-        paid 52 times to 1000
-      amount widow
-        value 40
-        grow from rounded by cpi
-        round down 1
-        paid 52 times to 100
-      """
-    write_file("rules", rules)
-    write_file("indices", "year,cpi\n2025,1.7\n2026,3.8\n2027,2\n")
-    before = """
-      Schedule for 2025
-      amount   2024   2025  change  why
-      adult   90.50  92.05   +1.55  indexed
-      widow      40     40       0  indexed
-
-      Rounding drift in 2025
-      amount        unrounded  never rounded    drift  cost this year  cost to date
-      adult           92.0385        92.0385  +0.0115         +598.00       +598.00
-      widow           40.6800        40.6800  -0.6800       -3,536.00     -3,536.00
-      all payments                                          -2,938.00     -2,938.00
-
-      Crossed thresholds in 2025
-      not checked, since the rules have no 'order' line
-
-
-      """
-    expect run_command("rules indices --to 2025 --save 2025.json")
-      == CommandResult { stdout: before }
-
-    budget = """
-      start 2024
-      amount adult
-        value 90.5
-        grow from unrounded by cpi
-        round nearest 0.05
-        protected
-        set 100 in 2026
-        paid 52 times to 1000
-      amount widow
-        ends 2025
-        value 40
-        grow from rounded by cpi
-        round down 1
-        paid 52 times to 100
-      amount carer
-        begins 2026
-        value 60 unrounded 60.02
-        grow from unrounded by cpi
-        round nearest 0.05
-        paid 52 times to 10
-      amount child
-        begins 2026
-        ends 2026
-        derive rounded adult * 1 / 3
-        round up 1
-        paid 1 times to 300
-      """
-    write_file("rules", budget)
-    after = """
-      Schedule for 2026
-      amount   2025    2026  change  why
-      adult   92.05  100.00   +7.95  set
-      widow      40       -       -  ended
-      carer       -   60.00       -  new
-      child       -      34       -  new
-
-      Rounding drift in 2026
-      amount         unrounded  never rounded    drift  cost this year  cost to date
-      adult           100.0000       100.0000   0.0000            0.00       +598.00
-      carer            60.0200        60.0200  -0.0200          -10.40        -10.40
-      child            33.3333        33.3333  +0.6667         +200.00       +200.00
-      ended amounts                                                        -3,536.00
-      all payments                                             +189.60     -2,748.40
-
-      Crossed thresholds in 2026
-      not checked, since the rules have no 'order' line
-
-      Schedule for 2027
-      amount    2026    2027  change  why
-      adult   100.00  102.00   +2.00  indexed
-      carer    60.00   61.20   +1.20  indexed
-      child       34       -       -  ended
-
-      Rounding drift in 2027
-      amount         unrounded  never rounded    drift  cost this year  cost to date
-      adult           102.0000       102.0000   0.0000            0.00       +598.00
-      carer            61.2204        61.2204  -0.0204          -10.61        -21.01
-      ended amounts                                                        -3,336.00
-      all payments                                              -10.61     -2,759.01
-
-      Crossed thresholds in 2027
-      not checked, since the rules have no 'order' line
-
-
-      """
-    expect run_command("rules indices --from 2025.json") == CommandResult { stdout: after }
-
-    write_file("rules", rules.replace("amount adult", "amount adult\n  begins 2026"))
-    expect run_command("rules indices --from 2025.json")
-      == refusal(1, "2025.json: it has figures for adult, which isn't in force in 2025")
-  })
-}
-
-test "a set figure ends a shortfall, and a derived amount returns to its formula" with scenarios {
-  with_small_scheme(() => {
-    rules = """
-      start 2024
-      amount limit
-        value 100
-        grow from rounded by cpi
-        round nearest 5
-        freeze 2025-2025
-        catch up 100% in 2027
-        set 103 in 2026
-      amount double
-        derive unrounded limit * 2
-        round nearest 1
-        set 250 in 2025
-      """
-    write_file("rules", rules)
-    write_file("indices", "year,cpi\n2025,10\n2026,\n2027,10\n")
-    stdout = """
-      Schedule for 2025
-      amount  2024  2025  change  why
-      limit    100   100       0  frozen
-      double   200   250     +50  set
-
-      Rounding drift in 2025
-      amount        unrounded  never rounded   drift  cost this year  cost to date
-      limit          100.0000       100.0000  0.0000
-      double         250.0000       250.0000  0.0000
-      all payments                                              0.00          0.00
-
-      Crossed thresholds in 2025
-      not checked, since the rules have no 'order' line
-
-      Schedule for 2026
-      amount  2025  2026  change  why
-      limit    100   103      +3  set
-      double   250   206     -44  derived
-
-      Rounding drift in 2026
-      amount        unrounded  never rounded   drift  cost this year  cost to date
-      limit          103.0000       103.0000  0.0000
-      double         206.0000       206.0000  0.0000
-      all payments                                              0.00          0.00
-
-      Crossed thresholds in 2026
-      not checked, since the rules have no 'order' line
-
-      Schedule for 2027
-      amount  2026  2027  change  why
-      limit    103   115     +12  indexed
-      double   206   227     +21  derived
-
-      Rounding drift in 2027
-      amount        unrounded  never rounded    drift  cost this year  cost to date
-      limit          113.3000       113.3000  +1.7000
-      double         226.6000       226.6000  +0.4000
-      all payments                                               0.00          0.00
-
-      Crossed thresholds in 2027
-      not checked, since the rules have no 'order' line
-
-
-      """
-    expect run_command("rules indices") == CommandResult { stdout }
-  })
-}
-
-test "an order passes through an ended threshold to a new one" with scenarios {
-  with_small_scheme(() => {
-    rules = """
-      start 2024
-      amount low
-        value 100
-        grow from rounded by cpi
-        round nearest 1
-      amount middle
-        ends 2024
-        value 105
-        grow from rounded by rpi
-        round nearest 1
-      amount high
-        begins 2026
-        value 120
-        grow from rounded by cpi
-        round nearest 1
-      order low < middle
-      order middle < high
-      """
-    write_file("rules", rules)
-    write_file("indices", "year,cpi,rpi\n2025,10,\n2026,10,\n2027,10,\n")
-    stdout = """
-      Schedule for 2025
-      amount  2024  2025  change  why
-      low      100   110     +10  indexed
-      middle   105     -       -  ended
-
-      Rounding drift in 2025
-      amount         unrounded  never rounded   drift  cost this year  cost to date
-      low             110.0000       110.0000  0.0000
-      ended amounts                                                            0.00
-      all payments                                               0.00          0.00
-
-      Crossed thresholds in 2025
-      none
-
-      Schedule for 2026
-      amount  2025  2026  change  why
-      low      110   121     +11  indexed
-      high       -   120       -  new
-
-      Rounding drift in 2026
-      amount         unrounded  never rounded   drift  cost this year  cost to date
-      low             121.0000       121.0000  0.0000
-      high            120.0000       120.0000  0.0000
-      ended amounts                                                            0.00
-      all payments                                               0.00          0.00
-
-      Crossed thresholds in 2026
-      low (121) has crossed above high (120)
-
-      Schedule for 2027
-      amount  2026  2027  change  why
-      low      121   133     +12  indexed
-      high     120   132     +12  indexed
-
-      Rounding drift in 2027
-      amount         unrounded  never rounded    drift  cost this year  cost to date
-      low             133.1000       133.1000  -0.1000
-      high            132.0000       132.0000   0.0000
-      ended amounts                                                             0.00
-      all payments                                                0.00          0.00
-
-      Crossed thresholds in 2027
-      low (133) is still above high (132)
-
-
-      """
-    expect run_command("rules indices") == CommandResult { stdout }
-  })
-}
-
-test "a protected amount may be set below its base, but not below what it published"
-    with scenarios {
-  with_small_scheme(() => {
-    rules = """
-      start 2024
-      amount pension
-        value 100
-        grow from unrounded by cpi
-        round down 5
-        protected
-        set 105 in 2026
-        paid 1 times to 1
-      """
-    write_file("rules", rules)
-    write_file("indices", "year,cpi\n2025,9\n2026,9\n")
-    stdout = """
-      Schedule for 2025
-      amount   2024  2025  change  why
-      pension   100   105      +5  indexed
-
-      Rounding drift in 2025
-      amount        unrounded  never rounded    drift  cost this year  cost to date
-      pension        109.0000       109.0000  -4.0000           -4.00         -4.00
-      all payments                                              -4.00         -4.00
-
-      Crossed thresholds in 2025
-      not checked, since the rules have no 'order' line
-
-      Schedule for 2026
-      amount   2025  2026  change  why
-      pension   105   105       0  set
-
-      Rounding drift in 2026
-      amount        unrounded  never rounded   drift  cost this year  cost to date
-      pension        105.0000       105.0000  0.0000            0.00         -4.00
-      all payments                                              0.00         -4.00
-
-      Crossed thresholds in 2026
-      not checked, since the rules have no 'order' line
-
-
-      """
-    expect run_command("rules indices") == CommandResult { stdout }
-
-    write_file("rules", rules.replace("105", "104.99"))
-    expect run_command("rules indices")
-      == refusal(1, "pension is set too low in 2026: its protection or minimum rise needs 105")
-  })
-}
-
-test "an amount that outlasts its source is refused, whatever years are run" with scenarios {
-  with_small_scheme(() => {
-    rules = """
-      start 2024
-      amount weekly
-        ends 2030
-        value 100
-        grow from rounded by cpi
-      amount monthly
-        derive rounded weekly * 13 / 3
-      """
-    write_file("rules", rules)
-    write_file("indices", "year,cpi\n2025,9\n2026,9\n")
-    expect run_command("rules indices")
-      == refusal(1, "rules: line 6: monthly is in force in a year when its source, weekly, isn't")
-  })
-}
-
-type BudgetYear = Int where 2026 <= it <= 2029
-
-test "a budget changes nothing before its year, whether it's written early or late" (
-  changes: [Change; 5],
-  year: BudgetYear,
-) with scenarios {
-  with_small_scheme(() => {
-    rows = List.filled_by(5, at => "{2025 + at},{changes[at]},{changes[4 - at]}")
-    write_file("indices", "year,cpi,rpi\n{rows.join("\n")}")
-    write_file("rules", "{small_rules}{widow}")
-    with_set = small_rules.replace("protected", "protected\nset 300.5 in {year}")
-    write_file(
-      "budget",
-      "{carer}begins {year}\n{with_set}{widow}ends {year - 1}\norder adult < carer",
-    )
-
-    early = run_command("rules indices --to {year - 1} --save without")
-    expect run_command("budget indices --to {year - 1} --save with") == early
-    expect read_file("with") == read_file("without")
-
-    stdout = early.stdout + run_command("budget indices --from without").stdout
-    expect run_command("budget indices") == CommandResult { stdout }
   })
 }
 
@@ -1007,22 +545,12 @@ test "a ceiling between steps or below a set figure is refused, whatever years a
 
 test "a ceiling changes nothing before its first year, whether it's written early or late" (
   changes: [Change; 5],
-  year: BudgetYear,
+  year: LaterYear,
   limit: u8,
 ) with scenarios {
-  with_small_scheme(() => {
-    rows = List.filled_by(5, at => "{2025 + at},{changes[at]},{changes[4 - at]}")
-    write_file("indices", "year,cpi,rpi\n{rows.join("\n")}")
-    rules = "{small_rules}{widow}{carer}freeze 2025\ncatch up in 2028"
-    write_file("rules", rules)
-    write_file("capped", rules.replace("paid", "ceiling {limit} in {year}-2029\npaid"))
-
-    early = run_command("rules indices --to {year - 1} --save without")
-    expect run_command("capped indices --to {year - 1} --save with") == early
-    expect read_file("with") == read_file("without")
-
-    stdout = early.stdout + run_command("capped indices --from without").stdout
-    expect run_command("capped indices") == CommandResult { stdout }
+  rules = "{small_rules}{widow}{carer}freeze 2025\ncatch up in 2028"
+  with_files(rules, five_years_of(changes, "rpi"), () => {
+    expect_no_change_before(year, rules.replace("paid", "ceiling {limit} in {year}-2029\npaid"))
   })
 }
 

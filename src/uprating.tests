@@ -43,39 +43,6 @@ test "from a rounded figure, a catch-up gives none of the rises that rounding wo
     == "100 100 100 100 100 100 100 100 100 100 on 102.00"
 }
 
-test "a set figure stands between steps, and leaves nothing to catch up" {
-  lines = "round nearest 1; freeze 2025-2030; set 103.5 in 2031; catch up in 2032"
-  expect decade("grow from unrounded by cpi; {lines}")
-    == "100 100 100 100 100 100 103.5 106 108 110 on 109.84"
-  expect decade("grow from rounded by cpi; {lines}")
-    == "100 100 100 100 100 100 103.5 106 108 110 on 110.16"
-}
-
-test "after a set figure, a derived amount returns to its formula as far as its provisions let it" {
-  lines = "derive 100; set 120 in 2026; set 130 in 2032"
-  expect decade(lines) == "100 120 100 100 100 100 100 130 100 100 on 100.00"
-  expect decade("{lines}; protected") == "100 120 120 120 120 120 120 130 130 130 on 130.00"
-  expect decade("{lines}; minimum rise 1") == "101 120 121 122 123 124 125 130 131 132 on 132.00"
-}
-
-test "a set figure is judged on last year's published figure alone" {
-  // 2025 publishes 100, and its unrounded and never rounded figures are 102.
-  lines = "grow from unrounded by cpi; round down 5"
-  (provision, least, too_low) = each(
-    ("protected", "100", "99.999"),
-    ("minimum rise 1% in 2026", "101", "100.999"),
-    ("protected; minimum rise 1.5 in 2026; minimum rise 1% in 2026-2027", "101.5", "101"),
-  )
-  expect decade("{lines}; {provision}; set {least} in 2026").starts_with("100 {least} ")
-  expect decade("{lines}; {provision}; set {too_low} in 2026") fails SetTooLow {
-    name: "a",
-    year: 2026,
-    ..,
-  }
-
-  expect decade("{lines}; minimum rise 1 in 2027; set 0 in 2026").starts_with("100 0 5 ")
-}
-
 const rising: List<Text> = either_growth + ["derive 500"]
 const with_hidden_base: List<Text> = ["grow from unrounded by cpi", "derive 500"]
 

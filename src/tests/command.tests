@@ -1,5 +1,5 @@
 // How tests run the real main on a simulated machine, and pick figures out of what it prints.
-import server/scenarios { CommandResult, run_command, write_file }
+import server/scenarios { CommandResult, read_file, run_command, write_file }
 import ../main
 
 pub const small_rules = """
@@ -16,6 +16,12 @@ pub const small_rules = """
   order adult < couple
 
   """
+
+// Amounts to add to those. They grow by an index of their own.
+pub const widow = "amount widow\nvalue 40\ngrow from rounded by rpi\nround down 1\npaid 100 times\n"
+
+pub const carer =
+  "amount carer\nvalue 60 unrounded 60.02\ngrow from unrounded by rpi\npaid 100 times\n"
 
 // The machine starts with the files "rules" and "indices".
 pub fn with_files(rules: Str, indices: Str, scene: fn()) {
@@ -86,4 +92,19 @@ pub fn golden(name: Str) -> Text {
   (_, contents) =
     golden_reports.first_where(((file, _)) => file == name) else panic("there's no such report")
   contents.utf8_lossy()
+}
+
+pub type LaterYear = Int where 2026 <= it <= 2029
+
+// `edited` adds lines to the file "rules" that take effect in `year`. Expects them to change
+// nothing before then, and to give the same figures whether they're written at the start or after
+// saving.
+pub fn expect_no_change_before(year: LaterYear, edited: Str) {
+  write_file("edited", edited)
+  early = run_command("rules indices --to {year - 1} --save without")
+  expect run_command("edited indices --to {year - 1} --save with") == early
+  expect read_file("with") == read_file("without")
+
+  stdout = early.stdout + run_command("edited indices --from without").stdout
+  expect run_command("edited indices") == CommandResult { stdout }
 }
