@@ -10,6 +10,18 @@ pub fn number(text: Str) -> Fraction { Fraction.read(text) else panic("a test's 
 
 pub const either_growth: List<Text> = ["grow from rounded by cpi", "grow from unrounded by cpi"]
 
+pub table Source | line: Str {
+  rounded        | "grow from rounded by cpi"
+  unrounded      | "grow from unrounded by cpi"
+  formula        | "derive 112.3"
+}
+
+pub table Step | line: Str {
+  nearest_one  | "round nearest 1"
+  up_five      | "round up 5"
+  down_five    | "round down 5"
+}
+
 pub fn rules_of(lines: Str) -> Text { "start 2024\namount a\n{lines.replace("; ", "\n")}" }
 
 pub fn scheme_of(lines: Str) -> Scheme { rules_file.read(rules_of(lines)) }
