@@ -1,5 +1,6 @@
 // How tests build a scheme and run it. They write its lines with "; " between them. It starts in
 // 2024, and its first lines belong to an amount named a.
+import ../figure { Basis }
 import ../fraction { Fraction }
 import ../indices
 import ../rules_file
@@ -9,6 +10,10 @@ import ../uprating { State }
 pub fn number(text: Str) -> Fraction { Fraction.read(text) else panic("a test's number is valid") }
 
 pub const either_growth: List<Text> = ["grow from rounded by cpi", "grow from unrounded by cpi"]
+
+pub fn hundred_from(basis: Basis) -> Text {
+  "value 100; grow from {basis.name} by cpi; round nearest 1"
+}
 
 pub table Source | line: Str {
   rounded        | "grow from rounded by cpi"
