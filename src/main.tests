@@ -1,6 +1,8 @@
 // The command's report, messages and exit codes. tests/ has a file for each larger topic.
 import server/scenarios { CommandResult, read_file, run_command, start_command, write_file }
-import ./tests/command { refusal, small_rules, with_small_scheme }
+import ./tests/command {
+  golden, output_of, refusal, scheduled, small_rules, with_files, with_small_scheme,
+}
 
 test "a year's report" with scenarios {
   with_small_scheme(() => {
@@ -22,6 +24,34 @@ test "a year's report" with scenarios {
 
       """
     expect run_command("rules indices --to 2025") == CommandResult { stdout }
+  })
+}
+
+test "a protected amount holds through a fall, and each source is the one that's named"
+    with scenarios {
+  rules = """
+    start 2024
+    amount adult
+      value 100
+      grow from unrounded by cpi
+      round nearest 1
+      protected
+      paid 52 times to 10
+    amount couple
+      derive 150% * rounded adult
+    amount couple_exact
+      derive 150% * unrounded adult
+    amount limit
+      derive 104
+      round nearest 1
+    order adult < limit
+    """
+  with_files(rules, "year,cpi\n2025,4.4\n2026,-3\n2027,2\n", () => {
+    output = output_of("rules indices")
+    expect scheduled(output, "adult") == "104 indexed, 104 protected, 106 indexed"
+    expect scheduled(output, "couple") == "156.00 derived, 156.00 derived, 159.00 derived"
+    expect scheduled(output, "couple_exact") == "156.60 derived, 156.60 derived, 159.73 derived"
+    expect output == golden("linked_amounts.txt")
   })
 }
 

@@ -213,3 +213,53 @@ test "however a rule is edited, a catch-up aims for a never frozen twin that had
     expect not ordinary.published.max(unfrozen.published).is_below(caught_up.published)
   }
 }
+
+test "a change of base takes back nothing that an earlier catch-up gave" with scenarios {
+  rules = """
+    start 2024
+    amount limit
+      value 128
+      grow from rounded by cpi
+      round up 1
+      freeze 2025-2026
+      catch up in 2027
+    amount never_frozen
+      value 128
+      grow from rounded by cpi
+      round up 1
+    amount half
+      derive rounded never_frozen / 2
+      freeze 2027
+    """
+  edited = """
+    start 2024
+    amount limit
+      value 128
+      grow from unrounded by cpi
+      round up 1
+      freeze 2025-2026
+      catch up in 2027
+    amount never_frozen
+      value 128
+      grow from unrounded by cpi
+      round up 1
+    amount half
+      value 64
+      grow from unrounded by cpi
+      freeze 2027
+      catch up in 2028
+    """
+  with_files(rules, "year,cpi\n2025,4.1\n2026,1.9\n2027,4.8\n2028,2.2\n", () => {
+    early = output_of("rules indices --to 2027 --save 2027")
+    expect column(early, "limit", :unrounded).ends_with(", 144.0000")
+    expect column(early, "never_frozen", :unrounded).ends_with(", 143.5760")
+    expect early == golden("before_change_of_base.txt")
+
+    write_file("edited", edited)
+    late = output_of("edited indices --from 2027")
+    expect scheduled(late, "limit") == "148 indexed"
+    expect scheduled(late, "never_frozen") == "147 indexed"
+    expect scheduled(late, "half") == "73.58 catch-up"  // It was frozen while it derived.
+    expect late == golden("after_change_of_base.txt")
+  })
+}

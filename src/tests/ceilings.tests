@@ -136,6 +136,14 @@ test "a ceiling between steps or below a set figure is refused, whatever years a
   })
 }
 
+test "a ceiling that starts in the start year is refused by its amount's name" with scenarios {
+  rules = "start 2024\namount rent\nvalue 100\ngrow from rounded by cpi\nceiling 105 in 2024-2026"
+  with_files(rules, "year,cpi\n2025,2\n", () => {
+    expect run_command("rules indices")
+      == refusal(1, "rules: line 5: the year 2024 isn't after rent's first year, 2024")
+  })
+}
+
 test "a ceiling may be written after saving" with scenarios {
   rules = """
     start 2024

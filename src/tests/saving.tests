@@ -2,7 +2,10 @@
 import server/scenarios {
   CommandResult, check_all_or_nothing, check_concurrent, read_file, run_command, write_file,
 }
-import ./command { Change, five_years_of, refusal, small_rules, with_files, with_small_scheme }
+import ./command {
+  Change, five_years_of, golden, output_of, refusal, scheduled, small_rules, with_files,
+  with_small_scheme,
+}
 
 const example_rules: [u8] = embed "../../example/benefits.rules"
 
@@ -61,4 +64,37 @@ test "two commands at once act as if one ran after the other" (
   second: Concurrent,
 ) with scenarios {
   with_small_scheme(() => check_concurrent(first.arguments, second.arguments, busy: []))
+}
+
+const frozen_rules = """
+  start 2024
+  amount a
+    value 100
+    grow from unrounded by cpi
+    round nearest 5
+    freeze 2025
+    catch up in 2026
+  """
+
+// An earlier release saved this 100 in 2025, with a shortfall of 10.
+const only_shortfall: [u8] = embed "../golden/only_shortfall.json"
+
+test "a catch-up carries on from an earlier release's file, which can't be saved over"
+    with scenarios {
+  with_files(frozen_rules, "year,cpi\n2025,10\n2026,10\n", () => {
+    write_file("old.json", only_shortfall)
+    output = output_of("rules indices --from old.json")
+    expect scheduled(output, "a") == "120 catch-up"
+    expect output == golden("after_earlier_release.txt")
+    expect run_command("rules indices --from old.json --save old.json")
+      == refusal(2, "--save would replace old.json, which is an input")
+  })
+}
+
+test "a mistake in an input is reported before a --save that names one" with scenarios {
+  with_files(frozen_rules, "year,cpi\n2025,\n2026,10\n", () => {
+    expect run_command("rules indices --save rules")
+      == refusal(1, "the indices have no cpi for 2025")
+    expect run_command("rules x --save x") == refusal(2, "x: no such file or folder")
+  })
 }
