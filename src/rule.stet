@@ -99,6 +99,8 @@ fn Rule.derive(self, year: Year, last: Figure, proposed: Fraction) -> Figure {
   )
 }
 
+// The rest says what a rule means, apart from the code above.
+
 pub spec fn Rule.is_in_force(self, year: Year) -> Bool { @in_force.first <= year <= @in_force.last }
 
 // An amount opens with its value as it's written, or else with its formula's, rounded by its rule.
@@ -146,5 +148,18 @@ spec fn Rule.derives(self, year: Year, last: Figure, proposed: Rational, now: Fi
   } else {
     now.values()
       == @provisions.settled(year, last.published.value(), last.unrounded.value(), proposed)
+  }
+}
+
+// The figure that a rise or a cut is measured from before rounding.
+pub spec fn Rule.base(self, last: Figure) -> Rational {
+  if @method is :grown(growth) { growth.base(last.values()) } else { last.unrounded.value() }
+}
+
+// What the year's index or formula gives.
+pub spec fn Rule.proposal(self, last: Figure, factors: Factors, sources: Figures) -> Rational? {
+  match @method {
+    :grown(growth) => @base(last).times((try factors.get(growth.index)).value())
+    :derived(formula) => formula.total(sources)
   }
 }

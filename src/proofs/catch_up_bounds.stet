@@ -1,12 +1,12 @@
 // What a catch-up can never do. `Growth.next` is proved to meet `leads_to`, so this holds of it.
-import ./figure { Figure, Figures, Values }
-import ./growth { Growth }
-import ./provisions { Provisions }
-import ./rational { Rational }
-import ./rounding
-import ./rule { Factors, Rule }
-import ./unfrozen
-import ./years { Year }
+import ../figure { Figure, Figures, Values }
+import ../growth { Growth }
+import ../provisions { Provisions }
+import ../rational { Rational }
+import ../rounding
+import ../rule { Factors, Rule }
+import ../unfrozen
+import ../years { Year }
 
 // A catch-up never cuts, and gives no more than the shortfall. A full one gives all of it that fits
 // under the ceiling.

@@ -1,12 +1,11 @@
 // What a ceiling guarantees. `Rule.next` is proved to meet `leads_to`, so this holds of it.
-import ./figure { Figure, Figures, Values }
-import ./fraction { Fraction }
-import ./lead_bounds { base, proposal }
-import ./provisions { Provisions, highest_minimum, lowest_ceiling }
-import ./rational { Rational }
-import ./rounding
-import ./rule { Factors, Rule }
-import ./years { Year }
+import ../figure { Figure, Figures, Values }
+import ../fraction { Fraction }
+import ../provisions { Provisions, highest_minimum, lowest_ceiling }
+import ../rational { Rational }
+import ../rounding
+import ../rule { Factors, Rule }
+import ../years { Year }
 
 // No index, formula, catch-up or set figure takes an amount above a ceiling. A figure that's above
 // one is just what was promised from last year's.
@@ -29,13 +28,13 @@ pub proof fn only_a_promise_passes_a_ceiling(
   claim if ceiling.is_below(published) { is_owed(provisions, year, before, published, ceiling) }
   claim ceiling.max(published).is_at_least(unrounded)
   claim if ceiling.is_below(unrounded) {
-    unrounded == published or is_promised(provisions, year, base(rule, last), unrounded)
+    unrounded == published or is_promised(provisions, year, rule.base(last), unrounded)
   }
 
   if rule.set_figures.has(year) { return }
-  proposed = proposal(rule, last, factors, sources) else return
-  settles_within(provisions, year, before, base(rule, last), proposed, ceiling)
-  if now.values() != provisions.settled(year, before, base(rule, last), proposed) {
+  proposed = rule.proposal(last, factors, sources) else return
+  settles_within(provisions, year, before, rule.base(last), proposed, ceiling)
+  if now.values() != provisions.settled(year, before, rule.base(last), proposed) {
     // It has caught up.
     prove ceiling.is_at_least(unrounded)
       and published == provisions.published(year, before, unrounded)
@@ -131,18 +130,18 @@ pub proof fn gets_the_ceiling_unless_promised_more(
   require rule.leads_to(year, last, factors, sources, now), not rule.provisions.holds_still(year)
   require not rule.set_figures.has(year)
   require lowest_ceiling(rule.provisions.ceilings, year) == ceiling.value()
-  require proposal(rule, last, factors, sources) is some(more) and ceiling.value().is_below(more)
+  require rule.proposal(last, factors, sources) is some(more) and ceiling.value().is_below(more)
   require rule.provisions.allow(year, last.published, ceiling)
   claim now.values() == Values { published: ceiling.value(), unrounded: ceiling.value() }
 
   rule.provisions.publishes_the_ceiling_at_least(year, last.published.value())
   prove rule.provisions.published(year, last.published.value(), ceiling.value()) == ceiling.value()
-  proposed = proposal(rule, last, factors, sources) else return
+  proposed = rule.proposal(last, factors, sources) else return
   settles_on_the_ceiling(
     rule.provisions,
     year,
     last.published.value(),
-    base(rule, last),
+    rule.base(last),
     proposed,
     ceiling.value(),
   )

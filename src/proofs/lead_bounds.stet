@@ -1,12 +1,12 @@
 // How far a published figure can be from its unrounded one. What it's above that by is its *lead*.
 // `Rule.next` is proved to meet `leads_to`, so this holds of it.
 import ./catch_up_bounds
-import ./figure { Figure, Figures }
-import ./provisions { Provisions, Rise, highest_minimum, lowest_ceiling }
-import ./rational { Rational }
-import ./rounding
-import ./rule { Factors, Rule }
-import ./years { Year }
+import ../figure { Figure, Figures }
+import ../provisions { Provisions, Rise, highest_minimum, lowest_ceiling }
+import ../rational { Rational }
+import ../rounding
+import ../rule { Factors, Rule }
+import ../years { Year }
 
 pub proof fn published_figure_stays_near(
   rule: Rule,
@@ -33,7 +33,7 @@ pub proof fn published_figure_stays_near(
       to.step.value(),
       year,
       last.published.value(),
-      base(rule, last),
+      rule.base(last),
       published,
       unrounded,
     )
@@ -62,23 +62,23 @@ pub proof fn published_figure_stays_near(
     )
   }
 
-  proposed = proposal(rule, last, factors, sources) else return
+  proposed = rule.proposal(last, factors, sources) else return
   (provisions, before) = (rule.provisions, last.published.value())
-  is_as_usual = keeps_promises(provisions, year, base(rule, last), unrounded)
+  is_as_usual = keeps_promises(provisions, year, rule.base(last), unrounded)
     and published == provisions.published(year, before, unrounded)
   if not is_as_usual {
-    prove now.values() == provisions.settled(year, before, base(rule, last), proposed) by {
-      provisions.settles_as_usual_or_is_held(year, before, base(rule, last), proposed)
+    prove now.values() == provisions.settled(year, before, rule.base(last), proposed) by {
+      provisions.settles_as_usual_or_is_held(year, before, rule.base(last), proposed)
     }
 
-    a_ceiling_adds_no_lead(provisions, year, before, base(rule, last), proposed)
+    a_ceiling_adds_no_lead(provisions, year, before, rule.base(last), proposed)
   } else if rule.provisions.rounding is some(to) {
     promises_bound_the_lead(
       rule.provisions,
       to,
       year,
       last.published.value(),
-      base(rule, last),
+      rule.base(last),
       unrounded,
     )
   }
@@ -122,18 +122,6 @@ spec fn carried(rise: Rise, lead: Rational) -> Rational {
   match rise {
     :share(share) => lead.times(rational.whole(1).plus(share.value()))
     :cash(_) => lead
-  }
-}
-
-pub spec fn base(rule: Rule, last: Figure) -> Rational {
-  if rule.method is :grown(growth) { growth.base(last.values()) } else { last.unrounded.value() }
-}
-
-// What the year's index or formula gives.
-pub spec fn proposal(rule: Rule, last: Figure, factors: Factors, sources: Figures) -> Rational? {
-  match rule.method {
-    :grown(growth) => base(rule, last).times((try factors.get(growth.index)).value())
-    :derived(formula) => formula.total(sources)
   }
 }
 
