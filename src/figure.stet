@@ -18,6 +18,9 @@ pub table Reason | label: Str {
   ceiling        | "ceiling"
 }
 
+// A published figure, and the unrounded one behind it.
+pub data Pair { published: Fraction, unrounded: Fraction }
+
 pub data Figure {
   published: Fraction,
   unrounded: Fraction,

@@ -2,7 +2,7 @@
 // others.
 part provisions_spec, proofs/provisions
 
-import ./figure { Figure, Reason, Values }
+import ./figure { Figure, Pair, Reason, Values }
 import ./fraction { Fraction }
 import ./rational { Rational }
 import ./rounding { Rounding }
@@ -21,6 +21,10 @@ pub data Provisions {
     true
   })
 
+pub type Rise = share(Fraction) | cash(Fraction)
+pub data MinimumRise { rise: Rise, span: Span = years.always }
+pub data Ceiling { limit: Fraction, span: Span = years.always }
+
 pub fn Provisions.is_frozen(self, year: Year) -> Bool {
   claim result == @holds_still(year)
 
@@ -29,7 +33,7 @@ pub fn Provisions.is_frozen(self, year: Year) -> Bool {
 
 // Turns what an index, a formula or a catch-up proposes into the figure for a year with no freeze.
 // A rise or a cut is measured from `base` before rounding, and from `last` after it. `reason`
-// stands unless a provision changes the figure.
+// stands unless a provision overrules the proposal.
 pub fn Provisions.settle(
   self,
   year: Year,
@@ -42,27 +46,33 @@ pub fn Provisions.settle(
   claim result.values() == @settled(year, last.value(), base.value(), proposed.value())
   claim result.has_lost_nothing()
 
-  capped = @cap(year, proposed)
-  unrounded = @lift(year, base, capped)
-  published = @publish(year, last, unrounded)
-  promise: Reason = if @has_minimum_rise(year) { :minimum_rise } else { :protected }
-  is_as_proposed = unrounded == capped and published == @round(capped)
-  usual_reason = if is_as_proposed { reason } else { promise }
-  limit = @ceiling(year) else return Figure { published, unrounded, reason: usual_reason }
-
-  // Protection and minimum rises beat a ceiling, but only as far as the published figure needs.
-  most = @publish(year, last, limit)
-  is_beaten = limit.is_below(most)
-  is_held = most.is_below(published) or (limit.is_below(proposed) and not is_beaten)
-  allowed = published.min(most)
-  Figure {
-    published: allowed,
-    unrounded: unrounded.min(limit.max(allowed)),
-    reason: if not is_held { usual_reason } else if is_beaten { promise } else { :ceiling },
-  }
+  lifted = @lift(year, base, @cap(year, proposed))
+  usual = Pair { published: @publish(year, last, lifted), unrounded: lifted }
+  stopped = @stop_at_ceiling(year, last, usual)
+  why = @overruling(year, proposed, usual, stopped else usual) else reason
+  Pair { published, unrounded } = (take stopped else take usual)
+  Figure { published, unrounded, reason: why }
 }
 
-pub data Ceiling { limit: Fraction, span: Span = years.always }
+// Returns none if the year has no ceiling. Protection and minimum rises beat one, but only as far
+// as the published figure needs.
+fn Provisions.stop_at_ceiling(self, year: Year, last: Fraction, usual: Pair) -> Pair? {
+  ceiling = try @ceiling(year)
+  published = usual.published.min(@publish(year, last, ceiling))
+  Pair { published, unrounded: usual.unrounded.min(ceiling.max(published)) }
+}
+
+// Returns the provision that "why" names, or none if the proposal was only rounded. `usual` and
+// `now` are the figure before and after it's stopped at its ceiling.
+fn Provisions.overruling(self, year: Year, proposed: Fraction, usual: Pair, now: Pair) -> Reason? {
+  promise: Reason = if @has_minimum_rise(year) { :minimum_rise } else { :protected }
+  if @ceiling(year) is some(ceiling) {
+    if ceiling.is_below(now.published) { return promise }
+    if ceiling.is_below(proposed) or ceiling.is_below(usual.published) { return :ceiling }
+  }
+
+  if usual.unrounded == proposed and usual.published == @round(proposed) { none } else { promise }
+}
 
 // Returns the lowest of the year's ceilings, or none if it has none.
 pub fn Provisions.ceiling(self, year: Year) -> Fraction? {
@@ -83,9 +93,6 @@ pub fn Provisions.cap(self, year: Year, proposed: Fraction) -> Fraction {
 
   if @ceiling(year) is some(limit) { proposed.min(limit) } else { proposed }
 }
-
-pub type Rise = share(Fraction) | cash(Fraction)
-pub data MinimumRise { rise: Rise, span: Span = years.always }
 
 fn Rise.added_to(self, amount: Fraction) -> Fraction {
   claim result.value() == @after(amount.value())
