@@ -59,14 +59,8 @@ fn last_year_to_run(options: Options, changes: Indices, first: State) -> Year {
 // Every year is worked out before anything is saved or printed, so a mistake leaves no partial
 // result.
 fn uprate(options: Options) {
-  claim before save(_, state, _) {
-    last run_years returned states
-      and states.size > 0
-      and identical(state, State { ..states[states.size - 1], decisions: state.decisions })
-  }
-
-  claim before save(_, state, _) {
-    last saved.with_decisions returned kept and identical(state, kept)
+  claim before save(_, state, _, _) {
+    last run_years returned states and states.size > 0 and identical(state, states[states.size - 1])
   }
 
   // A save never takes the place of the report.
@@ -93,7 +87,7 @@ fn uprate(options: Options) {
   }
 
   if options.save is some(file) {
-    save(file, saved.with_decisions(states[states.size - 1], scheme), options.inputs())
+    save(file, states[states.size - 1], scheme, options.inputs())
   }
 
   print(scheme, states)
@@ -137,8 +131,11 @@ fn run_years(options: Options, scheme: Scheme, changes: Indices) -> List<State> 
 }
 
 // No input is ever replaced, so repeating a command can't uprate twice.
-fn save(file: cli.File, state: State, inputs: [cli.File]) {
-  claim before io.save(_, contents, _) { saved.holds(contents, state) }
+fn save(file: cli.File, state: State, scheme: Scheme, inputs: [cli.File]) {
+  claim before io.save(_, contents, _) {
+    last saved.write(state, scheme) returned text and contents == text
+  }
+
   claim if succeeds { io.save returned _ }
 
   {
@@ -151,7 +148,7 @@ fn save(file: cli.File, state: State, inputs: [cli.File]) {
       }
     }
 
-    io.save(file.path(), saved.write(state))
+    io.save(file.path(), saved.write(state, scheme))
   } catch io.Error(e) {
     fail Failure { cause: :cannot_write, message: "{e.unquoted()}" }
   }

@@ -1,13 +1,27 @@
 // The file that carries a year's exact figures, hidden bases included, to a later run.
 part proofs/saved
 
-import json
+import json { Json }
 import ./decisions { Decision, Evidence, Ignored }
+import ./drift { Drift }
+import ./figure { Figures }
 import ./indices { Indices }
 import ./rule { Rule }
 import ./scheme { Scheme }
 import ./uprating { State, leads_to, run }
 import ./years { Year }
+
+// Files with these fields are on users' disks, so their names and order can't change.
+pub data File {
+  year: Year,
+  figures: Figures,
+  drift: Drift,
+  // What the rules said of the years so far, for each amount in force. An earlier release's file
+  // has none.
+  decisions: Map<Text, List<Decision>>? = none,
+}
+
+pub File is Json { is_saved = true }
 
 pub type Mismatch =
   | before_start
@@ -26,13 +40,10 @@ pub Mismatch is Shown {
   }
 }
 
-// Whether a file's text stands for this state.
-pub spec fn holds(text: [u8], state: State) -> Bool {
-  json.means_as_saved(json.unmarked(text), state) and is_utf8(json.unmarked(text))
-}
+pub fn write(state: State, scheme: Scheme) -> Text { encode(File(state, scheme)) }
 
-pub fn with_decisions(state: State, scheme: Scheme) -> State {
-  claim identical(result, State { ..state, decisions: result.decisions })
+fn File.new(state: State, scheme: Scheme) -> File {
+  claim identical(result.state(), state)
   claim result.decisions is some(all) and every name, rule in scheme.rules {
     if state.figures.has(name) {
       all.get(name) is some(recorded)
@@ -47,59 +58,65 @@ pub fn with_decisions(state: State, scheme: Scheme) -> State {
     }
   }
 
-  State { ..state, decisions: recorded }
+  File { year: state.year, figures: state.figures, drift: state.drift, decisions: recorded }
 }
 
-pub fn write(state: State) -> Text {
-  claim holds(result, state)
+fn encode(file: File) -> Text {
+  claim holds(result, file)
 
-  "{json.pretty(json.encode(state))}\n"
+  "{json.pretty(json.encode(file))}\n"
 }
 
 pub fn read(text: Str, scheme: Scheme) -> State {
-  claim every state: State {
-    if holds(text, state) {
-      succeeds == (state.fits(scheme) and ignores_no_decision(state, scheme))
+  claim every file: File {
+    if holds(text, file) {
+      succeeds == (file.fits(scheme) and file.ignores_no_decision(scheme))
     }
   }
 
-  claim every state: State {
-    if holds(text, state) and succeeds { identical(result, State { ..state, decisions: none }) }
+  claim every file: File {
+    if holds(text, file) and succeeds { identical(result, file.state()) }
   }
 
   proof maps_go_by_entries()
-  state = json.decode_saved<State>(text)
-  if state.year < scheme.start { fail Mismatch.before_start }
+  file = json.decode_saved<File>(text)
+  file.refuse_misfit(scheme)
+  file.refuse_ignored_decisions(scheme)
+  file.state()
+}
+
+fn File.state(self) -> State { State { year: @year, figures: @figures, drift: @drift } }
+
+fn File.refuse_misfit(self, scheme: Scheme) {
+  claim succeeds == @fits(scheme)
+
+  if @year < scheme.start { fail Mismatch.before_start }
 
   // Starting an amount again from its opening value would cut one that had only been renamed.
   for name in scheme.names {
-    if not scheme.rules[name].in_force.covers(state.year) {
-      if state.figures.has(name) { fail Mismatch.out_of_force(name, state.year) }
+    if not scheme.rules[name].in_force.covers(@year) {
+      if @figures.has(name) { fail Mismatch.out_of_force(name, @year) }
       continue
     }
 
-    is_saved = state.figures.has(name)
-      and state.drift.never_rounded.has(name)
-      and state.drift.cost_to_date.has(name)
+    is_saved =
+      @figures.has(name) and @drift.never_rounded.has(name) and @drift.cost_to_date.has(name)
     if not is_saved { fail Mismatch.missing_amount(name) }
   }
-
-  refuse_ignored_decisions(state, scheme)
-  State { ..state, decisions: none }
 }
 
 // It names the earliest, so that going back once is enough.
-fn refuse_ignored_decisions(state: State, scheme: Scheme) {
-  claim succeeds == ignores_no_decision(state, scheme)
+fn File.refuse_ignored_decisions(self, scheme: Scheme) {
+  claim succeeds == @ignores_no_decision(scheme)
 
   var ignored = List<(Text, Ignored)>()
   for name, rule in scheme.rules {
     invariant ignored.is_empty() == every done, its_rule in scheme.rules {
-      _rest.has(done) or is_heeded(done, its_rule, scheme.start, state)
+      _rest.has(done) or @heeds(done, its_rule, scheme.start)
     }
 
-    known = evidence(state, name) else continue
-    if decisions.first_ignored(rule, scheme.start, state.year, known) is some(first) {
+    known = @evidence(name) else continue
+    if decisions.first_ignored(rule, scheme.start, @year, known) is some(first) {
       ignored.push((name, first))
     }
   }
@@ -110,16 +127,24 @@ fn refuse_ignored_decisions(state: State, scheme: Scheme) {
 }
 
 // Returns none for an amount that isn't in force.
-fn evidence(state: State, name: Text) -> Evidence? {
-  figure = try state.figures.get(name)
-  if state.decisions is some(all) { :recorded(all.get(name) else []) } else { :only(figure) }
+fn File.evidence(self, name: Text) -> Evidence? {
+  figure = try @figures.get(name)
+  if @decisions is some(all) { :recorded(all.get(name) else []) } else { :only(figure) }
 }
 
-spec fn ignores_no_decision(state: State, scheme: Scheme) -> Bool {
-  every name, rule in scheme.rules { is_heeded(name, rule, scheme.start, state) }
+// The rest says what a file means, apart from the code above.
+
+spec fn holds(text: [u8], file: File) -> Bool {
+  json.means_as_saved(json.unmarked(text), file) and is_utf8(json.unmarked(text))
 }
 
-spec fn is_heeded(name: Text, rule: Rule, start: Year, state: State) -> Bool {
-  known = evidence(state, name) else return true
-  decisions.ignores_nothing(rule, start, state.year, known)
+spec fn File.fits(self, scheme: Scheme) -> Bool { @state().fits(scheme) }
+
+spec fn File.ignores_no_decision(self, scheme: Scheme) -> Bool {
+  every name, rule in scheme.rules { @heeds(name, rule, scheme.start) }
+}
+
+spec fn File.heeds(self, name: Text, rule: Rule, start: Year) -> Bool {
+  known = @evidence(name) else return true
+  decisions.ignores_nothing(rule, start, @year, known)
 }

@@ -13,9 +13,11 @@ const earlier_file: [u8] = embed "golden/saved.json"
 
 test "a file that an earlier release saved is read, and written back as it was" {
   text = earlier_file.utf8_lossy()
-  state = read(text, scheme_of("derive 1"))
-  expect state.figures["a"].shortfall == number("-1/200")
-  expect write(state) == text
+  expect read(text, scheme_of("derive 1")).figures["a"].unrounded == number("13/3")
+
+  file = json.decode_saved<File>(text)
+  expect file.figures["a"].shortfall == number("-1/200")
+  expect encode(file) == text
 }
 
 // An amount that an earlier release saved at 100, with a shortfall of 3 that it never rounded.
@@ -43,11 +45,16 @@ test "an earlier release's unfrozen base of 102 is taken to have been published 
   expect state.figures["a"].unrounded == number(expected)
 }
 
-fn in_2027(lines: Str) -> State { states_of("{from_rounded}; {lines}", [0, 0, 0])[3] }
+fn saved_in_2027(lines: Str) -> File {
+  rule = "{from_rounded}; {lines}"
+  File(states_of(rule, [0, 0, 0])[3], scheme_of(rule))
+}
+
+fn as_earlier_release(file: File) -> File { File { ..file, decisions: none } }
 
 // The amount, line and year that these lines are refused for, or "opens".
-fn verdict(state: State, lines: Str) -> Text {
-  _ = read(write(state), scheme_of("{from_rounded}; {lines}")) catch Mismatch(mismatch) {
+fn verdict(file: File, lines: Str) -> Text {
+  _ = read(encode(file), scheme_of("{from_rounded}; {lines}")) catch Mismatch(mismatch) {
     :ignored(name, first) = mismatch else fail mismatch
     return "{name} {decisions.keyword(first.action)} {first.year}"
   }
@@ -55,10 +62,7 @@ fn verdict(state: State, lines: Str) -> Text {
   "opens"
 }
 
-fn after_edit(before: Str, after: Str) -> Text {
-  scheme = scheme_of("{from_rounded}; {before}")
-  verdict(with_decisions(in_2027(before), scheme), after)
-}
+fn after_edit(before: Str, after: Str) -> Text { verdict(saved_in_2027(before), after) }
 
 test "a decision is judged by what it says of each year, however it's written" {
   expect after_edit("freeze 2025; freeze 2026-2030", "freeze 2025-2027") == "opens"
@@ -101,14 +105,14 @@ test "an earlier release's file refuses just the lines that its own year's figur
     ("", "set 1 in 2025; freeze 2026", "opens"),
     ("", "catch up in 2027; minimum rise 5 in 2027; ceiling 100 in 2027", "opens"),
   )
-  expect verdict(in_2027(before), after) == expected
+  expect verdict(as_earlier_release(saved_in_2027(before)), after) == expected
 }
 
 test "an earlier release's file opens under the rules that saved it" {
   decided = each("", "freeze 2026-2028", "freeze 2025; catch up in 2027")
   promise = each("", "protected", "minimum rise 1 in 2025-2027")
   lines = each("{decided}; {promise}; ceiling 99 in 2026-2027", "{promise}; set 110 in 2027")
-  expect verdict(in_2027(lines), lines) == "opens"
+  expect verdict(as_earlier_release(saved_in_2027(lines)), lines) == "opens"
 }
 
 // A frozen 100, which would have been 102 on 102.40. An earlier release saved it.
@@ -127,6 +131,6 @@ test "a file's decisions are read as they were saved" {
   text = with_each_decision.utf8_lossy()
   lines = "set 110 in 2025; catch up 50% in 2026; freeze 2027; minimum rise 1% in 2025-2027"
   scheme = scheme_of("{from_rounded}; {lines}; minimum rise 2 in 2026; ceiling 150 in 2025-2027")
-  expect write(with_decisions(read(text, scheme), scheme)) == text
+  expect write(read(text, scheme), scheme) == text
   expect read(text, scheme_of("{from_rounded}; ceiling 149 in 2025")) fails :ignored("a", _)
 }

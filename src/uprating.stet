@@ -1,6 +1,4 @@
 // Takes a scheme through the years. All that one year hands to the next is in a State.
-import json { Json }
-import ./decisions { Decision }
 import ./drift { Drift }
 import ./figure { Figures }
 import ./fraction { Fraction }
@@ -8,16 +6,7 @@ import ./indices { Indices }
 import ./scheme { Scheme }
 import ./years { Year }
 
-pub data State {
-  year: Year,
-  figures: Figures,
-  drift: Drift,
-  // What the rules said of the years so far, for each amount in force. It's only in a saved file,
-  // and not in one from an earlier release.
-  decisions: Map<Text, List<Decision>>? = none,
-}
-
-pub State is Json { is_saved = true }
+pub data State { year: Year, figures: Figures, drift: Drift }
 
 pub spec fn State.fits(self, scheme: Scheme) -> Bool {
   @year >= scheme.start and every name in scheme.names {
@@ -54,7 +43,7 @@ fn advance(scheme: Scheme, indices: Indices, last: State) -> State {
   figures = scheme.next_figures(year, last.figures, factors)
   refuse_low_set_figures(scheme, year, last.figures)
   refuse_negatives(year, figures)
-  State { year, figures, drift: last.drift.next(scheme, year, factors, figures), decisions: none }
+  State { year, figures, drift: last.drift.next(scheme, year, factors, figures) }
 }
 
 fn refuse_low_set_figures(scheme: Scheme, year: Year, last: Figures) {
@@ -125,7 +114,6 @@ pub spec fn leads_to(scheme: Scheme, indices: Indices, last: State, now: State) 
 
 spec fn is_fair_step(scheme: Scheme, indices: Indices, last: State, now: State) -> Bool {
   now.year == last.year + 1
-    and now.decisions is none
     and scheme.is_followed(now.year, last.figures, indices.factors(now.year), now.figures)
     and keeps_provisions(scheme, last, now)
     and none_is_negative(now.figures)

@@ -14,15 +14,14 @@ pub proof fn stopping_changes_nothing(
 
   // So `read` doesn't refuse the file.
   claim if run(scheme, indices, first, stop) returns early
-      and with_decisions(early[early.size - 1], scheme) returns kept {
-    kept.fits(scheme) and ignores_no_decision(kept, scheme)
+      and File(early[early.size - 1], scheme) returns file {
+    file.fits(scheme) and file.ignores_no_decision(scheme)
   }
 
   claim if run(scheme, indices, first, through) returns at_once
       and run(scheme, indices, first, stop) returns early
-      and with_decisions(early[early.size - 1], scheme) returns kept
-      and write(kept) returns file
-      and read(file, scheme) returns resumed
+      and write(early[early.size - 1], scheme) returns text
+      and read(text, scheme) returns resumed
       and run(scheme, indices, resumed, through) returns late {
     identical(at_once, early + late[1..])
   }
@@ -30,9 +29,8 @@ pub proof fn stopping_changes_nothing(
   if run(scheme, indices, first, through) returns at_once
       and run(scheme, indices, first, stop) returns early {
     same_start_same_states(scheme, indices, at_once, 0, early)
-    if with_decisions(early[early.size - 1], scheme) returns kept
-        and write(kept) returns file
-        and read(file, scheme) returns resumed
+    if write(early[early.size - 1], scheme) returns text
+        and read(text, scheme) returns resumed
         and run(scheme, indices, resumed, through) returns late {
       same_start_same_states(scheme, indices, at_once, early.size - 1, late)
     }
