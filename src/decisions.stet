@@ -1,6 +1,6 @@
 // What a rule decides for particular years. A saved year can't be run again, so a decision about it
 // that's written later would have no effect.
-import ./figure { Figure }
+import ./figure { Reason }
 import ./fraction { Fraction }
 import ./provisions { Rise }
 import ./rule { Rule }
@@ -67,14 +67,14 @@ fn years_run(line: Decision, rule: Rule, start: Year, saved: Year) -> Span? {
 }
 
 // What a saved file tells of one amount's rule. An earlier release saved only the figure.
-pub type Evidence = recorded(List<Decision>) | only(Figure)
+pub type Evidence = recorded(List<Decision>) | only(published: Fraction, why: Reason)
 
 fn Evidence.rules_out(self, action: Action, year: Year, saved: Year) -> Bool {
   claim result == @is_against(action, year, saved)
 
   match self {
     :recorded(all) => not all.any(was => was.span.covers(year) and was.action == action)
-    :only(figure) => year == saved and not action.may_have_given(figure)
+    :only(published, why) => year == saved and not action.may_have_given(published, why)
   }
 }
 
@@ -118,14 +118,13 @@ fn first_year_without(
 }
 
 // Whether a year that had this action could have ended with this figure and its "why".
-fn Action.may_have_given(self, figure: Figure) -> Bool {
+fn Action.may_have_given(self, published: Fraction, why: Reason) -> Bool {
   match self {
-    :set(decided) => figure.reason == :set and figure.published == decided
-    :freeze => figure.reason == :frozen
-    :catch_up(_) => figure.reason is not :set | :frozen
+    :set(decided) => why == :set and published == decided
+    :freeze => why == :frozen
+    :catch_up(_) => why is not :set | :frozen
     :minimum_rise(_) => true  // Last year's figure isn't saved.
-    :ceiling(limit) =>
-      not limit.is_below(figure.published) or figure.reason is :frozen | :protected | :minimum_rise
+    :ceiling(limit) => not limit.is_below(published) or why is :frozen | :protected | :minimum_rise
   }
 }
 
@@ -171,7 +170,7 @@ pub spec fn is_record_of(rule: Rule, start: Year, saved: Year, recorded: [Decisi
 spec fn Evidence.is_against(self, action: Action, year: Year, saved: Year) -> Bool {
   match self {
     :recorded(all) => not lists(all, action, year)
-    :only(figure) => year == saved and not action.may_have_given(figure)
+    :only(published, why) => year == saved and not action.may_have_given(published, why)
   }
 }
 

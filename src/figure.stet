@@ -24,11 +24,7 @@ pub data Pair { published: Fraction, unrounded: Fraction }
 pub data Figure {
   published: Fraction,
   unrounded: Fraction,
-  // Had it never been frozen, its unrounded figure would be this much higher, and it would publish
-  // that. They're zero and none if it would stand just where it does. The module unfrozen reads
-  // them.
-  shortfall: Fraction = fraction.zero,
-  unfrozen_published: Fraction? = none,
+  unfrozen: Pair? = none,  // what those would be had it never been frozen, if that differs
   reason: Reason,
 }
 
@@ -49,16 +45,13 @@ pub spec fn Figure.values(self) -> Values {
   Values { published: @published.value(), unrounded: @unrounded.value() }
 }
 
-// Whether it says that these would be its values had it never been frozen.
-pub spec fn Figure.records(self, unfrozen: Values) -> Bool {
-  match @unfrozen_published {
-    some(published) => unfrozen == Values {
-      published: published.value(),
-      unrounded: @unrounded.value().plus(@shortfall.value()),
-    }
-    none => @shortfall.top() == 0 and unfrozen == @values()
-  }
+pub spec fn Pair.values(self) -> Values {
+  Values { published: @published.value(), unrounded: @unrounded.value() }
+}
+
+pub spec fn Figure.unfrozen_values(self) -> Values {
+  if @unfrozen is some(pair) { pair.values() } else { @values() }
 }
 
 // Whether it stands just where it would have with no freezes.
-pub spec fn Figure.has_lost_nothing(self) -> Bool { @records(@values()) }
+pub spec fn Figure.has_lost_nothing(self) -> Bool { @unfrozen_values() == @values() }

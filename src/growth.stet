@@ -9,7 +9,7 @@ import ./years { Year }
 pub data Growth {
   basis: Basis,
   index: Text,
-  catch_ups: Map<Year, Share> = Map(),  // how much of the shortfall each year restores
+  catch_ups: Map<Year, Share> = Map(),  // how far each goes toward the unfrozen figure
 }
 
 pub type Share = Fraction where it.sign() >= 0 and not fraction.one.is_below(it)
@@ -25,32 +25,28 @@ pub fn Growth.next(
   claim provisions.are_kept(year, last, result)
   claim @leads_to(provisions, year, last, factor.value(), result)
 
-  never_frozen = @ordinary(provisions, year, unfrozen.of(last, @basis, provisions), factor)
-  if provisions.is_frozen(year) {
-    return unfrozen.record(Figure { ..last, reason: :frozen }, never_frozen)
-  }
-
-  (base, aim) = (last.on(@basis), never_frozen.on(@basis))
-  var now = @ordinary(provisions, year, last, factor)
+  is_frozen = provisions.is_frozen(year)
+  now = unfrozen.next(last, is_frozen, from => @ordinary(provisions, year, from, factor))
+  if is_frozen { return now }
+  share = @catch_ups.get(year) else return now
 
   // An unfrozen figure that's between steps can be above the published one and below the unrounded.
   // Protection or a minimum rise can put it above the ceiling.
-  if @catch_ups.get(year) is some(share)
-      and now.on(@basis).is_below(aim)
-      and now.unrounded.is_below(provisions.cap(year, aim)) {
-    restored = aim.minus(now.unrounded).times(share)
-    proof rational.share_of_gap_is_between(now.unrounded.value(), aim.value(), share.value())
-    proof provisions.only_caps_a_higher_proposal(
-      year,
-      last.published.value(),
-      base.value(),
-      base.value().times(factor.value()),
-      now.unrounded.value().plus(restored.value()),
-    )
-    now = provisions.settle(year, last.published, base, now.unrounded.plus(restored), :caught_up)
-  }
+  never_frozen = unfrozen.of(now)
+  (base, aim) = (last.on(@basis), never_frozen.on(@basis))
+  is_behind = now.on(@basis).is_below(aim) and now.unrounded.is_below(provisions.cap(year, aim))
+  if not is_behind { return now }
 
-  unfrozen.record(now, never_frozen)
+  proposed = now.unrounded.plus(aim.minus(now.unrounded).times(share))
+  proof rational.share_of_gap_is_between(now.unrounded.value(), aim.value(), share.value())
+  proof provisions.only_caps_a_higher_proposal(
+    year,
+    last.published.value(),
+    base.value(),
+    base.value().times(factor.value()),
+    proposed.value(),
+  )
+  unfrozen.record(provisions.settle(year, last.published, base, proposed, :caught_up), never_frozen)
 }
 
 fn Growth.ordinary(
@@ -78,8 +74,8 @@ pub spec fn Growth.leads_to(
   now: Figure,
 ) -> Bool {
   indexed = @indexed(provisions, year, last.values(), factor)
-  never_frozen = @indexed(provisions, year, unfrozen.values_of(last, @basis, provisions), factor)
-  if not now.records(never_frozen) { return false }
+  never_frozen = @indexed(provisions, year, last.unfrozen_values(), factor)
+  if now.unfrozen_values() != never_frozen { return false }
   if provisions.holds_still(year) {
     return now.published == last.published and now.unrounded == last.unrounded
   }

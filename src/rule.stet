@@ -77,26 +77,14 @@ pub fn Rule.next(self, year: Year, last: Figure, factors: Factors, sources: Figu
   }
 }
 
-// A derived amount can't catch up, but it may later be edited to grow.
+// A derived amount can't catch up, but it keeps an unfrozen figure in case it's edited to grow.
 fn Rule.derive(self, year: Year, last: Figure, proposed: Fraction) -> Figure {
   claim @provisions.are_kept(year, last, result)
   claim @derives(year, last, proposed.value(), result)
 
-  is_frozen = @provisions.is_frozen(year)
-  now = if is_frozen {
-    Figure { ..last, reason: :frozen }
-  } else {
-    @provisions.settle(year, last.published, last.unrounded, proposed, :derived)
-  }
-
-  // Most have never been frozen, and needn't be worked out twice.
-  if not is_frozen and last.unfrozen_published is none and last.shortfall.sign() == 0 { return now }
-
-  before = unfrozen.of(last, :unrounded, @provisions)
-  unfrozen.record(
-    now,
-    @provisions.settle(year, before.published, before.unrounded, proposed, :derived),
-  )
+  unfrozen.next(last, @provisions.is_frozen(year), from => {
+    @provisions.settle(year, from.published, from.unrounded, proposed, :derived)
+  })
 }
 
 // The rest says what a rule means, apart from the code above.
@@ -138,10 +126,9 @@ pub spec fn Rule.leads_to(
 }
 
 spec fn Rule.derives(self, year: Year, last: Figure, proposed: Rational, now: Figure) -> Bool {
-  before = unfrozen.values_of(last, :unrounded, @provisions)
-  if not now.records(@provisions.settled(year, before.published, before.unrounded, proposed)) {
-    return false
-  }
+  before = last.unfrozen_values()
+  never_frozen = @provisions.settled(year, before.published, before.unrounded, proposed)
+  if now.unfrozen_values() != never_frozen { return false }
 
   if @provisions.holds_still(year) {
     now.published == last.published and now.unrounded == last.unrounded

@@ -4,9 +4,10 @@ part proofs/saved
 import json { Json }
 import ./decisions { Decision, Evidence, Ignored }
 import ./drift { Drift }
-import ./figure { Figures }
+import ./fraction { Fraction }
 import ./indices { Indices }
 import ./rule { Rule }
+import ./saved_figure { SavedFigures }
 import ./scheme { Scheme }
 import ./uprating { State, leads_to, run }
 import ./years { Year }
@@ -14,12 +15,14 @@ import ./years { Year }
 // Files with these fields are on users' disks, so their names and order can't change.
 pub data File {
   year: Year,
-  figures: Figures,
-  drift: Drift,
+  figures: SavedFigures,
+  drift: SavedDrift,
   // What the rules said of the years so far, for each amount in force. An earlier release's file
   // has none.
   decisions: Map<Text, List<Decision>>? = none,
 }
+
+pub data SavedDrift { never_rounded: SavedFigures, cost_to_date: Map<Text, Fraction> }
 
 pub File is Json { is_saved = true }
 
@@ -43,9 +46,9 @@ pub Mismatch is Shown {
 pub fn write(state: State, scheme: Scheme) -> Text { encode(File(state, scheme)) }
 
 fn File.new(state: State, scheme: Scheme) -> File {
-  claim identical(result.state(), state)
+  claim result.stands_for(state, scheme)
   claim result.decisions is some(all) and every name, rule in scheme.rules {
-    if state.figures.has(name) {
+    if result.figures.has(name) {
       all.get(name) is some(recorded)
         and decisions.is_record_of(rule, scheme.start, state.year, recorded)
     }
@@ -53,12 +56,29 @@ fn File.new(state: State, scheme: Scheme) -> File {
 
   var recorded = Map<Text, List<Decision>>()
   for name, rule in scheme.rules {
+    invariant every done, its_rule in scheme.rules {
+      if not _rest.has(done) and state.figures.has(done) {
+        recorded.get(done) is some(its_record)
+          and decisions.is_record_of(its_rule, scheme.start, state.year, its_record)
+      }
+    }
+
     if state.figures.has(name) {
       recorded[name] = decisions.record(rule, scheme.start, state.year)
     }
   }
 
-  File { year: state.year, figures: state.figures, drift: state.drift, decisions: recorded }
+  drift = SavedDrift {
+    never_rounded: saved_figure.save_all(state.drift.never_rounded),
+    cost_to_date: state.drift.cost_to_date,
+  }
+
+  File {
+    year: state.year,
+    figures: saved_figure.save_all(state.figures),
+    drift,
+    decisions: recorded,
+  }
 }
 
 fn encode(file: File) -> Text {
@@ -75,17 +95,23 @@ pub fn read(text: Str, scheme: Scheme) -> State {
   }
 
   claim every file: File {
-    if holds(text, file) and succeeds { identical(result, file.state()) }
+    if holds(text, file) and succeeds { file.stands_for(result, scheme) }
   }
 
   proof maps_go_by_entries()
   file = json.decode_saved<File>(text)
   file.refuse_misfit(scheme)
   file.refuse_ignored_decisions(scheme)
-  file.state()
+  file.state(scheme)
 }
 
-fn File.state(self) -> State { State { year: @year, figures: @figures, drift: @drift } }
+fn File.state(take self, scheme: Scheme) -> State {
+  claim @stands_for(result, scheme)
+
+  figures = saved_figure.restore_all(@figures, scheme, rounds: true)
+  never_rounded = saved_figure.restore_all(@drift.never_rounded, scheme, rounds: false)
+  State { year: @year, figures, drift: Drift { never_rounded, cost_to_date: @drift.cost_to_date } }
+}
 
 fn File.refuse_misfit(self, scheme: Scheme) {
   claim succeeds == @fits(scheme)
@@ -129,7 +155,11 @@ fn File.refuse_ignored_decisions(self, scheme: Scheme) {
 // Returns none for an amount that isn't in force.
 fn File.evidence(self, name: Text) -> Evidence? {
   figure = try @figures.get(name)
-  if @decisions is some(all) { :recorded(all.get(name) else []) } else { :only(figure) }
+  if @decisions is some(all) {
+    :recorded(all.get(name) else [])
+  } else {
+    :only(figure.published, figure.reason)
+  }
 }
 
 // The rest says what a file means, apart from the code above.
@@ -138,7 +168,28 @@ spec fn holds(text: [u8], file: File) -> Bool {
   json.means_as_saved(json.unmarked(text), file) and is_utf8(json.unmarked(text))
 }
 
-spec fn File.fits(self, scheme: Scheme) -> Bool { @state().fits(scheme) }
+spec fn File.stands_for(self, state: State, scheme: Scheme) -> Bool {
+  @year == state.year
+    and saved_figure.stand_for(@figures, state.figures, scheme, rounds: true)
+    and saved_figure.stand_for(
+      @drift.never_rounded,
+      state.drift.never_rounded,
+      scheme,
+      rounds: false,
+    )
+    and identical(@drift.cost_to_date, state.drift.cost_to_date)
+}
+
+// Whether it agrees with the rules on which amounts are in force.
+spec fn File.fits(self, scheme: Scheme) -> Bool {
+  @year >= scheme.start and every name in scheme.names {
+    if scheme.rules.get(name) is some(rule) and rule.is_in_force(@year) {
+      @figures.has(name) and @drift.never_rounded.has(name) and @drift.cost_to_date.has(name)
+    } else {
+      not @figures.has(name)
+    }
+  }
+}
 
 spec fn File.ignores_no_decision(self, scheme: Scheme) -> Bool {
   every name, rule in scheme.rules { @heeds(name, rule, scheme.start) }

@@ -45,6 +45,17 @@ test "an earlier release's unfrozen base of 102 is taken to have been published 
   expect state.figures["a"].unrounded == number(expected)
 }
 
+test "an earlier release's shortfall is rounded only if it's on a real, unrounded figure" {
+  (method, real) = each(
+    ("grow from rounded by cpi", "103 on 103"),
+    ("grow from unrounded by cpi", "105 on 102"),
+    ("derive 1", "105 on 102"),
+  )
+  state = read(unrounded_shortfall.utf8_lossy(), scheme_of("value 100; {method}; round up 5"))
+  pairs = [state.figures, state.drift.never_rounded].filter_map(figures => figures["a"].unfrozen)
+  expect pairs.map(pair => "{pair.published} on {pair.unrounded}") == [real, "101.97 on 101.97"]
+}
+
 fn saved_in_2027(lines: Str) -> File {
   rule = "{from_rounded}; {lines}"
   File(states_of(rule, [0, 0, 0])[3], scheme_of(rule))

@@ -5,12 +5,11 @@ import ../provisions { Provisions }
 import ../rational { Rational }
 import ../rounding
 import ../rule { Factors, Rule }
-import ../unfrozen
 import ../years { Year }
 
-// A catch-up never cuts, and gives no more than the shortfall. A full one gives all of it that fits
-// under the ceiling.
-pub proof fn gives_the_shortfall_at_most(
+// A catch-up never cuts, and goes no further than the unfrozen figure. A full one gets there, or
+// else to the ceiling.
+pub proof fn stops_at_the_unfrozen_figure(
   rule: Growth,
   provisions: Provisions,
   year: Year,
@@ -22,7 +21,7 @@ pub proof fn gives_the_shortfall_at_most(
 
   spec ordinary = rule.indexed(provisions, year, last.values(), factor)
   spec indexed = ordinary.unrounded
-  spec before = unfrozen.values_of(last, rule.basis, provisions)
+  spec before = last.unfrozen_values()
   spec aim = rule.base(rule.indexed(provisions, year, before, factor))
   spec highest = indexed.max(provisions.capped(year, aim))
   claim now.unrounded.value().is_at_least(indexed)
@@ -36,7 +35,7 @@ pub proof fn gives_the_shortfall_at_most(
   }
 }
 
-// An amount opens with no shortfall, so until it's frozen, it gets its indexed rise and no more.
+// An amount opens having lost nothing, so until it's frozen, it gets just its indexed rise.
 pub proof fn gives_nothing_without_a_freeze(
   rule: Growth,
   provisions: Provisions,
@@ -53,7 +52,7 @@ pub proof fn gives_nothing_without_a_freeze(
 
 // Whether `figure` says that with no freezes it would stand just where its twin does.
 spec fn tracks(figure: Figure, twin: Figure) -> Bool {
-  figure.records(twin.values()) and twin.has_lost_nothing()
+  figure.unfrozen_values() == twin.values() and twin.has_lost_nothing()
 }
 
 // This asks nothing of last year's rule, so it holds however a rule is edited between years.
@@ -99,7 +98,7 @@ pub proof fn never_passes_an_unfrozen_twin(
   never_frozen = Provisions { ..provisions, freezes: [] }
   gives_nothing_without_a_freeze(rule, never_frozen, year, twin_last, factor, twin_now)
   prove twin == rule.indexed(provisions, year, twin_last.values(), factor)
-  gives_the_shortfall_at_most(rule, provisions, year, last, factor, now)
+  stops_at_the_unfrozen_figure(rule, provisions, year, last, factor, now)
   if now.values() != ordinary {
     (before, base, aim) =
       (last.published.value(), rule.base(last.values()), provisions.capped(year, rule.base(twin)))
@@ -213,7 +212,7 @@ pub proof fn lands_on_an_unfrozen_twin(
   if not provisions.holds_still(year) {
     indexed = rule.indexed(provisions, year, last.values(), factor).unrounded
     target = provisions.capped(year, aim)
-    gives_the_shortfall_at_most(rule, provisions, year, last, factor, now)
+    stops_at_the_unfrozen_figure(rule, provisions, year, last, factor, now)
     provisions.settles_as_usual_or_is_held(year, base, base, base.times(factor))
     provisions.settles_on_step_unless_held(year, base, base, base.times(factor))
     provisions.publishes_the_ceiling_at_least(year, base)

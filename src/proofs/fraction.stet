@@ -157,7 +157,7 @@ proof fn divided_by_whole(
   prove quotient.top() * bottom * by_whole * scale == top * quotient.bottom() * scale
 }
 
-proof fn equal_values_are_equal(a: Fraction, b: Fraction, top: Int, bottom: Int) {
+pub proof fn equal_values_are_equal(a: Fraction, b: Fraction, top: Int, bottom: Int) {
   require bottom > 0, a.is_ratio(top, bottom), b.is_ratio(top, bottom)
   claim a == b
 

@@ -52,7 +52,7 @@ pub proof fn published_figure_stays_near(
   }
 
   if rule.method is :grown(growth) and factors.get(growth.index) is some(factor) {
-    catch_up_bounds.gives_the_shortfall_at_most(
+    catch_up_bounds.stops_at_the_unfrozen_figure(
       growth,
       rule.provisions,
       year,

@@ -32,8 +32,34 @@ pub proof fn stopping_changes_nothing(
     if write(early[early.size - 1], scheme) returns text
         and read(text, scheme) returns resumed
         and run(scheme, indices, resumed, through) returns late {
+      reads_back(early[early.size - 1], scheme)
       same_start_same_states(scheme, indices, at_once, early.size - 1, late)
     }
+  }
+}
+
+pub proof fn reads_back(state: State, scheme: Scheme) {
+  claim if write(state, scheme) returns text and read(text, scheme) returns resumed {
+    identical(resumed, state)
+  }
+
+  if File(state, scheme) returns file
+      and encode(file) returns text
+      and read(text, scheme) returns resumed {
+    saved_figure.have_one_meaning(
+      file.figures,
+      state.figures,
+      resumed.figures,
+      scheme,
+      rounds: true,
+    )
+    saved_figure.have_one_meaning(
+      file.drift.never_rounded,
+      state.drift.never_rounded,
+      resumed.drift.never_rounded,
+      scheme,
+      rounds: false,
+    )
   }
 }
 
