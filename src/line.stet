@@ -16,11 +16,7 @@ pub Mistake is Shown {
 const word_bytes = ascii_set_where(c => c is 'a'..='z' | 'A'..='Z' | '0'..='9' | '_')
 const number_bytes = ascii_set("0123456789.")
 
-pub type Line {
-  pub readonly number: Int,
-  pub readonly earliest_year: Year? = none,  // of those that have been read from it
-  scanner: scan.Scanner,
-}
+pub type Line { pub readonly number: Int, scanner: scan.Scanner }
 
 pub fn Line.new(number: Int, text: Str) -> Line {
   // An editor may show what follows such a break as a line of its own.
@@ -74,9 +70,7 @@ pub fn Line.decimal(edit self) -> Fraction {
 }
 
 pub fn Line.year(edit self) -> Year {
-  year = years.read(@word()) else fail @mistake("expected a year from 1 to 9999")
-  @earliest_year = min(year, @earliest_year else year)
-  year
+  years.read(@word()) else fail @mistake("expected a year from 1 to 9999")
 }
 
 // Reads 2025, or 2025-2027.

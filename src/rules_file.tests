@@ -1,3 +1,7 @@
+import ./growth { Growth, Share }
+import ./provisions { Ceiling, MinimumRise, Provisions }
+import ./rounding { Direction, Rounding }
+import ./rule { Opening }
 import ./tests/helpers { number, scheme_of }
 import ./years { Span }
 
