@@ -38,6 +38,10 @@ fn report_path() -> Path { "/dev/stdout" }
 
 fn bad_input(message: Str) -> Failure { Failure { cause: :bad_input, message } }
 
+fn cannot_write(error: io.Error) -> Failure {
+  Failure { cause: :cannot_write, message: "{error.unquoted()}" }
+}
+
 // Reads a file and parses it, and names the file in any failure.
 fn load<T: Owned, E: Shown>(file: cli.File, parse: fn(Str) -> T fails E) -> T {
   text = io.read_text(file.path()) catch e {
@@ -72,7 +76,12 @@ fn uprate(options: Options) {
 
   claim if succeeds and options.save is not none { save returned _ }
 
-  if options.save is some(file) { refuse_saving_over_report(file) }
+  // This comes first because the shell may already have emptied the report's file. If that's also
+  // an input, reading it would give a misleading message.
+  if options.save is some(file) {
+    refuse_saving_over(file, report_path(), "{file.path()}, which the report is being sent to")
+  }
+
   scheme = load(options.rules, rules_file.read)
   changes = load(options.indices, indices.read)
   states = run_years(options, scheme, changes) catch e {
@@ -91,21 +100,6 @@ fn uprate(options: Options) {
   }
 
   print(scheme, states)
-}
-
-fn refuse_saving_over_report(file: cli.File) {
-  claim if succeeds { io.is_same_file(file.path(), report_path()) returned false }
-
-  is_report = io.is_same_file(file.path(), report_path()) catch e {
-    fail Failure { cause: :cannot_write, message: "{e.unquoted()}" }
-  }
-
-  if is_report {
-    fail Failure {
-      cause: :cannot_start,
-      message: "--save would replace {file.path()}, which the report is being sent to",
-    }
-  }
 }
 
 fn run_years(options: Options, scheme: Scheme, changes: Indices) -> List<State> {
@@ -130,7 +124,6 @@ fn run_years(options: Options, scheme: Scheme, changes: Indices) -> List<State> 
   uprating.run(scheme, changes, first, last_year_to_run(options, changes, first))
 }
 
-// No input is ever replaced, so repeating a command can't uprate twice.
 fn save(file: cli.File, state: State, scheme: Scheme, inputs: [cli.File]) {
   claim before io.save(_, contents, _) {
     last saved.write(state, scheme) returned text and contents == text
@@ -138,19 +131,21 @@ fn save(file: cli.File, state: State, scheme: Scheme, inputs: [cli.File]) {
 
   claim if succeeds { io.save returned _ }
 
-  {
-    for input in inputs {
-      if io.is_same_file(file.path(), input.path()) {
-        fail Failure {
-          cause: :cannot_start,
-          message: "--save would replace {input.path()}, which is an input",
-        }
-      }
-    }
+  // No input is ever replaced, so repeating a command can't uprate twice. This comes last so that
+  // an input that's missing, or has a mistake, is reported as that.
+  for input in inputs {
+    refuse_saving_over(file, input.path(), "{input.path()}, which is an input")
+  }
 
-    io.save(file.path(), saved.write(state, scheme))
-  } catch io.Error(e) {
-    fail Failure { cause: :cannot_write, message: "{e.unquoted()}" }
+  io.save(file.path(), saved.write(state, scheme)) catch e { fail cannot_write(e) }
+}
+
+fn refuse_saving_over(file: cli.File, other: Path, description: Str) {
+  claim if succeeds { io.is_same_file(file.path(), other) returned false }
+
+  is_same = io.is_same_file(file.path(), other) catch e { fail cannot_write(e) }
+  if is_same {
+    fail Failure { cause: :cannot_start, message: "--save would replace {description}" }
   }
 }
 
