@@ -43,7 +43,11 @@ pub Mismatch is Shown {
   }
 }
 
-pub fn write(state: State, scheme: Scheme) -> Text { encode(File(state, scheme)) }
+pub fn write(state: State, scheme: Scheme) -> Text {
+  claim holds(result, File(state, scheme))
+
+  encode(File(state, scheme))
+}
 
 fn File.new(state: State, scheme: Scheme) -> File {
   claim result.stands_for(state, scheme)
