@@ -135,7 +135,6 @@ pub proof fn gets_the_ceiling_unless_promised_more(
   claim now.values() == Values { published: ceiling.value(), unrounded: ceiling.value() }
 
   rule.provisions.publishes_the_ceiling_at_least(year, last.published.value())
-  prove rule.provisions.published(year, last.published.value(), ceiling.value()) == ceiling.value()
   proposed = rule.proposal(last, factors, sources) else return
   settles_on_the_ceiling(
     rule.provisions,

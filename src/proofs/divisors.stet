@@ -26,7 +26,11 @@ pub proof fn divides_both(a: Int, b: Int) {
   divides_both(b.abs(), rest)
   times_b = b.abs() / common
   times_a = a.abs() / b.abs() * times_b + rest / common
+
+  // What divides b and the remainder divides a too.
   multiple_divides(a, common, if a < 0 { -times_a } else { times_a })
+
+  // Its sign makes no difference.
   multiple_divides(b, common, if b < 0 { -times_b } else { times_b })
 }
 

@@ -82,8 +82,6 @@ proof fn product_of_ratios(
 pub proof fn zero_changes_nothing(a: Rational) {
   claim a.plus(whole(0)) == a and a.minus(whole(0)) == a
   claim a.minus(a) == whole(0) and whole(0).times(a) == whole(0)
-
-  share_a_bottom(a.minus(a), 0, whole(0), 0, a.bottom)
 }
 
 pub proof fn plus_undoes_minus(a: Rational, b: Rational) {
