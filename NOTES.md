@@ -23,17 +23,26 @@
 ### Writing the rules and the indices
 - Years are 1 to 9999. A name is an ASCII letter and then letters, digits or underscores, and its case matters. Numbers have no thousands separators.
 - A line ends in LF or CRLF. A comment that goes on after any other line break is refused, since it could hide a rule.
-- A line such as `freeze` belongs to the last `amount` above it, however it's indented. An `order` line ends an amount, but a `start` line doesn't.
+- A line such as `freeze` belongs to the last `amount` above it, however it's indented. An `order` line ends an amount, so such a line is refused until the next `amount`. A `start` line doesn't end one.
+- A column of the indices that has no name has to be blank, so a decimal comma can't spill into one.
 - An index can't fall by 100% or more.
-- An index is needed even in a frozen year, since a catch-up may be added later.
+- An index is needed even in a frozen year, since a catch-up may be added later. None is needed in an amount's first year, in a year when it's set or after it ends.
+
+### Rules that are refused, whatever years are run
+- An amount can't begin in or before the `start` year, end before its first year, or be in force in a year when one of its sources isn't.
+- It can't have a second `begins` or `ends`, or two `set` lines for one year.
+- A dated line can't start in or before the amount's first year, or after its last, even with `--from`. So to catch up an older freeze, the scheme has to start before it. A span may run past the last year, and past the indices.
+- An amount can't be set in a year when it's frozen or catches up, or above that year's ceiling.
+- A ceiling has to be a multiple of the amount's step.
 
 ### Protection, minimum rises and ceilings
 - A `value` is published as it's written, even between steps, and a freeze or protection can hold it there.
 - A cut that protection blocks isn't taken out of later rises. The unrounded figure is held too, and the next rise starts from there.
 - An amount may fall when its minimum rise ends, unless it's protected. Rounding up to meet a minimum doesn't raise the unrounded figure, so README.md's 150 on 121.90 would be followed by 125. A derived amount goes back to its formula.
-- A set figure has to reach last year's published figure plus its minimum rise, and not the step above that.
+- A set figure that breaks protection or a minimum rise stops only a run that reaches its year. It has to reach last year's published figure plus the rise, and not the step above that.
 - Whether protection or a minimum rise beats a ceiling is judged on last year's published figure. The never rounded and unfrozen figures are judged on what they would have published. So a protected never rounded 105.30 stays there under a ceiling of 105.
-- A ceiling never raises an unrounded figure, so a protected 118 on 117 stays so under `ceiling 100`, even with `round up 5`.
+- Landing exactly on a ceiling, or being rounded up to it, keeps the usual "why".
+- A ceiling of 105 or less takes a protected 105 on 105.30 to 105 on 105, whatever its index does. But it never raises an unrounded figure, so a protected 118 on 117 stays so under `ceiling 100`, even with `round up 5`.
 
 ### Catch-ups
 - A catch-up pays no arrears for the frozen years.
@@ -43,13 +52,14 @@
 
 ### The report
 - The year that a run starts from gets no report. Its figures are the first column of the next year's schedule, and thresholds that were out of order in it are "still" so.
-- A year in which no ordered pair is in force has `none` under its crossed thresholds.
-- The `ended amounts` row first appears in the year after an amount's last, even if that amount was never paid.
+- An amount is in no table before it begins. In its first year it gets no rise, but its drift and cost count.
+- An order still passes through a threshold that isn't in force. A year in which no ordered pair is in force has `none` under its crossed thresholds.
+- In the year after its last, an amount is listed once more in the schedule. From then on its cost to date is in one row for all `ended amounts`, which appears even if it was never paid.
 - A run that's refused prints no report and saves nothing.
 
 ### Saving and carrying on
 - `--save` can't name the `--from` file, so repeating a command never uprates twice. Nor can it name a pipe or /dev/null that the report is being sent to. It replaces any file that isn't an input or the report's.
-- With `--from`, a `value` line is ignored unless its amount begins after the saved year. A `set` that the saved figures already had isn't judged again against protection and minimum rises, but it's still refused if it's above a ceiling for its year.
+- With `--from`, a `value` line is ignored unless its amount begins after the saved year. A `set` that the saved figures already had isn't judged again against protection and minimum rises.
 - An amount that ended before the saved year, and that the saved file doesn't mention, has a cost to date of zero.
 - An ended amount's name may be used again, by giving it a later `begins` under `--from`. It opens afresh, with no protection from its old figure. Its old cost is under `ended amounts` until it begins, and in its own row from then on.
 - If an earlier release's file gives an amount a `shortfall` but no `unfrozen_published`, and the amount grows from its unrounded figure or derives, it's taken to have published its unfrozen figure, rounded by its rule. In the oldest files, the shortfall left out the frozen years' rounding.

@@ -1,85 +1,76 @@
 # uprate
 
-Raises a web of linked benefit amounts and thresholds year by year. For each year it prints the schedule, the drift that rounding has caused and what that has cost, and any thresholds that have crossed. Its arithmetic is in exact fractions.
+`uprate` is a command for staff who republish benefit amounts and eligibility thresholds every year. You give it rules that say how each amount grows or derives from others, and the yearly changes in indices such as prices. For each year it prints the new schedule, the drift that rounding has caused and what that has cost, and any thresholds that have crossed. Its arithmetic is in exact fractions.
 
-## Running it
+## A small example
 
-    stet build
-    tmp/main example/benefits.rules example/indices.csv
-
-That prints [example/report.txt](example/report.txt). To go a year at a time, save the figures with their hidden bases, and carry on from them. These two print the same report between them:
-
-    tmp/main example/benefits.rules example/indices.csv --to 2025 --save tmp/2025.json
-    tmp/main example/benefits.rules example/indices.csv --from tmp/2025.json
-
-It exits with 0 after a report, even if thresholds have crossed. It exits with 1 for a mistake in the input, 2 for a wrong option or a file that can't be read, and 3 if it can't write. A `--save` that names an input, or the file that the report is being sent to, is a wrong option.
-
-## The indices
-
-A CSV file with a row for each year, and a column for each index. A cell is the change, in percent, that takes the year before to that year. It may be blank if no rule needs it. In a column with no name it has to be, so a decimal comma can't spill into one.
-
-    year,cpi,earnings
-    2025,1.7,4.1
-    2026,-0.4,1.9
-
-## The rules
+These rules, in [example/small.rules](example/small.rules), describe two amounts. The adult rate follows the index `cpi`, is rounded to a whole number, never falls, and is paid weekly to ten people. The couple rate is 150% of it, and should stay above it.
 
     start 2024
 
     amount adult
-      value 90.50
+      value 100
       grow from unrounded by cpi
-      round nearest 0.05
+      round nearest 1
       protected
+      paid 52 times to 10
 
     amount couple
-      derive 160% * rounded adult
+      derive 150% * rounded adult
 
     order adult < couple
 
-`start` is the first year of every amount that has no `begins`. Payments and thresholds are both written as an `amount`, in any order. `order a < b <= c` says how thresholds should stand. Any two that are out of order are reported, including `a` and `c`, even if the chain is spread over several lines. An `order` line ends the amount above it, so a line such as `freeze` is refused between it and the next `amount`. `#` begins a comment.
+The indices, in [example/small.csv](example/small.csv), give each year's change in percent.
 
-| Under an amount | Meaning |
-|-|-|
-| `value 90.50`, `value 90.50 unrounded 90.5312` | Its published figure in its first year, and its hidden base if that differs. A derived amount needs none. |
-| `grow from rounded by cpi` | It grows from last year's published figure. |
-| `grow from unrounded by cpi` | It grows from its hidden base. |
-| `derive rounded a * 52 / 12 + 50% * unrounded b - 10` | It's a sum of multiples of this year's amounts. Each source has to say `rounded` or `unrounded`. |
-| `round nearest 0.05`, `round up 10`, `round down 1` | The default is `round nearest 0.01`. A half goes up. |
-| `protected` | It never falls. |
-| `minimum rise 2.5%`, `minimum rise 3.00 in 2025-2027` | It rises by at least this much, even after rounding. Of several, the highest wins. |
-| `freeze 2025`, `freeze 2025-2027` | Neither its published figure nor its base moves. Afterward, a derived amount goes back to its formula, and one that grows has lost those rises until it catches up. |
-| `ceiling 150`, `ceiling 150 in 2026`, `ceiling 150 in 2026-2028` | No index, formula or catch-up takes it above this, in those years or else in every year after its first. Of several, the lowest counts. See "Ceilings". |
-| `catch up in 2028`, `catch up 50% in 2028` | After that year's rise, it makes up all or part of what its freezes held back. See "Catching up". |
-| `paid 52 times`, `paid 52 times to 15000` | How often it's paid in a year, and to how many people. This puts a cost on its drift. |
-| `begins 2026`, `ends 2027` | Its first year, and its last. It's *in force* from the one through the other. See "A year's budget". |
-| `set 120 in 2026` | That year's figure is exactly this, in place of its rise or formula. It may be set in several years. |
+    year,cpi
+    2025,4.4
+    2026,-3
+    2027,2
 
-A `set`, `freeze`, `catch up`, `minimum rise ... in` or `ceiling ... in` line is refused if it starts in or before the amount's first year, or after its last. A span may run past its last. `--from` makes no difference to this, and years beyond the indices are allowed. So to catch up an older freeze, the scheme has to start before it.
+Build the program, and run it as far as 2025. Without `--to`, it runs every year in the indices.
 
-## A year's budget
+    stet build
+    tmp/main example/small.rules example/small.csv --to 2025
 
-Say that 2025's figures have been saved as above, and the budget for 2026 fixes the pension, closes the two jobseeker's payments and brings in another. [example/budget.rules](example/budget.rules) adds these lines, where `...` stands for those that were there:
+It prints this report.
 
-    amount pension
-      ...
-      set 240 in 2026
+    Schedule for 2025
+    amount    2024    2025  change  why
+    adult      100     104      +4  indexed
+    couple  150.00  156.00   +6.00  derived
 
-    amount jobseeker
-      ...
-      ends 2025
+    Rounding drift in 2025
+    amount        unrounded  never rounded    drift  cost this year  cost to date
+    adult          104.4000       104.4000  -0.4000         -208.00       -208.00
+    couple         156.0000       156.6000  -0.6000
+    all payments                                            -208.00       -208.00
 
-    amount jobseeker_couple
-      ...
-      ends 2025
+    Crossed thresholds in 2025
+    none
 
-    amount work_support
-      begins 2026
-      value 98
-      grow from unrounded by cpi
-      paid 52 times to 15000
+There's a larger scheme in [example/benefits.rules](example/benefits.rules). With [example/indices.csv](example/indices.csv), it prints [example/report.txt](example/report.txt).
 
-Then `tmp/main example/budget.rules example/indices.csv --from tmp/2025.json --to 2026` begins:
+## An amount's four figures
+
+- The **published** figure is the one in the schedule, which people are paid or tested against. The rules call it `rounded`. For `adult` it's 104.
+- The **unrounded** figure is that year's figure just before it was rounded, here 104.40. It's also called the *hidden base*. This page writes the two together as "104 on 104.40".
+- The **never rounded** figure is what the same rules would give if nothing had ever been rounded. For `couple` that's 156.60, which is 150% of 104.40.
+- The **unfrozen** figure is where the amount would be had it never been frozen. It isn't printed, but a catch-up aims for it.
+
+*Drift* is the published figure less the never rounded one, and its *cost* is the drift times the number of payments. Above zero the payer spends more, and below zero the recipients lose. All of these are kept exactly, and are shortened only for printing.
+
+## Running a year at a time
+
+`--save` writes the last year's figures to a file, and `--from` carries on from one. Between them, these two commands print the same report as one long run.
+
+    tmp/main example/benefits.rules example/indices.csv --to 2025 --save tmp/2025.json
+    tmp/main example/benefits.rules example/indices.csv --from tmp/2025.json
+
+You can edit the rules between runs, and the edit applies to the years after the saved one. [example/budget.rules](example/budget.rules) is the same scheme after a budget that sets the pension, ends the two jobseeker's payments and begins another.
+
+    tmp/main example/budget.rules example/indices.csv --from tmp/2025.json --to 2026
+
+Its report begins with this schedule.
 
     Schedule for 2026
     amount                  2025     2026  change  why
@@ -91,124 +82,101 @@ Then `tmp/main example/budget.rules example/indices.csv --from tmp/2025.json --t
     lower_earnings_limit     128      130      +2  indexed
     upper_earnings_limit     128      128       0  frozen
 
-- **An amount that begins** opens with its `value` or formula, and is in no table before then. That year it gets no rise and needs no index, but its drift and cost count.
-- **An amount that has ended** is listed once more, and needs no index. Its cost to date stays in the total, in a row for all `ended amounts`. Leave it in the rules, since deleting it drops that cost with no warning.
-- **A set figure** becomes the published, unrounded, never rounded and unfrozen figure, even between steps, so earlier freezes leave nothing to catch up. It needs no index, and what derives from it uses it that same year. Afterward the amount grows from it, or returns to its formula, with its usual protection and minimum rises. If it falls short of either of those, judged on last year's published figure, a run that reaches its year is refused.
-- **Two thresholds** are compared only while both are in force, though an order still passes through one that isn't.
+The command exits with 0 after a report, even if thresholds have crossed. It exits with 1 for a mistake in the input, 2 for a wrong option or a file that can't be read, and 3 if it can't write. A `--save` that names an input, or the file that the report is being sent to, is a wrong option.
 
-Whatever years are run, the rules are refused if:
+## Writing the indices and the rules
 
-- an amount begins in or before the `start` year, or ends before its first year
-- it has a second `begins` or `ends`, or two `set` lines for one year
-- it's set in a year when it's frozen or catches up
-- it's in force in any year when one of its sources isn't
+The indices are a CSV file with a row for each year and a column for each index. A cell is the change that takes the year before to that year, and may be blank if no rule needs it.
 
-## Editing the rules after saving
+In the rules, `start` gives the first year, and `#` begins a comment. Payments and thresholds are both written as an `amount`, in any order. `order a < b <= c` says how thresholds should stand. Any two that are out of order are reported, including `a` and `c`, even if the chain is spread over several lines.
 
-With `--from`, the rules and the saved figures have to agree on whether each amount in the rules was in force in the saved year.
+| Under an amount | Meaning |
+|-|-|
+| `value 90.50`, `value 90.50 unrounded 90.5312` | This is its published figure in its first year, and its unrounded one if that differs. A derived amount needs none. |
+| `grow from rounded by cpi`, `grow from unrounded by cpi` | It grows by that index, from last year's published or unrounded figure. That figure is its *base*. |
+| `derive rounded a * 52 / 12 + 50% * unrounded b - 10` | It's a sum of multiples of this year's amounts. Each source has to say `rounded` or `unrounded`. |
+| `round nearest 0.05`, `round up 10`, `round down 1` | It's published as a multiple of this *step*. The default is `round nearest 0.01`, and a half goes up. |
+| `protected` | It never falls. |
+| `minimum rise 2.5%`, `minimum rise 3.00 in 2025-2027` | It rises by at least this much, even after rounding. Of several, the highest wins. |
+| `freeze 2025`, `freeze 2025-2027` | Neither its published nor its unrounded figure moves. Afterward, a derived amount goes back to its formula, and one that grows has lost those rises until it catches up. |
+| `catch up in 2028`, `catch up 50% in 2028` | After that year's rise, it makes up all or part of what its freezes held back. |
+| `ceiling 150`, `ceiling 150 in 2026-2028` | No index, formula or catch-up takes it above this, in those years or else in every year after its first. Of several, the lowest counts. |
+| `set 120 in 2026` | All four of that year's figures are exactly this, even between steps, so nothing is left to catch up. Afterward it grows from there, or returns to its formula. |
+| `begins 2026`, `ends 2027` | It's *in force* only from the one year through the other. Leave an ended amount in the rules, since deleting it drops its cost to date with no warning. |
+| `paid 52 times`, `paid 52 times to 15000` | It's paid this often in a year, to this many people. That puts a cost on its drift. |
 
-For those that were, a `set`, `freeze`, `catch up`, `minimum rise ... in` or `ceiling ... in` that covers the saved year or an earlier one is refused, unless the rules that saved the figures said the same for those years. The message names the amount and the earliest such year. Run again from before that year.
+"Fine points", below, says what happens where these lines meet.
 
-You may remove old lines, change a span's later years, and end `minimum rise 3%` by adding `in 2025-2026`. Any other edit applies only to the years after the saved one. **Revising the index of the saved year or an earlier one changes nothing,** and gives no warning. To apply it, run again from before its year.
+## What's proved, and what's only tested
 
-**"The rules that saved the figures" are those of the run that wrote the file.** So a line that's removed before one save can't be put back after it.
+The three promises in [SPEC.md](SPEC.md) are proved.
 
-**A change of base takes back nothing that an earlier catch-up gave.** So a published 144 on an unrounded 144 may then grow to 148, where the never frozen 144 on 143.576 gives 147.
+1. **An amount protected against cuts never falls.** That's its published figure, even if it's set. A ceiling or a set figure can still cut its unrounded figure, and so cut an amount that derives from that.
+2. **Running several years at once gives exactly the same figures as running them one at a time.** That includes the costs, and holds wherever you stop and save, if the runs finish and use the same rules, indices and release.
+3. **A derived amount always uses the rounded or unrounded source that its rule names,** from the same year.
 
-**A file from an earlier release doesn't record its rules.** A line is then refused only if the saved year's figure and "why" rule it out: a `set` or `freeze` that they don't show, a `catch up` when the amount was set or frozen, or a `ceiling` that it's above with no freeze or promise. Any other line for the saved year or an earlier one is ignored without warning.
+The proofs start from the rules and indices as they've been read, and stop at the figures that are handed over for printing and the text that's saved. They're about runs that finish, and don't say that a run will. `stet prove --list-claims` lists them. They also cover the following.
 
-Such a file may also hold too little for a change in what an amount grows from. It holds enough if it gives the amount an `unfrozen_published`. Otherwise its shortfall is added to whichever figure the amount now grows from, so a catch-up can pay too much or too little. Running again from the start year lifts both limits.
+- **Years in force.** An amount has a figure in just the years when it's in force, and its sources are in force in all of those. It opens with its `value`, or else with its formula's value, rounded by its rule.
+- **Freezes, minimum rises and set figures.** After its first year, a frozen amount doesn't move, and any other gets each of its minimum rises in full. A set figure is exactly its published, unrounded and unfrozen figure, and is refused as too low only if it would break protection or a minimum rise.
+- **Any other year.** An amount starts from its formula's value, or from its base changed by its index. Its published and unrounded figures are then exactly what "Rounding", "Ceilings" and "Catching up" say below, and keep to the limits on how far apart they can be. Before any catch-up, a lower index or formula gives no more in either figure that year.
+- **Catch-ups.** A catch-up never cuts the unrounded figure, and gives nothing to an amount that has never been frozen. However the rule is edited between runs, the unfrozen figure is exactly where the amount would be with the same edits and no freezes, and no catch-up takes its base or its published figure past that. If it grows from its published figure and its rule isn't edited, a catch-up never cuts that figure, and a full one lands exactly on the unfrozen figure or a lower ceiling, unless the amount is already ahead. These are proved a year at a time, from an amount's first year or its latest set figure.
+- **Saving.** The command saves the last year that it worked out, and only after the system has said that the file isn't the report's. The text records just what the rules said of each year so far, and under the same rules it reads back as exactly the figures and costs that were saved. It's refused exactly when the rules disagree with it on whether an amount was in force, or a line that names its years says something else of one of them.
 
-## Ceilings
+Three things are partly proved.
 
-    amount rent
-      value 100
-      grow from unrounded by cpi
-      round nearest 1
-      ceiling 105
+- Each year adds an amount's drift times its payments to its cost to date, and leaves that alone if the amount isn't in force. Working out the never rounded figures, starting the costs at zero and adding up the totals are only tested.
+- The unfrozen figure has the same ceilings as the amount. That the never rounded one does is only tested.
+- Given pairs of thresholds, exactly those that are in force and out of order are picked out. Finding the pairs from the `order` lines, and reporting them for the right year, are only tested.
 
-With cpi at 3.4, 4, -2 and 5, that publishes 103, 105, 103 and 105.
+Every run checks that no published figure is below zero, that every ceiling is on a step, that no set figure is above a ceiling, and that no amount is worked out before its sources. If one of those fails, the run stops and prints no report.
 
-If the year's index or formula gives more than the ceiling, before rounding, the amount gets the ceiling as both its unrounded and its published figure, and "why" says `ceiling`. That cuts an amount that was already higher. Landing exactly on the ceiling, or being rounded up to it, keeps the usual "why". Amounts that derive from it use the lower figure that same year.
+**Everything else is only tested.** That includes reading the rules and the indices, putting amounts in dependency order, stopping in the year that `--to` names, carrying on from an earlier release's file, the "why" column, the messages and printing. It also includes these rules.
 
-What's held back is lost. The next year's change starts from the lower figure, and a derived amount returns to its formula when that fits. The never rounded and unfrozen figures have the same ceilings, so it's usually neither counted as drift nor caught up. **But protection or a minimum rise can keep either of those above a ceiling** that the amount itself gets, and that difference is then counted as drift, or can be caught up later. A ceiling for later years may be written after the figures were saved.
+- A run never crashes or hangs, and a saved file survives a crash of the machine.
+- A `begins`, `ends`, `set` or `ceiling` changes no earlier year.
+- A run is refused at once just when it would be a year at a time.
+- A lower ceiling gives no more, and a lower index gives no more the year after.
 
-**A freeze, protection and a minimum rise each beat a ceiling,** and "why" then names them. A frozen amount doesn't move. Otherwise, if publishing the ceiling would break protection or a minimum rise, the amount gets just last year's published figure, or the first step that gives the rise. So with `minimum rise 2%` and `ceiling 105`, 105 is followed by 108. To stop that, end the minimum rise.
+`stet prove` checks the proofs, and `stet test --scripts` runs the tests. Among those, test/model.py compares every printed figure with a separate model's on random schemes, and test/large.sh runs 1,000 amounts for 100 years, which takes about three seconds a run.
 
-Under a ceiling, protection and minimum rises lift the unrounded figure as usual, but stop at the higher of the ceiling and that year's published figure. So under a ceiling of 105 or less, a protected 105 on a base of 105.30 becomes 105 on 105, whatever its index does. The unfrozen figure follows the same rule. If the lifted base would be published above both the ceiling and what was promised, the higher of those two is published.
+## Fine points
 
-Whatever years are run, the rules are refused if a ceiling isn't a multiple of the amount's rounding step, or a set figure is above that year's ceiling.
+[NOTES.md](NOTES.md) has the smaller rules that aren't here, such as which lines are refused.
 
-## Catching up
+### Rounding
 
-An amount's *unfrozen figure* is where it would be that year had it never been frozen, with every year's protection, minimum rises and ceilings. If it grows from its hidden base, that's the base that it would have. If it grows from its rounded figure, it's what it would publish, with every year's rounding too. If its rule was edited after saving, it's where the amount would be with the same edit made in the same year, even if that changed what it grows or derives from.
+From here on, a *promise* means protection or a minimum rise. An amount's unrounded figure is what its index or formula gives, or what a promise makes of last year's base if that's higher. A derived amount's base is its unrounded figure. The result is rounded to a neighboring step. Protection then holds it at last year's published figure at least, and if it's still short of a minimum rise on that figure, it goes up to the first step that gives the rise.
 
-In a catch-up year, the amount first gets its ordinary rise. If the figure that it grows from is then below its unfrozen figure, its unrounded figure moves the catch-up's share of the way there, and is published by the usual rules. So an unrounded 102, an unfrozen 115 and `catch up 50%` give an unrounded 108.50. Otherwise the catch-up does nothing, and isn't named under "why". It never cuts either figure. It stops at the year's ceiling, even if protection or a minimum rise has put the unfrozen figure higher.
+So unless it's new or frozen, a published figure is within a step of its unrounded one, except where a promise has given it a *lead*. Rule 5 in NOTES.md gives the exact limits.
 
-## How far a published figure can be from its base
+**Under a minimum rise, the lead has no fixed limit.** Take `value 100`, `grow from unrounded by cpi`, `round nearest 5` and `minimum rise 1%`, with cpi at 2. Each year's 1% takes a whole step, so after ten years it stands at 150 on 121.90. A smaller step slows this down.
 
-In a year when it isn't new, frozen or set, the published figure is the unrounded one, rounded to a neighboring step as its rule says. Two things can put it higher. Protection holds it at last year's published figure. And if it's still short of a minimum rise on last year's published figure, it goes up to the first step that gives that rise.
+### Ceilings
 
-- It's never a whole step below its unrounded figure.
-- If it grows from its rounded figure, it's never a whole step above either.
-- Any other amount can have a *lead* of a step or more over its unrounded figure, but only through protection or a minimum rise. Protection keeps last year's lead at most. A minimum rise keeps last year's lead, raised by its percentage if it has one, and adds less than one step.
+If the year's index or formula gives more than the ceiling, before rounding, the ceiling becomes both the unrounded and the published figure, and "why" says `ceiling`. That cuts an amount that was already higher. What's held back is lost, since the next year's change starts from the lower figure. A derived amount returns to its formula when that fits.
 
-**So under a minimum rise, the lead has no fixed limit.** Take `value 100`, `grow from unrounded by cpi`, `round nearest 5` and `minimum rise 1%`, with cpi at 2. Each year's 1% takes a whole step, so after ten years 150 is published on a base of 121.90. The drift table shows the difference. A step that's small beside the minimum rise slows this down.
+**A freeze and a promise each beat a ceiling,** and "why" then names them. If publishing the ceiling would break a promise, the amount gets just last year's published figure, or the first step that gives its minimum rise. So with `round nearest 1`, `minimum rise 2%` and `ceiling 105`, 105 is followed by 108. To stop that, end the minimum rise. Nothing more is published than the ceiling or that promised figure, and promises lift the unrounded figure no further than the higher of the ceiling and what's published.
 
-An opening `value` is as far from its base as it's written, a freeze leaves both where they were, and a set figure is its own base. A figure that protection holds above a ceiling isn't rounded up.
+The never rounded and unfrozen figures have the same ceilings, so what a ceiling holds back is usually neither counted as drift nor caught up. But a promise can keep either of them above a ceiling that the amount itself gets. That difference is then counted as drift, or can be caught up later.
 
-## The drift table
+### Catching up
 
-- **unrounded** is this year's figure just before it was rounded.
-- **never rounded** is what the same rules would give if nothing had ever been rounded.
-- **drift** is the published figure less the never rounded one.
-- **cost** is the drift times the number of payments. Above zero the payer spends more, and below zero the recipients lose.
+A catch-up aims for the base that the amount would have with no freezes, but with every year's rounding, promises and ceilings, and any edits made in the same years. The amount first gets its ordinary rise. If its base is then below that unfrozen figure, its unrounded figure moves the catch-up's share of the way there, and is published by the usual rules. So an unrounded 102, an unfrozen 115 and `catch up 50%` give an unrounded 108.50. Otherwise the catch-up does nothing, and isn't named under "why". It never cuts either figure, and it stops at the year's ceiling.
 
-These are kept exactly, and are shortened only for printing.
+**A change of base takes back nothing that an earlier catch-up gave.** A full catch-up from a published figure may leave 144 on 144. If the amount is then edited to grow from its unrounded figure, it may grow to 148, where the never frozen 144 on 143.576 gives 147.
 
-## What's proved, and what's tested
+### Editing the rules after saving
 
-The proofs start from the rules and index changes as they've been read, and stop at the figures that are handed over for printing and the text that's saved. They're about runs that finish, and don't say that a run will. `stet prove --list-claims` lists them.
+A *dated line* is a `set`, `freeze`, `catch up`, `minimum rise ... in` or `ceiling ... in`. With `--from`, the rules and the file have to agree on whether each amount in the rules was in force in the saved year. For those that were, a dated line that covers the saved year or an earlier one is refused, unless the rules that saved the figures said the same for those years. The message names the amount and the earliest such year, so run again from before that year. You may remove old lines, change a span's later years, and end `minimum rise 3%` by adding `in 2025-2026`.
 
-**Proved of every year of a run:**
+**"The rules that saved the figures" are those of the run that wrote the file.** So a line that's removed before one save can't be put back after it. And a `minimum rise 3%` that was added under `--from` can later be ended with `in 2025-2026`, even if 2025 was run without it.
 
-- An amount has a figure in just the years when it's in force, and its sources are in force in all of those.
-- In its first year, it opens with its `value`, or else with its formula's value, rounded by its rule. That may be above its ceiling.
+**Revising the index of the saved year or an earlier one changes nothing,** and gives no warning. To apply it, run again from before its year.
 
-**Proved of an amount's later years:**
+### Files from earlier releases
 
-- If it's protected, its published figure never falls, even if it's set. A ceiling or a set figure can still cut its hidden base, and so cut an amount that derives from that.
-- If it's frozen, it doesn't move. Otherwise its published figure gets each of its minimum rises in full, even if it's set.
-- If it's set, it has exactly that as its published and unrounded figure, and nothing left to catch up. It's refused as set too low only if it would break protection or a minimum rise.
+These files still open, with two limits. Running again from the start year lifts both.
 
-**Proved of those years when it's neither frozen nor set:**
-
-- A derived amount starts from its formula's value, using the same year's rounded or unrounded sources, as the rule names them. One that grows starts from the base that its rule names, changed by that year's index.
-- With no ceiling, its unrounded figure is exactly that, or what protection or a minimum rise makes of last year's base, whichever is highest. With a ceiling, it's exactly what "Ceilings" says.
-- If it's behind in a catch-up year, it then moves exactly the catch-up's share of the way to its unfrozen figure, but stops at its ceiling.
-- If its index or formula gives more than its ceiling, both its figures are exactly the ceiling, unless publishing that would break protection or a minimum rise.
-- It's published above its ceiling only at last year's figure, if it's protected, or at the first step that gives a minimum rise that the ceiling wouldn't.
-- Only protection or a minimum rise puts its unrounded figure above its ceiling. Even then, it's never above its published figure too.
-- Given last year's figures, a lower index or formula gives no more in either figure, before any catch-up. That it gives no more the year after, and that a lower ceiling doesn't, is only tested.
-- Its published figure is exactly what "How far a published figure can be from its base" says, and keeps to the three limits there.
-
-**Proved of catch-ups:**
-
-- A catch-up never cuts the unrounded figure, and gives nothing to an amount that has never been frozen.
-- The unfrozen figure is exactly where the amount would be with none of its freezes, however its rule is edited between runs, given the same edits.
-- A catch-up never takes the published figure, or the one that the amount grows from, past where it would be with no freezes. That too holds however the rule is edited.
-- If it grows from its rounded figure, and its rule isn't edited, a catch-up never cuts what's published. A full one gives exactly what would be published with no freezes, or its ceiling if that's lower, unless the amount is already ahead.
-
-These are proved a year at a time from an amount's first year or its latest set figure. Catching up from figures that an earlier release saved is only tested.
-
-**Proved of saving:** the text that's saved reads back as exactly the figures and costs that were saved, and the same rules don't refuse it. It's refused by rules that disagree with it on whether an amount was in force. It records just what the rules said of each year so far, and is otherwise refused exactly when a line that names its years says something else of one of them. Which amount and year the message names is only tested, and so is what an earlier release's file rules out. Stopping in any year and carrying on from that text gives every year the same figures, shortfalls and costs as one long run, if all three runs finish and use the same rules, indices and release. A file that an earlier release saved can give a different catch-up. The command saves the last year that it worked out, and carries on from the state that it read. It saves only after the system has said that the file isn't the one that the report is being sent to. That the file survives a crash is only tested.
-
-**Partly proved:**
-
-- Each year adds an amount's drift times its payments to its cost to date, and leaves that alone if the amount isn't in force. Working out the "never rounded" figures, which drift is measured from, is only tested. So is that costs start at zero, and adding them up for `ended amounts` and `all payments`.
-- What a ceiling holds back is neither caught up nor counted as drift, but for the promises that "Ceilings" names. It's proved that the unfrozen figure has the same ceilings, and only tested that the never rounded one does.
-- Given pairs of thresholds and their figures, exactly those that both have a figure and are out of order are picked out. Finding the pairs from the `order` lines, and reporting them for the right year, is only tested.
-
-**Checked on every run:** no published figure is below zero, and a run that would have one is refused. Every ceiling is on a step, and no set figure is above one. A run would also stop, and print nothing, if an amount were worked out before its sources.
-
-**Only tested:** reading the rules and the indices, putting amounts in dependency order, stopping in the year that `--to` names, the "why" column, and printing. So is that a run never crashes or hangs, that a `begins`, `ends`, `set` or `ceiling` changes no earlier year, and that a run is refused at once just when it would be a year at a time. test/model.py compares every printed figure with a separate model's on random schemes, both at once and a year at a time. test/large.sh runs 1,000 amounts for 100 years, which takes about four seconds a run.
+- Such a file doesn't record its rules. A dated line is then refused only if the saved year's figure and "why" rule it out: a `set` or `freeze` that they don't show, a `catch up` when the amount was set or frozen, or a `ceiling` that it's above with no freeze or promise. Any other line for the saved year or an earlier one is ignored without warning.
+- It may give an amount a `shortfall` but no `unfrozen_published`. The unfrozen figure is then taken to be that shortfall plus whichever figure the amount now grows from, so a catch-up can pay too much or too little.

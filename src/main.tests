@@ -1,4 +1,4 @@
-// The command's report, messages and exit codes. tests/ has a file for each larger topic.
+// The command's report, messages and exit codes. src/tests/ has a file for each larger topic.
 import server/scenarios { CommandResult, read_file, run_command, start_command, write_file }
 import ./tests/command {
   golden, output_of, refusal, scheduled, small_rules, with_files, with_small_scheme,

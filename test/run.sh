@@ -22,11 +22,19 @@ cp "$(dirname "$0")"/../example/* .
 expect_exit 0 "$PROGRAM" benefits.rules indices.csv
 diff report.txt out
 
-# README.md shows the schedule that its budget gives.
+# Expects README.md to show just this text, as one indented block.
+expect_in_readme() {
+  block=$(printf '%s\n' "$1" | sed 's/^./    &/' | tr '\n' '~')
+  tr '\n' '~' < "$(dirname "$0")"/../README.md | grep -qF -- "~~$block~" ||
+    { echo "README.md doesn't show: $1"; exit 1; }
+}
+
+expect_exit 0 "$PROGRAM" small.rules small.csv --to 2025
+for file in small.rules small.csv out; do expect_in_readme "$(cat "$file")"; done
+
 expect_exit 0 "$PROGRAM" benefits.rules indices.csv --to 2025 --save 2025.json
 expect_exit 0 "$PROGRAM" budget.rules indices.csv --from 2025.json --to 2026
-sed -n '/^    Schedule for 2026/,/^$/p' "$(dirname "$0")"/../README.md | sed 's/^    //' > shown
-sed '/^$/q' out | diff shown -
+expect_in_readme "$(sed '/^$/q' out)"
 
 # Saving over the report's own file would lose the report, whatever that file is called.
 mkdir folder
