@@ -1,5 +1,4 @@
 // Reads the lines under one `amount`, and makes a rule of them.
-import ./decisions { Action }
 import ./fraction { Fraction }
 import ./growth { Growth, Share }
 import ./line { Line, Mistake }
@@ -9,6 +8,7 @@ import ./rule { Method, Opening, Rule }
 import ./years { Span, Year }
 
 const to_the_cent = Rounding { direction: :nearest, step: fraction.one.percent() }
+const in_full: Share = fraction.one
 
 // What the lines so far have said. They may come in any order, so they're only checked against each
 // other once they've all been read.
@@ -32,8 +32,11 @@ pub type Amount {
 // A `begins` or an `ends` line.
 data Bound { line: Int, year: Year }
 
-// A line that acts on the years that it names, and the first of those.
-data DatedLine { line: Int, action: Action, year: Year }
+// The kinds of line that act on particular years.
+type Kind = set | freeze | catch_up | minimum_rise | ceiling
+
+// Such a line, and the first year that it names.
+data DatedLine { line: Int, kind: Kind, year: Year }
 
 pub fn Amount.new(line: Int) -> Amount { Amount { line } }
 
@@ -70,34 +73,88 @@ pub fn Amount.read(edit self, keyword: Str, edit line: Line) {
       if @ends is not none { fail line.mistake("this amount already ends") }
       @ends = Bound { line: line.number, year: line.year() }
     }
-    else => {
-      (action, named_years) = read_decision(keyword, edit line)
-      @add_decision(line, action, named_years else years.always)
-      if named_years is some(span) {
-        @dated_lines.push(DatedLine { line: line.number, action, year: span.first })
-      }
-    }
+    "set" => @read_dated(:set, edit line)
+    "freeze" => @read_dated(:freeze, edit line)
+    "catch" => @read_dated(:catch_up, edit line)
+    "minimum" => @read_dated(:minimum_rise, edit line)
+    "ceiling" => @read_dated(:ceiling, edit line)
+    else => fail line.mistake(
+      "expected amount, value, grow, derive, round, protected, minimum rise, freeze, ceiling, catch up, paid, set, begins or ends"
+    )
   }
 }
 
-fn Amount.add_decision(edit self, line: Line, action: Action, span: Span) {
-  year = span.first
-  match action {
-    :set(decided) => {
-      if @set_figures.has(year) { fail line.mistake("this amount is already set in {year}") }
-      @set_figures[year] = decided
-    }
-    :freeze => @freezes.push(span)
-    :catch_up(share) => {
-      if @catch_ups.has(year) {
-        fail line.mistake("this amount already catches up in {year}")
-      }
-
-      @catch_ups[year] = Share.of(share) else panic("a share was checked as it was read")
-    }
-    :minimum_rise(rise) => @minimum_rises.push(MinimumRise { rise, span })
-    :ceiling(limit) => @ceilings.push(Ceiling { limit, span })
+// Each kind's reader returns the first year that its line names. A minimum rise or a ceiling may
+// name none.
+fn Amount.read_dated(edit self, kind: Kind, edit line: Line) {
+  first_year: Year? = match kind {
+    :set => @read_set(edit line)
+    :freeze => @read_freeze(edit line)
+    :catch_up => @read_catch_up(edit line)
+    :minimum_rise => @read_minimum_rise(edit line)
+    :ceiling => @read_ceiling(edit line)
   }
+
+  if first_year is some(year) {
+    @dated_lines.push(DatedLine { line: line.number, kind, year })
+  }
+}
+
+fn Amount.read_set(edit self, edit line: Line) -> Year {
+  decided = line.decimal()
+  line.expect_word("in")
+  year = line.year()
+  if @set_figures.has(year) { fail line.mistake("this amount is already set in {year}") }
+  @set_figures[year] = decided
+  year
+}
+
+fn Amount.read_freeze(edit self, edit line: Line) -> Year {
+  span = line.span()
+  @freezes.push(span)
+  span.first
+}
+
+fn Amount.read_catch_up(edit self, edit line: Line) -> Year {
+  line.expect_word("up")
+  var share = in_full
+  if not line.eat_word("in") {
+    size = line.decimal()
+    if not line.eat_symbol("%") {
+      fail line.mistake("expected 'catch up in YEAR' or 'catch up 50% in YEAR'")
+    }
+
+    share = Share.of(size.percent()) else fail line.mistake("a catch-up can't be over 100%")
+    line.expect_word("in")
+  }
+
+  year = line.year()
+  if @catch_ups.has(year) {
+    fail line.mistake("this amount already catches up in {year}")
+  }
+
+  @catch_ups[year] = share
+  year
+}
+
+fn Amount.read_minimum_rise(edit self, edit line: Line) -> Year? {
+  line.expect_word("rise")
+  size = line.decimal()
+  rise: Rise = if line.eat_symbol("%") { :share(size.percent()) } else { :cash(size) }
+  span = read_any_years(edit line)
+  @minimum_rises.push(MinimumRise { rise, span: span else years.always })
+  span?.first
+}
+
+fn Amount.read_ceiling(edit self, edit line: Line) -> Year? {
+  limit = line.decimal()
+  span = read_any_years(edit line)
+  @ceilings.push(Ceiling { limit, span: span else years.always })
+  span?.first
+}
+
+fn read_any_years(edit line: Line) -> Span? {
+  if line.eat_word("in") { line.span() } else { none }
 }
 
 fn read_opening(edit line: Line) -> Opening {
@@ -127,48 +184,6 @@ fn read_payments(edit line: Line) -> Fraction {
   if line.eat_word("to") { times.times(line.decimal()) } else { times }
 }
 
-// Returns what the line does, and the years that it names, if it names any.
-fn read_decision(keyword: Str, edit line: Line) -> (Action, Span?) {
-  match keyword {
-    "set" => (:set(line.decimal()), read_one_year(edit line))
-    "freeze" => (:freeze, line.span())
-    "catch" => read_catch_up(edit line)
-    "minimum" => (:minimum_rise(read_rise(edit line)), read_any_years(edit line))
-    "ceiling" => (:ceiling(line.decimal()), read_any_years(edit line))
-    else => fail line.mistake(
-      "expected amount, value, grow, derive, round, protected, minimum rise, freeze, ceiling, catch up, paid, set, begins or ends"
-    )
-  }
-}
-
-fn read_catch_up(edit line: Line) -> (Action, Span?) {
-  line.expect_word("up")
-  if line.eat_word("in") { return (:catch_up(fraction.one), years.only(line.year())) }
-
-  share = line.decimal().percent()
-  if not line.eat_symbol("%") {
-    fail line.mistake("expected 'catch up in YEAR' or 'catch up 50% in YEAR'")
-  }
-
-  if fraction.one.is_below(share) { fail line.mistake("a catch-up can't be over 100%") }
-  (:catch_up(share), read_one_year(edit line))
-}
-
-fn read_rise(edit line: Line) -> Rise {
-  line.expect_word("rise")
-  size = line.decimal()
-  if line.eat_symbol("%") { :share(size.percent()) } else { :cash(size) }
-}
-
-fn read_one_year(edit line: Line) -> Span {
-  line.expect_word("in")
-  years.only(line.year())
-}
-
-fn read_any_years(edit line: Line) -> Span? {
-  if line.eat_word("in") { line.span() } else { none }
-}
-
 pub fn Amount.refuse_wrong_years(self, name: Str, start: Year) {
   if @begins is some(begins) and begins.year <= start {
     fail Mistake { line: begins.line, message: "{name} has to begin after the start year, {start}" }
@@ -179,10 +194,10 @@ pub fn Amount.refuse_wrong_years(self, name: Str, start: Year) {
     fail Mistake { line: ends.line, message: "{name} can't end before its first year, {first}" }
   }
 
-  for DatedLine { line, action, year } in @dated_lines {
+  for DatedLine { line, kind, year } in @dated_lines {
     if year <= first {
       // A ceiling's message always names its amount.
-      names_amount = year > start or action is :ceiling(_)
+      names_amount = year > start or kind == :ceiling
       bound = if names_amount { "{name}'s first year, {first}" } else { "the start year, {start}" }
       fail Mistake { line, message: "the year {year} isn't after {bound}" }
     }

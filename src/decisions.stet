@@ -45,7 +45,7 @@ fn of(rule: Rule) -> List<Decision> {
 }
 
 fn in_year(year: Year, take action: Action) -> Decision {
-  Decision { action, span: years.only(year) }
+  Decision { action, span: Span { first: year, last: year } }
 }
 
 // Returns all that a rule says of the years after its first, up to the saved one.

@@ -121,7 +121,8 @@ fn run_years(options: Options, scheme: Scheme, changes: Indices) -> List<State> 
     uprating.start(scheme)
   }
 
-  uprating.run(scheme, changes, first, last_year_to_run(options, changes, first))
+  through = last_year_to_run(options, changes, first)
+  uprating.run(scheme, changes, first, through)
 }
 
 fn save(file: cli.File, state: State, scheme: Scheme, inputs: [cli.File]) {

@@ -48,30 +48,42 @@ pub fn Provisions.settle(
 
   lifted = @lift(year, base, @cap(year, proposed))
   usual = Pair { published: @publish(year, last, lifted), unrounded: lifted }
-  stopped = @stop_at_ceiling(year, last, usual)
-  why = @overruling(year, proposed, usual, stopped else usual) else reason
+  ceiling = @ceiling(year)
+  stopped = ceiling.map(limit => @stop_at(limit, year, last, usual))
+  why = @overruling(year, ceiling, proposed, usual, stopped else usual) else reason
   Pair { published, unrounded } = (take stopped else take usual)
   Figure { published, unrounded, reason: why }
 }
 
-// Returns none if the year has no ceiling. Protection and minimum rises beat one, but only as far
-// as the published figure needs.
-fn Provisions.stop_at_ceiling(self, year: Year, last: Fraction, usual: Pair) -> Pair? {
-  ceiling = try @ceiling(year)
+// Protection and minimum rises beat a ceiling, but only as far as the published figure needs.
+fn Provisions.stop_at(self, ceiling: Fraction, year: Year, last: Fraction, usual: Pair) -> Pair {
   published = usual.published.min(@publish(year, last, ceiling))
   Pair { published, unrounded: usual.unrounded.min(ceiling.max(published)) }
 }
 
 // Returns the provision that "why" names, or none if the proposal was only rounded. `usual` and
 // `now` are the figure before and after it's stopped at its ceiling.
-fn Provisions.overruling(self, year: Year, proposed: Fraction, usual: Pair, now: Pair) -> Reason? {
-  promise: Reason = if @has_minimum_rise(year) { :minimum_rise } else { :protected }
-  if @ceiling(year) is some(ceiling) {
-    if ceiling.is_below(now.published) { return promise }
-    if ceiling.is_below(proposed) or ceiling.is_below(usual.published) { return :ceiling }
+fn Provisions.overruling(
+  self,
+  year: Year,
+  ceiling: Fraction?,
+  proposed: Fraction,
+  usual: Pair,
+  now: Pair,
+) -> Reason? {
+  if ceiling is some(limit) {
+    if limit.is_below(now.published) { return @promise(year) }
+    if limit.is_below(proposed) or limit.is_below(usual.published) { return :ceiling }
   }
 
+  promise = try @promise(year)
   if usual.unrounded == proposed and usual.published == @round(proposed) { none } else { promise }
+}
+
+// Returns none if the year has no promise. A minimum rise is named ahead of protection.
+fn Provisions.promise(self, year: Year) -> Reason? {
+  if @minimum_rises.any(minimum => minimum.span.covers(year)) { return :minimum_rise }
+  if @is_protected { :protected } else { none }
 }
 
 // Returns the lowest of the year's ceilings, or none if it has none.
@@ -103,10 +115,6 @@ fn Rise.added_to(self, amount: Fraction) -> Fraction {
   }
 }
 
-fn Provisions.has_minimum_rise(self, year: Year) -> Bool {
-  @minimum_rises.any(minimum => minimum.span.covers(year))
-}
-
 // Returns the least that the year's minimum rises make of `last`, or none if it has none.
 fn Provisions.minimum(self, year: Year, last: Fraction) -> Fraction? {
   claim value_of(result) == highest_minimum(@minimum_rises, year, last.value())
@@ -128,7 +136,8 @@ pub fn Provisions.lift(self, year: Year, base: Fraction, proposed: Fraction) -> 
   claim result.value() == @lifted(year, base.value(), proposed.value())
 
   uncut = if @is_protected { proposed.max(base) } else { proposed }
-  uncut.max(@minimum(year, base) else uncut)
+  least = @minimum(year, base) else return uncut
+  uncut.max(least)
 }
 
 pub fn Provisions.round(self, exact: Fraction) -> Fraction {

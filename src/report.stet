@@ -62,13 +62,13 @@ fn drift_table(scheme: Scheme, now: State) -> Text {
       signed(now.drift.of(name, now.figures).to_fixed(shown_places)),
     ]
 
-    cost = now.drift.cost(scheme, name, now.figures)
     if scheme.rules[name].payments_a_year is not none or to_date != fraction.zero {
+      cost = now.drift.cost(scheme, name, now.figures)
+      total = total.plus(cost)
       row.append([money(cost), money(to_date)])
     }
 
     rows.push(row)
-    total = total.plus(cost)
   }
 
   if ended_to_date is some(cost) { rows.push(["ended amounts", "", "", "", "", money(cost)]) }

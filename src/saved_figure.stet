@@ -24,6 +24,7 @@ pub fn save_all(figures: Figures) -> SavedFigures {
   claim every name: Text { result.has(name) == figures.has(name) }
 
   var saved = SavedFigures()
+  saved.reserve(figures.size)
   for name, figure in figures {
     invariant saved.size <= figures.size
     invariant every at in 0..figures.size { _rest.has(figures.key_at(at)) == (at >= saved.size) }
@@ -61,6 +62,7 @@ pub fn restore_all(saved: SavedFigures, scheme: Scheme, rounds: Bool) -> Figures
   claim stand_for(saved, result, scheme, rounds)
 
   var figures = Figures()
+  figures.reserve(saved.size)
   for name, figure in saved {
     invariant figures.size <= saved.size
     invariant every at in 0..saved.size { _rest.has(saved.key_at(at)) == (at >= figures.size) }

@@ -92,6 +92,7 @@ pub fn Scheme.next_figures(self, year: Year, last: Figures, factors: Factors) ->
   claim if succeeds { @is_followed(year, last, factors, result) }
 
   var figures = Figures()
+  figures.reserve(last.size)
   for name, rule in @rules {
     invariant every done, _ in figures { not _rest.has(done) }
     invariant every done, its_rule in @rules {

@@ -69,7 +69,7 @@ fn refuse_negatives(year: Year, figures: Figures) {
 }
 
 // Returns `first`, and then the state of each later year up to `through`.
-pub fn run(scheme: Scheme, indices: Indices, first: State, through: Year) -> List<State> {
+pub fn run(scheme: Scheme, indices: Indices, take first: State, through: Year) -> List<State> {
   require first.year <= through
   claim if succeeds {
     result.size == through - first.year + 1
@@ -90,9 +90,10 @@ pub fn run(scheme: Scheme, indices: Indices, first: State, through: Year) -> Lis
     every at in 1..result.size { result[at].fits(scheme) }
   }
 
+  from = first.year
   var states: List<State> = [first]
-  for done in 0..through - first.year {
-    invariant states.size == done + 1 and states[done].year == first.year + done
+  for done in 0..through - from {
+    invariant states.size == done + 1 and states[done].year == from + done
 
     // Each year so far came from the one before, and from nothing else.
     invariant every at in 1..states.size { leads_to(scheme, indices, states[at - 1], states[at]) }

@@ -7,8 +7,6 @@ pub data Span { first: Year, last: Year } where first <= last
 
 pub const always = Span { first: 1, last: 9999 }
 
-pub fn only(year: Year) -> Span { Span { first: year, last: year } }
-
 pub fn Span.covers(self, year: Year) -> Bool { @first <= year <= @last }
 
 pub fn Span.includes(self, other: Span) -> Bool { @first <= other.first and other.last <= @last }
